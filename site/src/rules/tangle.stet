@@ -1,0 +1,148 @@
+// Which ribbon runs through which joints. A ribbon is a chain of links with a joint at each end of
+// each link, and a knot is a joint that several ribbons run through. Joints are only numbers here,
+// and the room keeps track of where each one is.
+
+// `origin` is the number of the ribbon that this one was first cut from, which gives it its color.
+pub type Ribbon { pub readonly joints: List<Int>, pub readonly origin: Int }
+  claim @joints.size >= 2
+
+pub fn Ribbon.links(self) -> Int { @joints.size - 1 }
+
+pub fn Ribbon.ends_at(self, joint: Int) -> Bool {
+  @joints[0] == joint or @joints[@links()] == joint
+}
+
+// A place on a ribbon, `along` links from its head.
+pub data Spot { ribbon: Int, along: Int }
+
+pub type Tangle {
+  pub readonly ribbons: List<Ribbon> = [],
+  pub readonly joint_count: Int = 0,
+  pub readonly links_brought: Int = 0,
+}
+  // However the ribbons are cut, tied and untied, no link is ever lost or gained.
+  claim @ribbons.sum(ribbon => ribbon.links()) == @links_brought
+  claim @joint_count >= 0
+  claim every ribbon in @ribbons {
+    every joint in ribbon.joints { 0 <= joint < @joint_count }
+  }
+
+pub fn Tangle.new() -> Tangle { Tangle {} }
+
+// Brings in a new ribbon, whose joints are numbered on from the last one.
+pub fn Tangle.add(edit self, links: Int) {
+  require links >= 1
+  claim @links_brought == old @links_brought + links
+
+  joints = List.filled_by(links + 1, along => @joint_count + along)
+  @ribbons.push(Ribbon { joints, origin: @ribbons.size })
+  @joint_count += links + 1
+  @links_brought += links
+}
+
+pub fn Tangle.has(self, spot: Spot) -> Bool {
+  0 <= spot.ribbon < @ribbons.size and 0 <= spot.along < @ribbons[spot.ribbon].joints.size
+}
+
+pub fn Tangle.joint_at(self, spot: Spot) -> Int {
+  require @has(spot)
+
+  @ribbons[spot.ribbon].joints[spot.along]
+}
+
+pub fn Tangle.is_knot(self, joint: Int) -> Bool {
+  @ribbons.count(ribbon => ribbon.joints.has(joint)) >= 2
+}
+
+pub fn Tangle.is_end(self, joint: Int) -> Bool { @ribbons.any(ribbon => ribbon.ends_at(joint)) }
+
+// Cuts a ribbon in two. The piece with the head keeps the ribbon's number, and the offcut becomes
+// the last ribbon, headed by a new joint. Returns false at either end, where there's nothing to
+// cut.
+pub fn Tangle.cut(edit self, spot: Spot) -> Bool {
+  require @has(spot)
+  spec whole = old @ribbons[spot.ribbon]
+  spec offcut = old @ribbons.size
+  claim result == (0 < spot.along < whole.links())
+  claim if not result { identical(self, old self) }
+  claim @links_brought == old @links_brought
+
+  // There are two pieces, and their links add up to the original's.
+  claim if result { @ribbons.size == old @ribbons.size + 1 }
+  claim if result {
+    @ribbons[spot.ribbon].links() + @ribbons[offcut].links() == whole.links()
+  }
+
+  // The cut is where it was asked for, and every knot stays on the piece that it was on.
+  claim if result {
+    @ribbons[spot.ribbon].joints == whole.joints[..spot.along + 1]
+  }
+
+  claim if result {
+    @ribbons[offcut].joints[1..] == whole.joints[spot.along + 1..]
+  }
+
+  // The offcut's new end holds on to nothing, and no other ribbon is touched.
+  claim if result {
+    every other in 0..offcut { not @ribbons[other].joints.has(@ribbons[offcut].joints[0]) }
+  }
+
+  claim every other in 0..offcut {
+    other == spot.ribbon or @ribbons[other] == old @ribbons[other]
+  }
+
+  Ribbon { joints, origin } = copy @ribbons[spot.ribbon]
+  if not (0 < spot.along < joints.size - 1) { return false }
+  var rest: List<Int> = [@joint_count]
+  rest.extend(joints[spot.along + 1..])
+  @ribbons[spot.ribbon] = Ribbon { joints: joints[..spot.along + 1], origin }
+  @ribbons.push(Ribbon { joints: rest, origin })
+  @joint_count += 1
+  true
+}
+
+// A ribbon can't be tied to itself, so no ribbon may run through both joints already.
+pub fn Tangle.can_tie(self, joint: Int, other: Int) -> Bool {
+  not @ribbons.any(ribbon => ribbon.joints.has(joint) and ribbon.joints.has(other))
+}
+
+// Makes a knot at `kept`, by running every ribbon that went through `moved` through it instead.
+pub fn Tangle.tie(edit self, moved: Int, kept: Int) {
+  require 0 <= kept < @joint_count
+  claim @links_brought == old @links_brought and @ribbons.size == old @ribbons.size
+  claim every i, ribbon in @ribbons { ribbon.links() == old @ribbons[i].links() }
+
+  @ribbons = @ribbons.map(ribbon => ribbon.rerouted(moved, kept))
+}
+
+// Frees one ribbon from a knot, by giving it a new joint of its own there.
+pub fn Tangle.untie(edit self, spot: Spot) {
+  require @has(spot)
+  claim @links_brought == old @links_brought and @ribbons.size == old @ribbons.size
+  claim every i, ribbon in @ribbons { ribbon.links() == old @ribbons[i].links() }
+  claim every i, ribbon in @ribbons { i == spot.ribbon or not ribbon.joints.has(@joint_at(spot)) }
+
+  @ribbons[spot.ribbon] = @ribbons[spot.ribbon].rerouted(@joint_at(spot), @joint_count)
+  @joint_count += 1
+}
+
+fn Ribbon.rerouted(self, from: Int, to: Int) -> Ribbon {
+  Ribbon { joints: @joints.map(joint => if joint == from { to } else { joint }), origin: @origin }
+}
+
+// The ribbons that are tied to this one, directly or through others, and itself, in order.
+pub fn Tangle.bunch_of(self, first: Int) -> List<Int> {
+  var bunch: List<Int> = [first], next = 0
+  while next < bunch.size {
+    joints = Set.of(@ribbons[bunch[next]].joints)
+    for number, ribbon in @ribbons {
+      if not bunch.has(number) and ribbon.joints.any(joint => joints.has(joint)) {
+        bunch.push(number)
+      }
+    }
+
+    next += 1
+  }
+
+  bunch.sorted()
+}
