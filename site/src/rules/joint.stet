@@ -1,6 +1,41 @@
 import ./vector { Vector }
 
-// A point that moves: the end of a link, or the middle of a balloon. Lengths are in centimeters.
+// Lengths are in centimeters, and forces are given as the grams that they'd hold up.
+const gravity = 981.0
+const floor_friction = 0.5
+
+// Motion is worked out in steps of this many seconds.
+pub const step = 1.0 / 480.0
+
+// A point that moves: the end of a link, or the middle of a balloon.
 pub data Joint { position: Vector, velocity: Vector = Vector {} }
 
+// `inertia` is in grams, and counts the air that has to be moved too. `drag` is the grams of air
+// that the joint sweeps along in a second.
+pub data Bulk { inertia: F64, drag: F64 }
+pub Bulk is vector
+
 pub fn Joint.is_on_floor(self) -> Bool { @position.y <= 0.0 }
+
+// Changes the velocity by one step of a force, and of the air going by.
+pub fn Joint.push(edit self, force: Vector, wind: Vector, bulk: Bulk) {
+  @velocity += (force * gravity + (wind - @velocity) * bulk.drag) * (step / bulk.inertia)
+}
+
+// Moves on by one step, but no nearer than `margin` to the floor, the ceiling or a wall.
+pub fn Joint.move(edit self, room_size: Vector, margin: F64 = 0.0, bounce: F64 = 0.0) {
+  @position += @velocity * step
+  if not (margin <= @position.x <= room_size.x - margin) {
+    @position.x = @position.x.clamp(margin, room_size.x - margin)
+    @velocity.x *= -bounce
+  }
+
+  if not (margin <= @position.y <= room_size.y - margin) {
+    @position.y = @position.y.clamp(margin, room_size.y - margin)
+
+    // The harder it presses on the floor or the ceiling, the sooner it stops sliding.
+    rub = floor_friction * @velocity.y.abs()
+    @velocity.x -= @velocity.x.clamp(-rub, rub)
+    @velocity.y *= -bounce
+  }
+}

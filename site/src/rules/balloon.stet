@@ -1,0 +1,81 @@
+import ./joint { Bulk, Joint }
+import ./vector { Vector }
+
+pub table Party | title: Str {
+  wedding       | "the wedding"
+  birthday      | "Otto’s birthday"
+}
+
+pub table Look | label: Str  | party: Party | color: Literal {
+  pearl        | "Pearl"     | :wedding     | "#f3ecdf"
+  gold         | "Gold"      | :wedding     | "#dfb24e"
+  blush        | "Blush"     | :wedding     | "#f0b3bd"
+  sage         | "Sage"      | :wedding     | "#a9c4a4"
+  lilac        | "Lilac"     | :wedding     | "#c3aee2"
+  silver       | "Silver"    | :wedding     | "#bfc9d8"
+  cherry       | "Cherry"    | :birthday    | "#ec3b4b"
+  sky          | "Sky"       | :birthday    | "#38a5f0"
+  lemon        | "Lemon"     | :birthday    | "#f7d832"
+  lime         | "Lime"      | :birthday    | "#5cc94c"
+  tangerine    | "Tangerine" | :birthday    | "#fb8627"
+  magenta      | "Magenta"   | :birthday    | "#e14bc0"
+}
+
+// The rubber weighs 3 g. Some of that is in the neck, which is what keeps a balloon upright.
+const skin_weight = 2.5
+pub const neck_weight = 0.5
+
+pub const neck_bulk = Bulk { inertia: 1.2, drag: 5.0 }
+
+const stem_stiffness = 24.0
+const stem_damping = 0.06
+
+pub data Balloon {
+  look: Look,
+  body: Joint,
+
+  // The joint at the head of its ribbon.
+  neck: Int,
+
+  // The grams that its helium holds up, counting its own rubber.
+  helium: F64,
+
+  // The grams with which its ribbon pulls it down, averaged over the last moment.
+  carrying: F64 = 0.0,
+}
+
+pub fn helium_for(lift: F64) -> F64 { lift + skin_weight + neck_weight }
+
+// The grams that it can carry, which is below zero once it can't hold itself up.
+pub fn Balloon.lift(self) -> F64 { @helium - skin_weight - neck_weight }
+
+pub fn Balloon.radius(self) -> F64 { 24.0 * (@helium / 6.0).sqrt() }
+
+// How far the neck is from the middle.
+pub fn Balloon.stem(self) -> F64 { @radius() * 1.36 }
+
+// A balloon is a body and a neck that are held a stem apart. This is the stem's force on the neck.
+pub fn Balloon.pull_on_neck(self, neck: Joint) -> Vector {
+  span = @body.position - neck.position
+  direction = span.with_length(1.0)
+  parting_speed = (@body.velocity - neck.velocity).dot(direction)
+  direction * (stem_stiffness * (span.length() - @stem()) + stem_damping * parting_speed)
+}
+
+// Moves the body on by a step. Its drag grows with its speed, so a hard bat is soon spent.
+pub fn Balloon.float(edit self, force: Vector, wind: Vector, room_size: Vector) {
+  drag = 2.0 + 0.025 * @body.velocity.distance_to(wind)
+  @body.push(force + Vector { y: @helium - skin_weight }, wind, Bulk { inertia: 7.0, drag })
+  @body.move(room_size, margin: @radius(), bounce: 0.55)
+}
+
+// The push that a balloon gets from another that it touches. The room has depth, so they slip past
+// each other sideways, and neither can ever hold the other up.
+pub fn Balloon.jostled_by(self, other: Balloon) -> Vector {
+  claim result.y == 0.0
+
+  apart = @body.position - other.body.position
+  overlap = @radius() + other.radius() - apart.length()
+  if overlap <= 0.0 { return Vector {} }
+  Vector { x: 0.12 * overlap * (apart.x / 6.0).clamp(-1.0, 1.0) }
+}

@@ -1,0 +1,22 @@
+// What the tests of the rules have in common.
+import ./balloon { Look }
+import ./motion
+import ./room { Room }
+
+// A room with a balloon of each lift and number of links, a meter apart.
+pub fn room_with(balloons: [(F64, Int)]) -> Room {
+  var room = Room { width: 800.0 }
+  for i, (lift, links) in balloons {
+    room.add_balloon(Look.all[i], 300.0 + F64(i) * 100.0, lift, links)
+  }
+
+  room
+}
+
+pub fn let_pass(edit room: Room, seconds: Int) {
+  for _ in 0..seconds * 30 { motion.advance(edit room, 1.0 / 30.0) }
+}
+
+pub fn neck_height(room: Room, balloon: Int) -> F64 {
+  room.joints[room.balloons[balloon].neck].position.y
+}

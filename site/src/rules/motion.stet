@@ -1,0 +1,81 @@
+// How the room moves on by itself. Nothing here decides how high a balloon hovers, or what share of
+// a load it takes. Those come out of the forces in loads.stet.
+import ./balloon { neck_bulk, neck_weight }
+import ./joint { Bulk, step }
+import ./loads
+import ./room { Room }
+import ./vector { Vector }
+
+// Each link adds this to the joint at either end of it.
+const half_link = Bulk { inertia: 0.13, drag: 0.26 }
+
+// The floor clings a little even to ribbon that lies limp on it.
+const floor_drag = 0.5
+
+// What a joint has to move, and the weight that's on it apart from ribbon.
+data Burden { bulk: Bulk, grams: F64 = 0.0 }
+
+pub fn advance(edit room: Room, seconds: F64) {
+  burdens = burdens_in(room)
+  room.spare_seconds += seconds
+  while room.spare_seconds >= step {
+    room.spare_seconds -= step
+    take_step(edit room, burdens)
+  }
+}
+
+fn burdens_in(room: Room) -> List<Burden> {
+  var link_counts = List.filled(room.joints.size, 0.0)
+  for ribbon in room.tangle.ribbons {
+    for along in 0..ribbon.links() {
+      link_counts[ribbon.joints[along]] += 1.0
+      link_counts[ribbon.joints[along + 1]] += 1.0
+    }
+  }
+
+  // A loose end counts as two links, since a lighter joint would shake.
+  var burdens = link_counts.map(count => Burden { bulk: half_link * max(2.0, count) })
+  for i, joint in room.joints {
+    if joint.is_on_floor() { burdens[i].bulk.drag += floor_drag }
+  }
+
+  for balloon in room.balloons {
+    burdens[balloon.neck].bulk += neck_bulk
+    burdens[balloon.neck].grams += neck_weight
+  }
+
+  burdens
+}
+
+fn take_step(edit room: Room, burdens: [Burden]) {
+  weights = loads.weights(room.joints, room.tangle.ribbons)
+  var forces = loads.pulls(room.joints, room.tangle.ribbons)
+  for i, edit force in forces { force.y -= weights[i] }
+
+  jostles = jostles_in(room)
+  size = room.size()
+  for i, edit balloon in room.balloons {
+    balloon.carrying += (-forces[balloon.neck].y - balloon.carrying) * step * 5.0
+    pull = balloon.pull_on_neck(room.joints[balloon.neck])
+    forces[balloon.neck] += pull
+    balloon.float(jostles[i] - pull, Vector {}, size)
+  }
+
+  for i, edit joint in room.joints {
+    joint.push(forces[i] - Vector { y: burdens[i].grams }, Vector {}, burdens[i].bulk)
+    joint.move(size)
+  }
+}
+
+fn jostles_in(room: Room) -> List<Vector> {
+  var pushes = List.filled(room.balloons.size, Vector {})
+  for i, balloon in room.balloons {
+    for j in 0..i {
+      push = balloon.jostled_by(room.balloons[j])
+      pushes[i] += push
+      pushes[j] -= push
+    }
+  }
+
+  pushes
+}

@@ -1,0 +1,54 @@
+// Everything in the ballroom.
+import ./balloon { Balloon, Look, helium_for }
+import ./joint { Joint }
+import ./loads { link_length, link_weight }
+import ./tangle { Tangle }
+import ./vector { Vector }
+
+pub const ceiling = 400.0
+
+// Balloon n is on ribbon n, and the ribbons after the last balloon's are offcuts.
+pub data Room {
+  width: F64,
+  tangle: Tangle = Tangle(),
+  joints: List<Joint> = [],
+  balloons: List<Balloon> = [],
+
+  // Time that has passed, but was too short for a step of motion.
+  spare_seconds: F64 = 0.0,
+}
+
+pub fn Room.size(self) -> Vector { Vector { x: @width, y: ceiling } }
+
+// Puts a balloon in the room at about the height where it would settle, with the rest of its ribbon
+// trailing toward the middle of the floor.
+pub fn Room.add_balloon(edit self, look: Look, x: F64, lift: F64, links: Int) {
+  require @tangle.ribbons.size == @balloons.size
+
+  // It leans a little, since one that was exactly upright could never topple.
+  var balloon = Balloon {
+    look,
+    body: Joint { position: Vector { x: x + 1.0 } },
+    neck: @joints.size,
+    helium: helium_for(lift),
+  }
+
+  highest = ceiling - balloon.radius() - balloon.stem()
+  is_too_light = lift > F64(links) * link_weight
+  height = if is_too_light {
+    highest
+  } else {
+    (lift / link_weight * link_length).clamp(0.0, highest)
+  }
+
+  balloon.body.position.y = height + balloon.stem()
+  @balloons.push(balloon)
+
+  @tangle.add(links)
+  trail = if x < @width / 2.0 { 0.55 } else { -0.55 }
+  for along in 0..=links {
+    left_over = F64(along) * link_length - height
+    position = Vector { x: x + max(0.0, left_over) * trail, y: max(0.0, -left_over) }
+    @joints.push(Joint { position })
+  }
+}
