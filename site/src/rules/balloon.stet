@@ -49,7 +49,7 @@ pub fn helium_for(lift: F64) -> F64 { lift + skin_weight + neck_weight }
 // The grams that it can carry, which is below zero once it can't hold itself up.
 pub fn Balloon.lift(self) -> F64 { @helium - skin_weight - neck_weight }
 
-pub fn Balloon.radius(self) -> F64 { 24.0 * (@helium / 6.0).sqrt() }
+pub fn Balloon.radius(self) -> F64 { 27.0 * (@helium / 6.0).sqrt() }
 
 // How far the neck is from the middle.
 pub fn Balloon.stem(self) -> F64 { @radius() * 1.36 }

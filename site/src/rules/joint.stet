@@ -7,8 +7,9 @@ const floor_friction = 0.5
 // Motion is worked out in steps of this many seconds.
 pub const step = 1.0 / 480.0
 
-// A point that moves: the end of a link, or the middle of a balloon.
-pub data Joint { position: Vector, velocity: Vector = Vector {} }
+// A point that moves: the end of a link, or the middle of a balloon. `depth` is how far toward the
+// viewer it's drawn when it's on the floor, so that fallen ribbons don't hide each other.
+pub data Joint { position: Vector, velocity: Vector = Vector {}, depth: F64 = 0.0 }
 
 // `inertia` is in grams, and counts the air that has to be moved too. `drag` is the grams of air
 // that the joint sweeps along in a second.

@@ -49,6 +49,21 @@ pub fn Room.add_balloon(edit self, look: Look, x: F64, lift: F64, links: Int) {
   for along in 0..=links {
     left_over = F64(along) * link_length - height
     position = Vector { x: x + max(0.0, left_over) * trail, y: max(0.0, -left_over) }
-    @joints.push(Joint { position })
+    @joints.push(Joint { position, depth: meander(F64(@joints.size)) })
   }
+}
+
+fn meander(count: F64) -> F64 { 5.0 * (count * 0.9).sin() + 9.0 * (count * 0.17).sin() }
+
+// Moves the walls. A wider room gains floor at both sides, and a narrower one squeezes everything
+// together, so neither stretches a ribbon.
+pub fn Room.resize(edit self, width: F64) {
+  scale = min(1.0, width / @width)
+  shift = max(0.0, width - @width) / 2.0
+  for edit joint in @joints { joint.position.x = joint.position.x * scale + shift }
+  for edit balloon in @balloons {
+    balloon.body.position.x = balloon.body.position.x * scale + shift
+  }
+
+  @width = width
 }

@@ -1,0 +1,49 @@
+// Where things are drawn. The picture is in the room's centimeters, but its y points down.
+import ./rules/joint { Joint }
+import ./rules/loads { link_length }
+import ./rules/room { Room, ceiling }
+import ./rules/tangle { Ribbon }
+import ./rules/vector { Vector }
+
+const ceiling_line = 10.0
+pub const floor_line: F64 = ceiling_line + ceiling
+pub const height = 450.0
+
+// Turns a place in the room into one in the picture, or back again.
+pub fn flipped(place: Vector) -> Vector { Vector { x: place.x, y: floor_line - place.y } }
+
+// From 1 for a joint on the floor to 0 for one that's well above it.
+pub fn groundedness(joint: Joint) -> F64 { max(0.0, 1.0 - joint.position.y / 30.0) }
+
+pub fn place_of(joint: Joint) -> Vector {
+  flipped(joint.position) + Vector { y: joint.depth * groundedness(joint) }
+}
+
+pub fn coordinates(place: Vector) -> Text { "{place.x.round_to(1)} {place.y.round_to(1)}" }
+
+// The outline of a ribbon. Its two edges cross at each link, which makes it look twisted.
+pub fn ribbon_outline(room: Room, ribbon: Ribbon) -> Text {
+  joints = ribbon.joints.map(number => room.joints[number])
+  var places = edge_of(joints, -2.2)
+  places.extend(edge_of(joints, 2.2).reversed())
+
+  var path = "M{coordinates(places[0])}"
+  for i in 1..places.size - 1 {
+    path.add("Q{coordinates(places[i])} {coordinates((places[i] + places[i + 1]) / 2.0)}")
+  }
+
+  path + "L{coordinates(places[0])}"
+}
+
+// An edge swings from side to side, and less so where the ribbon is pulled harder.
+fn edge_of(joints: [Joint], offset: F64) -> List<Vector> {
+  List.filled_by(joints.size, along => {
+    joint = joints[along]
+    if along == 0 or along == joints.size - 1 { return place_of(joint) }
+    stretch = max(0.0, joints[along - 1].position.distance_to(joint.position) - link_length)
+    swing = 3.2 / (1.0 + stretch * 30.0) + offset
+    heading = place_of(joints[along + 1]) - place_of(joints[along - 1])
+    sideways = Vector { x: -heading.y, y: heading.x }.with_length(swing)
+    if along % 2 == 0 { place_of(joint) + sideways } else { place_of(joint) - sideways }
+  })
+}

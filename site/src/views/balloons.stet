@@ -1,0 +1,72 @@
+// The balloons and their ribbons.
+import ../picture { coordinates, flipped, place_of }
+import ../rules/balloon { Balloon, Look }
+import ../rules/joint { Joint }
+import ../rules/room { Room }
+
+// A balloon is drawn with a radius of 100, and its neck at 136.
+const outline =
+  "M0 124C-30 118-96 66-96-6C-96-66-54-104 0-104C54-104 96-66 96-6C96 66 30 118 0 124Z"
+
+pub view Shading() {
+  <radialGradient id="sheen" cx="0.36" cy="0.28" r="0.8">
+    <stop offset="0" stop-color="#fff" stop-opacity="0.5"/>
+    <stop offset="0.42" stop-color="#fff" stop-opacity="0"/>
+    <stop offset="0.62" stop-color="#241238" stop-opacity="0.08"/>
+    <stop offset="1" stop-color="#241238" stop-opacity="0.55"/>
+  </radialGradient>
+}
+
+pub view Ribbons(room: Room) {
+  for number, ribbon in room.tangle.ribbons key number {
+    color = room.balloons[ribbon.origin].look.color
+    <path class="ribbon" fill={color} stroke={color} d={picture.ribbon_outline(room, ribbon)}/>
+  }
+}
+
+pub view Balloons(room: Room) {
+  for number, balloon in room.balloons key number {
+    <g
+      class="balloon"
+      data-name={balloon.look.label}
+      transform={placement(balloon, room.joints[balloon.neck])}
+    >
+      <Skin look={balloon.look}/>
+    </g>
+  }
+}
+
+fn placement(balloon: Balloon, neck: Joint) -> Text {
+  // The balloon comes forward or back with its neck, so that it stays on its ribbon.
+  middle = flipped(balloon.body.position) + place_of(neck) - flipped(neck.position)
+  stem = balloon.body.position - neck.position
+  tilt = stem.x.atan2(stem.y).to_degrees()
+  "translate({coordinates(middle)}) rotate({tilt.round_to(1)}) scale({(balloon.radius() / 100.0).round_to(3)})"
+}
+
+// Each party printed its own design.
+pub view Skin(look: Look) {
+  <path fill={look.color} d="M-5 120L-13 139Q0 145 13 139L5 120Z"/>
+  <path fill={look.color} d={outline}/>
+  match look.party {
+    :wedding => <path class="print rings" d="M-16-20a26 26 0 1 0 .1 0ZM16-20a26 26 0 1 0 .1 0Z"/>
+    :birthday => <path class="print seven" d="M-24-30H26Q2 2-4 46"/>
+  }
+  <path fill="url(#sheen)" d={outline}/>
+  <path class="glint" d="M-66-34Q-58-66-28-78"/>
+}
+
+// A balloon's color shows in the polished floor, more strongly as it comes down.
+pub view Reflections(room: Room) {
+  for number, balloon in room.balloons key number {
+    position = balloon.body.position
+    <ellipse
+      cx={position.x.round_to(1)}
+      cy={(picture.floor_line + 4.0 + position.y * 0.05).round_to(1)}
+      rx={balloon.radius().round()}
+      ry="4"
+      fill={balloon.look.color}
+      opacity={(0.3 - position.y / 1500.0).round_to(2)}
+    />
+  }
+}
