@@ -2,15 +2,15 @@
 import ../night
 import ../picture
 import ./balloons
+import ./ballroom { Ballroom }
 
 pub view Stage() {
+  live width = night.room.width
+  live view_box = "0 0 {@width} {picture.height}"
+
   <div class="stage">
-    <svg
-      id="room"
-      viewBox="0 0 {night.room.width} {picture.height}"
-      role="img"
-      aria-label="The ballroom"
-    >
+    <svg viewBox={@view_box} aria-hidden="true"><Ballroom width={@width}/></svg>
+    <svg id="room" viewBox={@view_box} role="img" aria-label="The ballroom">
       <defs><balloons.Shading/></defs>
       <balloons.Reflections room={night.room}/>
       <balloons.Ribbons room={night.room}/>
