@@ -25,6 +25,9 @@ pub table Look | label: Str  | party: Party | color: Literal {
 const skin_weight = 2.5
 pub const neck_weight = 0.5
 
+// A balloon goes limp before it empties, and then leaks no more.
+const limp_helium = 1.7
+
 pub const neck_bulk = Bulk { inertia: 1.2, drag: 5.0 }
 
 const stem_stiffness = 24.0
@@ -40,6 +43,9 @@ pub data Balloon {
   // The grams that its helium holds up, counting its own rubber.
   helium: F64,
 
+  // The grams of lift that it loses in an hour.
+  leak: F64,
+
   // The grams with which its ribbon pulls it down, averaged over the last moment.
   carrying: F64 = 0.0,
 }
@@ -48,6 +54,8 @@ pub fn helium_for(lift: F64) -> F64 { lift + skin_weight + neck_weight }
 
 // The grams that it can carry, which is below zero once it can't hold itself up.
 pub fn Balloon.lift(self) -> F64 { @helium - skin_weight - neck_weight }
+
+pub fn Balloon.age(edit self, hours: F64) { @helium = max(limp_helium, @helium - @leak * hours) }
 
 pub fn Balloon.radius(self) -> F64 { 27.0 * (@helium / 6.0).sqrt() }
 

@@ -1,11 +1,12 @@
 // What the tests of the rules have in common.
+import ./air { Air }
 import ./balloon { Look }
 import ./motion
 import ./room { Room }
 
-// A room with a balloon of each lift and number of links, a meter apart.
+// A room of still air, with a balloon of each lift and number of links, a meter apart.
 pub fn room_with(balloons: [(F64, Int)]) -> Room {
-  var room = Room { width: 800.0 }
+  var room = Room { width: 800.0, air: Air { is_moving: false } }
   for i, (lift, links) in balloons {
     room.add_balloon(Look.all[i], 300.0 + F64(i) * 100.0, lift, links)
   }

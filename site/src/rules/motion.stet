@@ -12,10 +12,15 @@ const half_link = Bulk { inertia: 0.13, drag: 0.26 }
 // The floor clings a little even to ribbon that lies limp on it.
 const floor_drag = 0.5
 
-// What a joint has to move, and the weight that's on it apart from ribbon.
-data Burden { bulk: Bulk, grams: F64 = 0.0 }
+// What a joint has to move, the wind that it's in, and the weight that's on it apart from ribbon.
+// These change slowly, so they're worked out once for all the steps of a frame.
+data Burden { bulk: Bulk, wind: Vector, grams: F64 = 0.0 }
 
 pub fn advance(edit room: Room, seconds: F64) {
+  hours = room.clock.tick(seconds)
+  for edit balloon in room.balloons { balloon.age(hours) }
+  room.air.seconds += seconds
+
   burdens = burdens_in(room)
   room.spare_seconds += seconds
   while room.spare_seconds >= step {
@@ -33,10 +38,12 @@ fn burdens_in(room: Room) -> List<Burden> {
     }
   }
 
-  // A loose end counts as two links, since a lighter joint would shake.
-  var burdens = link_counts.map(count => Burden { bulk: half_link * max(2.0, count) })
+  var burdens = List<Burden>()
   for i, joint in room.joints {
-    if joint.is_on_floor() { burdens[i].bulk.drag += floor_drag }
+    // A loose end counts as two links, since a lighter joint would shake.
+    var bulk = half_link * max(2.0, link_counts[i])
+    if joint.is_on_floor() { bulk.drag += floor_drag }
+    burdens.push(Burden { bulk, wind: room.air.wind_at(joint.position, room.width) })
   }
 
   for balloon in room.balloons {
@@ -58,11 +65,11 @@ fn take_step(edit room: Room, burdens: [Burden]) {
     balloon.carrying += (-forces[balloon.neck].y - balloon.carrying) * step * 5.0
     pull = balloon.pull_on_neck(room.joints[balloon.neck])
     forces[balloon.neck] += pull
-    balloon.float(jostles[i] - pull, Vector {}, size)
+    balloon.float(jostles[i] - pull, burdens[balloon.neck].wind, size)
   }
 
   for i, edit joint in room.joints {
-    joint.push(forces[i] - Vector { y: burdens[i].grams }, Vector {}, burdens[i].bulk)
+    joint.push(forces[i] - Vector { y: burdens[i].grams }, burdens[i].wind, burdens[i].bulk)
     joint.move(size)
   }
 }

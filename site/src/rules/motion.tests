@@ -32,7 +32,7 @@ test "a balloon that can't hold itself up ends on the floor" {
 }
 
 test "balloons in the same place jostle apart, and neither holds the other up" {
-  var room = Room { width: 800.0 }
+  var room = room_with([])
   room.add_balloon(:pearl, 300.0, 1.5, 20)
   room.add_balloon(:gold, 302.0, 1.7, 20)
   let_pass(edit room, 30)
@@ -48,4 +48,28 @@ test "the room moves the same way at any frame rate" {
   let_pass(edit slow, 1)
   for _ in 0..144 { advance(edit fast, 1.0 / 144.0) }
   expect neck_height(slow, 0) > 180.0 and neck_height(fast, 0).is_near(neck_height(slow, 0), 1.0)
+}
+
+test "a leaking balloon kneels, by a meter for each gram that it loses" {
+  var room = room_with([])
+  room.add_balloon(:pearl, 300.0, 2.0, 30, leak: 0.6)
+  room.clock.doze()
+  let_pass(edit room, 45)
+
+  // That was five seconds for the hour's doze, and forty for ten minutes more.
+  expect room.balloons[0].lift().is_near(1.3, 0.001)
+  expect neck_height(room, 0).is_near(130.0, 3.0)
+}
+
+test "a balloon wanders with the vents, and stays in midair" {
+  var room = room_with([(1.5, 25)])
+  room.air.is_moving = true
+  var places = List<F64>()
+  for _ in 0..60 {
+    let_pass(edit room, 1)
+    places.push(room.balloons[0].body.position.x)
+    expect 120.0 < neck_height(room, 0) < 190.0
+  }
+
+  expect places.any(x => (x - 300.0).abs() > 50.0)
 }

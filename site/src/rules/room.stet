@@ -1,4 +1,6 @@
 // Everything in the ballroom.
+import ./air { Air }
+import ./clock { NightClock }
 import ./balloon { Balloon, Look, helium_for }
 import ./joint { Joint }
 import ./loads { link_length, link_weight }
@@ -13,6 +15,8 @@ pub data Room {
   tangle: Tangle = Tangle(),
   joints: List<Joint> = [],
   balloons: List<Balloon> = [],
+  air: Air = Air {},
+  clock: NightClock = NightClock(),
 
   // Time that has passed, but was too short for a step of motion.
   spare_seconds: F64 = 0.0,
@@ -22,7 +26,7 @@ pub fn Room.size(self) -> Vector { Vector { x: @width, y: ceiling } }
 
 // Puts a balloon in the room at about the height where it would settle, with the rest of its ribbon
 // trailing toward the middle of the floor.
-pub fn Room.add_balloon(edit self, look: Look, x: F64, lift: F64, links: Int) {
+pub fn Room.add_balloon(edit self, look: Look, x: F64, lift: F64, links: Int, leak: F64 = 0.0) {
   require @tangle.ribbons.size == @balloons.size
 
   // It leans a little, since one that was exactly upright could never topple.
@@ -31,6 +35,7 @@ pub fn Room.add_balloon(edit self, look: Look, x: F64, lift: F64, links: Int) {
     body: Joint { position: Vector { x: x + 1.0 } },
     neck: @joints.size,
     helium: helium_for(lift),
+    leak,
   }
 
   highest = ceiling - balloon.radius() - balloon.stem()

@@ -1,0 +1,42 @@
+// The night runs from midnight to six in the morning, and then the clock stops.
+
+const minutes_to_morning = 360.0
+const first_light = 240.0
+
+// Minutes of the night for each real second.
+const waking_pace = 0.25
+const dozing_pace = 12.0
+
+pub type NightClock { minutes: F64 = 0.0, wakes_at: F64 = 0.0 }
+
+pub fn NightClock.new() -> NightClock { NightClock {} }
+
+pub fn NightClock.is_dozing(self) -> Bool { @minutes < @wakes_at }
+
+pub fn NightClock.is_morning(self) -> Bool { @minutes >= minutes_to_morning }
+
+// Lets the next hour go by quickly.
+pub fn NightClock.doze(edit self) { @wakes_at = min(@minutes + 60.0, minutes_to_morning) }
+
+// Moves on by some real seconds, and returns how many hours of the night that took.
+pub fn NightClock.tick(edit self, seconds: F64) -> F64 {
+  before = @minutes
+  @minutes = if @is_dozing() {
+    min(before + seconds * dozing_pace, @wakes_at)
+  } else {
+    min(before + seconds * waking_pace, minutes_to_morning)
+  }
+
+  (@minutes - before) / 60.0
+}
+
+// From 0 in the dark to 1 at sunrise.
+pub fn NightClock.daylight(self) -> F64 {
+  max(0.0, @minutes - first_light) / (minutes_to_morning - first_light)
+}
+
+pub fn NightClock.reading(self) -> Text {
+  whole = @minutes.floor().to_int_clamped(0, 360)
+  hour = if whole < 60 { 12 } else { whole / 60 }
+  "{hour}:{(whole % 60).zero_pad(2)} a.m."
+}
