@@ -1,9 +1,12 @@
 // Balloons After the Party: tired helium balloons to play with in an empty ballroom.
+import widgets/tooltips
 import ./views/stage { Stage }
+import ./views/top_bar { TopBar }
 
 view Page() {
   <main class="dark">
-    <header><h1>"Balloons After the Party"</h1></header>
+    <TopBar/>
     <Stage/>
+    <tooltips.Tooltips/>
   </main>
 }

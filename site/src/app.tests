@@ -1,4 +1,5 @@
-import test_tabs { css, open_tab, wait }
+import test_tabs { css, open_blank_tab, open_tab, wait }
+import ./helpers { doze, middle_of, open_still_room }
 
 with test_tabs
 
@@ -7,4 +8,47 @@ test "both parties' balloons are there, each on a ribbon" {
   wait(1s)
   expect tab.count(css(".balloon")) == 12 and tab.count(css(".ribbon")) == 12
   expect tab.count(css(".rings")) == 6 and tab.count(css(".seven")) == 6
+}
+
+// Magenta has 1.3 g of lift, so its neck is 130 cm up, and its middle is 31 cm above that. An hour
+// later it has 0.94 g, and is a little smaller.
+test "a balloon is drawn at the height that its lift allows, and is lower after a doze" {
+  tab = open_still_room()
+  expect middle_of(tab, "Magenta").y.is_near(161.0, 3.0)
+  doze(tab, 1)
+  expect tab.texts(css("time")) == ["1:00 a.m."]
+  wait(8s)
+  expect middle_of(tab, "Magenta").y.is_near(123.0, 3.0)
+}
+
+test "a balloon keeps still without the vents, and wanders with them" {
+  tab = open_still_room()
+  start = middle_of(tab, "Magenta").x
+  wait(5s)
+  expect middle_of(tab, "Magenta").x.is_near(start, 2.0)
+  tab.click("Vents")
+  wait(5s)
+  expect not middle_of(tab, "Magenta").x.is_near(start, 10.0)
+}
+
+test "the vents start off for someone who asks for less motion" {
+  tab = open_blank_tab()
+  tab.set_reduced_motion(true)
+  tab.visit("/")
+  expect tab.attribute("Vents", "aria-pressed") == "false"
+}
+
+test "the night ends at six, and can be started again" {
+  set_time_limit(120s)
+  tab = open_still_room()
+  doze(tab, 5)
+  expect not tab.is_visible("Six o’clock")
+  doze(tab, 1)
+  expect tab.is_visible("Six o’clock") and tab.is_disabled("Doze an hour")
+  expect tab.attribute(css(".sunlight"), "opacity") == "0.55"
+  expect middle_of(tab, "Magenta").y < 40.0
+  tab.click("Go back to midnight")
+  expect tab.texts(css("time")) == ["12:00 a.m."] and not tab.is_visible("Six o’clock")
+  expect middle_of(tab, "Magenta").y > 150.0
+  expect tab.attribute("Vents", "aria-pressed") == "false"
 }

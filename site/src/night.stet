@@ -13,9 +13,20 @@ fn fitting_width() -> F64 {
   (picture.height * stage.width / stage.height).round().clamp(300.0, 1600.0)
 }
 
+pub fn start_over() {
+  are_vents_on = @room.air.is_moving
+  @room = aftermath.room_of_width(fitting_width())
+  @room.air.is_moving = are_vents_on
+}
+
+pub fn doze() { @room.clock.doze() }
+
+pub fn switch_vents() { @room.air.is_moving = not @room.air.is_moving }
+
 task fit_the_window {
   await next_draw()
-  @room = aftermath.room_of_width(fitting_width())
+  if Window.matches_media("(prefers-reduced-motion: reduce)") { switch_vents() }
+  start_over()
   loop {
     await Window.wait_for(["resize"])
     @room.resize(fitting_width())

@@ -12,3 +12,4 @@
 .brass { fill: none; stroke: #8d6c3e; stroke-width: 2; stroke-linecap: round }
 .shade { fill: #ffdc9f }
 .confetti { stroke-width: 1.5; opacity: 0.4 }
+.sunlight { fill: #ffc9a0; mix-blend-mode: overlay }

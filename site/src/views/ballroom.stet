@@ -1,4 +1,4 @@
-// The room itself, which is drawn once behind everything that moves.
+// The room itself, behind everything that moves. `daylight` runs from 0 to 1 as the sun comes up.
 import random
 import ../picture { floor_line }
 import ../rules/balloon { Look }
@@ -12,7 +12,7 @@ const overscan = 2000.0
 
 const arch = "M-44 292V128A44 44 0 0 1 44 128V292Z"
 
-pub view Ballroom(width: F64) {
+pub view Ballroom(width: F64, daylight: F64) {
   live bays = max(2.0, (width / 190.0).round())
   live windows = List.filled_by(@bays.to_int_clamped(2, 20), i => (F64(i) + 0.5) * width / @bays)
 
@@ -28,7 +28,7 @@ pub view Ballroom(width: F64) {
   <Floor width={width}/>
   for i, x in @windows key i {
     <g transform="translate({x} 0)">
-      <TallWindow number={i}/>
+      <TallWindow number={i} daylight={daylight}/>
       <path
         fill="url(#moonlight)"
         d="M-44 {skirting + 3.0}h88l{(x - width / 2.0) * 0.14 + 20.0} 76h-128Z"
@@ -38,6 +38,14 @@ pub view Ballroom(width: F64) {
   }
   <leftovers.Leftovers width={width}/>
   <Confetti width={width}/>
+  <rect
+    class="sunlight"
+    opacity={daylight * 0.55}
+    x={-overscan}
+    y={-overscan}
+    width={width + 2.0 * overscan}
+    height={3.0 * overscan}
+  />
 }
 
 view Gradients() {
@@ -59,6 +67,11 @@ view Gradients() {
     <linearGradient id="sky" x2="0" y2="1">
       <stop offset="0" stop-color="#0b1436"/>
       <stop offset="1" stop-color="#2b4580"/>
+    </linearGradient>
+    <linearGradient id="dawn" x2="0" y2="1">
+      <stop offset="0" stop-color="#6f9bd8"/>
+      <stop offset="0.55" stop-color="#f0a9a6"/>
+      <stop offset="0.9" stop-color="#ffd98f"/>
     </linearGradient>
     <linearGradient id="moonlight" x2="0" y2="1">
       <stop offset="0" stop-color="#a9c2ff" stop-opacity="0.17"/>
@@ -108,12 +121,13 @@ view Floor(width: F64) {
   <path class="seams" d={@seams}/>
 }
 
-view TallWindow(number: Int) {
+view TallWindow(number: Int, daylight: F64) {
   <path fill="url(#sky)" d={arch}/>
   <path class="stars" d={stars(number)}/>
   if number == 1 {
     <path class="moon" d="M22 132a13 13 0 1 0 12 20a15 15 0 0 1-12-20Z"/>
   }
+  <path class="dawn" fill="url(#dawn)" opacity={daylight} d={arch}/>
   <path
     class="trees"
     d="M-44 292V268q9-14 20-4q8-18 22-6q12-6 17 6q16-16 29-2V292Z"

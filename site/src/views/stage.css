@@ -3,3 +3,17 @@ svg { position: absolute; inset: 0; width: 100%; height: 100% }
 
 /* What moves gets a layer of its own, so that the room behind it needn't be painted again. */
 #room { will-change: transform }
+
+.morning {
+  position: absolute;
+  inset: 24% 1rem auto;
+  width: fit-content;
+  margin: auto;
+  padding: 1.25rem 1.75rem;
+  border-radius: 1rem;
+  background: #120e22e0;
+  text-align: center;
+}
+
+.morning h2 { margin: 0; color: var(--candle); font-size: 1.7rem; font-style: italic; font-weight: 500 }
+.morning p { margin: 0.25rem 0 0.9rem }

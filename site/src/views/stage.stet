@@ -3,18 +3,32 @@ import ../night
 import ../picture
 import ./balloons
 import ./ballroom { Ballroom }
+import ./vents { Vents }
 
 pub view Stage() {
   live width = night.room.width
+  live daylight = night.room.clock.daylight().round_to(2)
   live view_box = "0 0 {@width} {picture.height}"
 
   <div class="stage">
-    <svg viewBox={@view_box} aria-hidden="true"><Ballroom width={@width}/></svg>
+    <svg viewBox={@view_box} aria-hidden="true">
+      <Ballroom width={@width} daylight={@daylight}/>
+    </svg>
     <svg id="room" viewBox={@view_box} role="img" aria-label="The ballroom">
       <defs><balloons.Shading/></defs>
+      <Vents room={night.room}/>
       <balloons.Reflections room={night.room}/>
       <balloons.Ribbons room={night.room}/>
       <balloons.Balloons room={night.room}/>
     </svg>
+    if night.room.clock.is_morning() { <Morning/> }
   </div>
+}
+
+view Morning() {
+  <section class="morning" aria-label="Morning">
+    <h2>"Six o’clock"</h2>
+    <p>"The sun is up, and the cleaners are at the door."</p>
+    <button class="primary" on.click={night.start_over()}>"Go back to midnight"</button>
+  </section>
 }
