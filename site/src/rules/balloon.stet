@@ -48,6 +48,7 @@ pub data Balloon {
 
   // The grams with which its ribbon pulls it down, averaged over the last moment.
   carrying: F64 = 0.0,
+  seconds_since_bat: F64 = F64.infinity(),
 }
 
 pub fn helium_for(lift: F64) -> F64 { lift + skin_weight + neck_weight }

@@ -2,7 +2,9 @@
 import ./air { Air }
 import ./balloon { Look }
 import ./motion
+import ./play
 import ./room { Room }
+import ./tangle { Spot }
 
 // A room of still air, with a balloon of each lift and number of links, a meter apart.
 pub fn room_with(balloons: [(F64, Int)]) -> Room {
@@ -20,4 +22,15 @@ pub fn let_pass(edit room: Room, seconds: Int) {
 
 pub fn neck_height(room: Room, balloon: Int) -> F64 {
   room.joints[room.balloons[balloon].neck].position.y
+}
+
+pub fn tie(edit room: Room, from: Spot, to: Spot) {
+  expect play.take_hold(edit room, from) and play.tie_to(edit room, to)
+  let_pass(edit room, 2)
+  expect room.hand == :empty
+}
+
+pub fn tie_tails(edit room: Room, first: Int, second: Int) {
+  (from, to) = (room.tail_of(first), room.tail_of(second))
+  tie(edit room, from, to)
 }

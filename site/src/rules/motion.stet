@@ -12,13 +12,20 @@ const half_link = Bulk { inertia: 0.13, drag: 0.26 }
 // The floor clings a little even to ribbon that lies limp on it.
 const floor_drag = 0.5
 
+const hand_speed = 650.0
+const knotting_reach = 4.0
+
 // What a joint has to move, the wind that it's in, and the weight that's on it apart from ribbon.
 // These change slowly, so they're worked out once for all the steps of a frame.
 data Burden { bulk: Bulk, wind: Vector, grams: F64 = 0.0 }
 
 pub fn advance(edit room: Room, seconds: F64) {
   hours = room.clock.tick(seconds)
-  for edit balloon in room.balloons { balloon.age(hours) }
+  for edit balloon in room.balloons {
+    balloon.age(hours)
+    balloon.seconds_since_bat += seconds
+  }
+
   room.air.seconds += seconds
 
   burdens = burdens_in(room)
@@ -26,6 +33,13 @@ pub fn advance(edit room: Room, seconds: F64) {
   while room.spare_seconds >= step {
     room.spare_seconds -= step
     take_step(edit room, burdens)
+  }
+
+  if room.hand is :tying(joint, target) {
+    if room.joints[joint].position.distance_to(room.joints[target].position) < knotting_reach {
+      room.knot(joint, target)
+      room.hand = :empty
+    }
   }
 }
 
@@ -70,8 +84,22 @@ fn take_step(edit room: Room, burdens: [Burden]) {
 
   for i, edit joint in room.joints {
     joint.push(forces[i] - Vector { y: burdens[i].grams }, burdens[i].wind, burdens[i].bulk)
-    joint.move(size)
   }
+
+  move_hand(edit room)
+  for edit joint in room.joints { joint.move(size) }
+}
+
+// The hand is far stronger than anything that it holds, so it simply sets the joint's velocity.
+fn move_hand(edit room: Room) {
+  (held, goal) = match room.hand {
+    :empty => return
+    :holding(joint, place) => (joint, place)
+    :tying(joint, target) => (joint, room.joints[target].position)
+  }
+
+  edit joint = room.joints[held]
+  joint.velocity = ((goal - joint.position) * 30.0).limited_to(hand_speed)
 }
 
 fn jostles_in(room: Room) -> List<Vector> {

@@ -4,10 +4,13 @@ import ./clock { NightClock }
 import ./balloon { Balloon, Look, helium_for }
 import ./joint { Joint }
 import ./loads { link_length, link_weight }
-import ./tangle { Tangle }
+import ./tangle { Spot, Tangle }
 import ./vector { Vector }
 
 pub const ceiling = 400.0
+
+// The guest's hand has a joint, which it takes to a place, or to another joint to make a knot.
+pub type Hand = empty | holding(joint: Int, goal: Vector) | tying(joint: Int, target: Int)
 
 // Balloon n is on ribbon n, and the ribbons after the last balloon's are offcuts.
 pub data Room {
@@ -15,6 +18,7 @@ pub data Room {
   tangle: Tangle = Tangle(),
   joints: List<Joint> = [],
   balloons: List<Balloon> = [],
+  hand: Hand = :empty,
   air: Air = Air {},
   clock: NightClock = NightClock(),
 
@@ -23,6 +27,18 @@ pub data Room {
 }
 
 pub fn Room.size(self) -> Vector { Vector { x: @width, y: ceiling } }
+
+pub fn Room.joint_at(self, spot: Spot) -> Joint { @joints[@tangle.joint_at(spot)] }
+
+pub fn Room.is_neck(self, spot: Spot) -> Bool { spot.along == 0 and spot.ribbon < @balloons.size }
+
+// The end of a ribbon that's farthest from its head.
+pub fn Room.tail_of(self, ribbon: Int) -> Spot {
+  Spot { ribbon, along: @tangle.ribbons[ribbon].links() }
+}
+
+// Makes a knot of two joints, at the place of the one that's kept.
+pub fn Room.knot(edit self, moved: Int, kept: Int) { @tangle.tie(moved, kept) }
 
 // Puts a balloon in the room at about the height where it would settle, with the rest of its ribbon
 // trailing toward the middle of the floor.

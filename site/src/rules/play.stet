@@ -1,0 +1,78 @@
+// What the last guest can do to the room.
+import ./room { Room }
+import ./tangle { Spot }
+import ./vector { Vector }
+
+const hardest_bat = 900.0
+
+pub fn bat(edit room: Room, number: Int, velocity: Vector) {
+  edit balloon = room.balloons[number]
+  balloon.body.velocity = velocity.limited_to(hardest_bat)
+  balloon.seconds_since_bat = 0.0
+
+  // The neck lags behind, which sets the balloon wobbling.
+  room.joints[balloon.neck].velocity = balloon.body.velocity * 0.6
+}
+
+// A tap sends a balloon away from the hand, and upward unless it's hit from above.
+pub fn tap(edit room: Room, number: Int, from: Vector) {
+  balloon = room.balloons[number]
+  away = (balloon.body.position - from) / balloon.radius()
+  bat(edit room, number, (away + Vector { y: 0.55 }).with_length(560.0))
+}
+
+pub type Snip = cut(kept: Int, offcut: Int) | untied | too_short
+
+// The scissors unpick a knot if there's one at the spot, and otherwise cut as near it as they can.
+pub fn snip(edit room: Room, spot: Spot) -> Snip {
+  require room.tangle.has(spot)
+  spec links = old room.tangle.ribbons[spot.ribbon].links()
+  claim room.tangle.links_brought == old room.tangle.links_brought
+  claim if result is :cut(kept, offcut) { kept >= 1 and offcut >= 1 and kept + offcut == links }
+  claim if result is :too_short { links == 1 }
+
+  if room.tangle.is_knot(room.tangle.joint_at(spot)) {
+    room.joints.push(room.joint_at(spot))
+    room.tangle.untie(spot)
+    return :untied
+  }
+
+  whole = room.tangle.ribbons[spot.ribbon].links()
+  if whole == 1 { return :too_short }
+  cut = Spot { ..spot, along: spot.along.clamp(1, whole - 1) }
+  room.joints.push(room.joint_at(cut))
+  _ = room.tangle.cut(cut)
+  ribbons = room.tangle.ribbons
+  :cut(ribbons[spot.ribbon].links(), ribbons[ribbons.size - 1].links())
+}
+
+// Picks up a ribbon. Returns false if the hand is still busy with a knot.
+pub fn take_hold(edit room: Room, spot: Spot) -> Bool {
+  require not room.is_neck(spot)
+
+  if room.hand is :tying(_, _) { return false }
+  room.hand = :holding(room.tangle.joint_at(spot), room.joint_at(spot).position)
+  true
+}
+
+pub fn lead(edit room: Room, to: Vector) {
+  if room.hand is :holding(joint, _) { room.hand = :holding(joint, to) }
+}
+
+// A knot that has been begun is still finished.
+pub fn let_go(edit room: Room) {
+  if room.hand is :holding(_, _) { room.hand = :empty }
+}
+
+pub fn can_tie_to(room: Room, spot: Spot) -> Bool {
+  :holding(joint, _) = room.hand else return false
+  not room.is_neck(spot) and room.tangle.can_tie(joint, room.tangle.joint_at(spot))
+}
+
+// Sets off to carry what's held to a spot on another ribbon, where it will be knotted.
+pub fn tie_to(edit room: Room, spot: Spot) -> Bool {
+  :holding(joint, _) = room.hand else return false
+  if not can_tie_to(room, spot) { return false }
+  room.hand = :tying(joint, room.tangle.joint_at(spot))
+  true
+}

@@ -1,0 +1,84 @@
+import ./balloon { helium_for }
+import ./helpers { let_pass, neck_height, room_with, tie, tie_tails }
+
+test "a batted balloon flies off, and comes back to its height" {
+  var room = room_with([(1.5, 30)])
+  below_left = room.balloons[0].body.position - 10.0
+  tap(edit room, 0, below_left)
+  let_pass(edit room, 1)
+  expect neck_height(room, 0) > 220.0 and room.balloons[0].body.position.x > 330.0
+  let_pass(edit room, 30)
+  expect neck_height(room, 0).is_near(150.0, 3.0)
+}
+
+test "snipping off ribbon that's on the floor changes nothing" {
+  var room = room_with([(1.5, 30)])
+  expect snip(edit room, Spot { ribbon: 0, along: 18 }) == :cut(18, 12)
+  let_pass(edit room, 20)
+  expect neck_height(room, 0).is_near(150.0, 2.0)
+}
+
+test "snipping off ribbon that hangs sends the balloon to the ceiling, and the offcut to the floor" {
+  var room = room_with([(1.5, 30)])
+  expect snip(edit room, Spot { ribbon: 0, along: 11 }) == :cut(11, 19)
+  let_pass(edit room, 20)
+  expect neck_height(room, 0) > 340.0 and room.balloons[0].carrying.is_near(1.1, 0.01)
+  expect room.tangle.ribbons[1].joints.all(joint => room.joints[joint].position.y < 0.1)
+}
+
+test "a snip at an end takes off one link, until there's only one" {
+  var room = room_with([(1.5, 2)])
+  expect snip(edit room, Spot { ribbon: 0, along: 2 }) == :cut(1, 1)
+  expect snip(edit room, Spot { ribbon: 1, along: 0 }) == :too_short
+}
+
+test "balloons that are tied on the floor, where their ribbons lie slack, share nothing" {
+  var room = room_with([(2.0, 35), (0.6, 25)])
+  tie_tails(edit room, 0, 1)
+  let_pass(edit room, 40)
+  expect neck_height(room, 0).is_near(200.0, 3.0) and neck_height(room, 1).is_near(60.0, 3.0)
+}
+
+// The second balloon's 10 links weigh 1 g and it can't lift itself by 0.5 g, so the first one has
+// all that to carry besides its own 0.5 g of ribbon.
+test "a balloon that weakens hands its load to the one that it's tied to" {
+  var room = room_with([(2.6, 5), (1.4, 10)])
+  tie_tails(edit room, 0, 1)
+  let_pass(edit room, 30)
+  expect room.balloons[0].carrying < 0.8 and room.balloons[1].carrying > 0.7
+  room.balloons[1].helium = helium_for(-0.5)
+  let_pass(edit room, 30)
+  expect room.balloons[0].carrying.is_near(2.0, 0.02)
+  expect room.balloons[1].carrying.is_near(-0.5, 0.02) and neck_height(room, 1) > 150.0
+}
+
+test "the scissors unpick a knot, and cut nothing" {
+  var room = room_with([(2.0, 25), (1.0, 20)])
+  tie(edit room, Spot { ribbon: 0, along: 25 }, Spot { ribbon: 1, along: 8 })
+  expect room.tangle.bunch_of(0) == [0, 1]
+  expect snip(edit room, Spot { ribbon: 1, along: 8 }) == :untied
+  expect room.tangle.bunch_of(0) == [0] and room.tangle.ribbons.map(it => it.links()) == [25, 20]
+}
+
+test "a held ribbon follows the hand, and pulls its balloon down from the ceiling" {
+  var room = room_with([(3.0, 15)])
+  expect take_hold(edit room, Spot { ribbon: 0, along: 10 })
+  lead(edit room, Vector { x: 500.0, y: 50.0 })
+  let_pass(edit room, 15)
+  expect neck_height(room, 0).is_near(150.0, 2.0) and room.balloons[0].carrying.is_near(3.0, 0.02)
+  let_go(edit room)
+  let_pass(edit room, 15)
+  expect neck_height(room, 0) > 330.0
+}
+
+test "nothing is tied to a neck or to the same ribbon, and a knot isn't dropped half made" {
+  var room = room_with([(2.0, 25), (1.0, 20)])
+  expect take_hold(edit room, Spot { ribbon: 0, along: 25 })
+  expect not tie_to(edit room, Spot { ribbon: 1, along: 0 })
+  expect not tie_to(edit room, Spot { ribbon: 0, along: 3 })
+  expect tie_to(edit room, Spot { ribbon: 1, along: 1 })
+  let_go(edit room)
+  expect not take_hold(edit room, Spot { ribbon: 1, along: 5 })
+  let_pass(edit room, 2)
+  expect room.tangle.bunch_of(0) == [0, 1]
+}
