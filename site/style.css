@@ -3,7 +3,7 @@
 @palette { color: #e9b95c }
 
 /* It's always night here, so the page is dark whatever the device prefers. */
-:root {
+html.dark {
   --font-heading: "Iowan Old Style", "Palatino Linotype", Palatino, Georgia, serif;
   --candle: #f6e3b8;
   --background: #120e22;
@@ -20,4 +20,13 @@ main {
   display: grid;
   grid-template: auto minmax(20rem, 1fr) auto / minmax(0, 1fr);
   min-height: 100dvh;
+}
+
+/* The dock's height is fixed, so that nothing that it says can change the shape of the room. */
+.dock {
+  display: grid;
+  grid-template-columns: minmax(19rem, 1fr) 1.15fr 1.15fr;
+  gap: 1.75rem;
+  height: 11.5rem;
+  padding: 0.85rem 1.25rem 0.5rem;
 }

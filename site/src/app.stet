@@ -1,12 +1,14 @@
 // Balloons After the Party: tired helium balloons to play with in an empty ballroom.
 import widgets/tooltips
 import ./views/stage { Stage }
+import ./views/toolbox { Toolbox }
 import ./views/top_bar { TopBar }
 
 view Page() {
-  <main class="dark">
+  <main>
     <TopBar/>
     <Stage/>
+    <div class="dock"><Toolbox/></div>
     <tooltips.Tooltips/>
   </main>
 }

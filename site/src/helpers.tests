@@ -12,13 +12,16 @@ pub fn open_still_room() -> BrowserTab {
   tab
 }
 
-// Where a balloon's middle is drawn, in the room's terms. Its transform begins "translate(X Y)".
-pub fn middle_of(tab: BrowserTab, name: Str) -> Vector {
-  transform =
-    tab.attribute(css(".balloon[data-name={name}]"), "transform") else panic("no transform")
+// Where a shape is drawn, in the room's terms. Its transform begins "translate(X Y)".
+pub fn place_drawn(tab: BrowserTab, selector: Str) -> Vector {
+  transform = tab.attribute(css(selector), "transform") else panic("it has no transform")
   (inside, _) = (transform.strip_prefix("translate(") else "").cut(')')
   numbers = inside.words().list().filter_map(word => word.to_float())
   picture.flipped(Vector { x: numbers[0], y: numbers[1] })
+}
+
+pub fn middle_of(tab: BrowserTab, name: Str) -> Vector {
+  place_drawn(tab, ".balloon[data-name={name}]")
 }
 
 pub fn doze(tab: BrowserTab, hours: Int) {
@@ -26,4 +29,27 @@ pub fn doze(tab: BrowserTab, hours: Int) {
     tab.click("Doze an hour")
     wait(5200ms)
   }
+}
+
+pub const ballroom = css("#room")
+
+// Points at a place in the room.
+pub fn point(tab: BrowserTab, place: Vector) {
+  drawn = picture.flipped(place)
+  tab.point_at(ballroom, drawn.x, drawn.y)
+}
+
+pub fn click_at(tab: BrowserTab, place: Vector) {
+  point(tab, place)
+  tab.pointer_down()
+  tab.pointer_up()
+}
+
+// The place at some height on a ribbon that hangs straight down.
+pub fn below(tab: BrowserTab, name: Str, height: F64) -> Vector {
+  Vector { x: middle_of(tab, name).x, y: height }
+}
+
+pub fn status(tab: BrowserTab) -> Text {
+  tab.texts(css("[aria-label=Tools] [role=status]")).join("")
 }

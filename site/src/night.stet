@@ -3,6 +3,7 @@ import page
 import ./picture
 import ./rules/aftermath
 import ./rules/motion
+import ./rules/room { Room }
 
 pub var room = aftermath.room_of_width(960.0)
 
@@ -18,6 +19,8 @@ pub fn start_over() {
   @room = aftermath.room_of_width(fitting_width())
   @room.air.is_moving = are_vents_on
 }
+
+pub fn change<T>(apply: fn(edit Room) -> T) -> T { apply(edit @room) }
 
 pub fn doze() { @room.clock.doze() }
 

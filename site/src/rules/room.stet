@@ -37,6 +37,11 @@ pub fn Room.tail_of(self, ribbon: Int) -> Spot {
   Spot { ribbon, along: @tangle.ribbons[ribbon].links() }
 }
 
+pub fn Room.ribbon_name(self, ribbon: Int) -> Text {
+  owner = @balloons[@tangle.ribbons[ribbon].origin].look.label
+  if ribbon < @balloons.size { "{owner}’s ribbon" } else { "{owner}’s offcut" }
+}
+
 // Makes a knot of two joints, at the place of the one that's kept.
 pub fn Room.knot(edit self, moved: Int, kept: Int) { @tangle.tie(moved, kept) }
 

@@ -54,6 +54,18 @@ pub fn Tangle.is_knot(self, joint: Int) -> Bool {
   @ribbons.count(ribbon => ribbon.joints.has(joint)) >= 2
 }
 
+pub fn Tangle.knots(self) -> List<Int> {
+  var ribbons_through = List.filled(@joint_count, 0), knots = List<Int>()
+  for ribbon in @ribbons {
+    for joint in ribbon.joints {
+      ribbons_through[joint] += 1
+      if ribbons_through[joint] == 2 { knots.push(joint) }
+    }
+  }
+
+  knots
+}
+
 pub fn Tangle.is_end(self, joint: Int) -> Bool { @ribbons.any(ribbon => ribbon.ends_at(joint)) }
 
 // Cuts a ribbon in two. The piece with the head keeps the ribbon's number, and the offcut becomes

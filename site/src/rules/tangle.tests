@@ -28,6 +28,7 @@ test "a bunch takes in ribbons that are tied through another" {
   tangle.tie(7, 11)
   expect tangle.bunch_of(0) == [0, 1, 2]
   expect tangle.is_knot(9) and tangle.is_knot(11) and not tangle.is_knot(10)
+  expect tangle.knots() == [9, 11]
 }
 
 test "a cut between two knots parts the bunch" {

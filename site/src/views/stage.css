@@ -2,7 +2,10 @@
 svg { position: absolute; inset: 0; width: 100%; height: 100% }
 
 /* What moves gets a layer of its own, so that the room behind it needn't be painted again. */
-#room { will-change: transform }
+#room { will-change: transform; touch-action: none; user-select: none }
+.on-target { cursor: pointer }
+.with-snip { cursor: crosshair }
+.holding { cursor: grabbing }
 
 .morning {
   position: absolute;

@@ -1,6 +1,9 @@
 // The ballroom, and all that's in it.
 import ../night
 import ../picture
+import ../pointer
+import ../tools
+import ./marks
 import ./balloons
 import ./ballroom { Ballroom }
 import ./vents { Vents }
@@ -8,18 +11,39 @@ import ./vents { Vents }
 pub view Stage() {
   live width = night.room.width
   live daylight = night.room.clock.daylight().round_to(2)
+  live knots = night.room.tangle.knots()
   live view_box = "0 0 {@width} {picture.height}"
 
   <div class="stage">
     <svg viewBox={@view_box} aria-hidden="true">
       <Ballroom width={@width} daylight={@daylight}/>
     </svg>
-    <svg id="room" viewBox={@view_box} role="img" aria-label="The ballroom">
+    <svg
+      id="room"
+      viewBox={@view_box}
+      role="img"
+      aria-label="The ballroom"
+      class="with-{tools.tool.name}"
+      class.on-target={
+        pointer.spot is not none or (pointer.balloon is not none and tools.tool == :bat)
+      }
+      class.holding={tools.is_holding}
+      on.pointerdown={pointer.down(event)}
+      on.pointermove={pointer.move(event)}
+      on.pointerup={pointer.up(event)}
+      on.pointerleave={pointer.leave()}
+      on.pointercancel={pointer.cancel()}
+    >
       <defs><balloons.Shading/></defs>
       <Vents room={night.room}/>
       <balloons.Reflections room={night.room}/>
       <balloons.Ribbons room={night.room}/>
+      <marks.Knots room={night.room} knots={@knots}/>
       <balloons.Balloons room={night.room}/>
+      <marks.Grip room={night.room}/>
+      if pointer.spot is some(spot) {
+        <marks.Target room={night.room} spot={spot} tool={tools.tool}/>
+      }
     </svg>
     if night.room.clock.is_morning() { <Morning/> }
   </div>

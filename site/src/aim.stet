@@ -1,0 +1,53 @@
+// Finds what the pointer is on. It goes by where things are drawn, and places are the picture's.
+import ./picture { flipped, place_of }
+import ./rules/room { Room }
+import ./rules/tangle { Spot }
+import ./rules/vector { Vector }
+
+// An end or a knot counts as this much nearer than it is, since that's usually what's wanted.
+const snap = 6.0
+
+// The picture keeps its shape, so it may not fill the element that shows it.
+pub fn place_in_picture(pixel: Vector, element_size: Vector, room_width: F64) -> Vector {
+  size = Vector { x: room_width, y: picture.height }
+  scale = min(element_size.x / size.x, element_size.y / size.y)
+  (pixel - element_size / 2.0) / scale + size / 2.0
+}
+
+// Where balloons overlap, this is the one that's drawn in front.
+pub fn balloon_at(room: Room, place: Vector) -> Int? {
+  room.balloons.find_last_where(
+    balloon => flipped(balloon.body.position).distance_to(place) <= balloon.radius() * 1.15
+  )
+}
+
+// The balloons that the pointer touches on a straight line between two places.
+pub fn balloons_along(room: Room, from: Vector, to: Vector) -> List<Int> {
+  var touched = List<Int>()
+  for number, balloon in room.balloons {
+    middle = flipped(balloon.body.position)
+    share = ((middle - from).dot(to - from) / max(1.0, (to - from).dot(to - from))).clamp(0.0, 1.0)
+    if middle.distance_to(from + (to - from) * share) <= balloon.radius() { touched.push(number) }
+  }
+
+  touched
+}
+
+// The nearest spot within reach, of those that `is_wanted` accepts. It's never a balloon's neck.
+pub fn spot_near(room: Room, place: Vector, reach: F64, is_wanted: fn(Spot) -> Bool) -> Spot? {
+  var best: Spot? = none, best_distance = reach
+  for number, ribbon in room.tangle.ribbons {
+    for along, joint in ribbon.joints {
+      spot = Spot { ribbon: number, along }
+      var distance = place_of(room.joints[joint]).distance_to(place)
+      if distance > reach + snap or room.is_neck(spot) or not is_wanted(spot) { continue }
+      if ribbon.ends_at(joint) or room.tangle.is_knot(joint) { distance -= snap }
+      if distance < best_distance {
+        best = spot
+        best_distance = distance
+      }
+    }
+  }
+
+  best
+}

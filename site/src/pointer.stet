@@ -1,0 +1,132 @@
+// Turns what a mouse, a pen or a finger does in the room into uses of the tool.
+import ./aim
+import ./night
+import ./picture { flipped }
+import ./rules/play
+import ./rules/tangle { Spot }
+import ./rules/vector { Vector }
+import ./tools
+
+// In the picture's centimeters, and centimeters a second.
+const mouse_reach = 13.0
+const finger_reach = 22.0
+const shortest_drag = 14.0
+const slowest_swipe = 150.0
+
+data Sighting { place: Vector, time_stamp: F64, reach: F64 }
+
+// `is_swipe` is true of a press with the bat that didn't land on a ribbon.
+data Press { id: Int, start: Vector, is_swipe: Bool = false, is_drag: Bool = false }
+
+var latest: Sighting? = none
+var press: Press? = none
+
+// Things drift under a pointer that's keeping still, so these follow the room as well.
+pub live balloon = if @latest is some(latest) {
+  aim.balloon_at(night.room, latest.place)
+} else {
+  none
+}
+
+pub live spot = spot_under_pointer()
+
+fn spot_under_pointer() -> Spot? {
+  Sighting { place, reach, .. } = try @latest
+  room = night.room
+  if tools.is_holding and tools.tool == :bat { return none }
+
+  // To a tool that needs an end of ribbon, a balloon stands for the end of its own.
+  if @balloon is some(number) {
+    return if tools.tool is :bat | :snip { none } else { room.tail_of(number) }
+  }
+
+  aim.spot_near(room, place, reach, near => not tools.is_holding or play.can_tie_to(room, near))
+}
+
+fn sighting_of(event: PointerEvent) -> Sighting {
+  size = Vector { x: event.width, y: event.height }
+  Sighting {
+    place: aim.place_in_picture(Vector { x: event.x, y: event.y }, size, night.room.width),
+    time_stamp: event.time_stamp,
+    reach: if event.touch { finger_reach } else { mouse_reach },
+  }
+}
+
+// The guest has one hand, so a second finger is ignored until the first has lifted.
+fn is_stray(event: PointerEvent) -> Bool { @press is some(press) and press.id != event.id }
+
+pub fn down(event: PointerEvent) {
+  if event.button != 0 or is_stray(event) { return }
+  seen = sighting_of(event)
+  @latest = seen
+  @press = Press { id: event.id, start: seen.place, is_swipe: tools.tool == :bat and @spot is none }
+
+  if tools.tool == :tie and tools.is_holding {
+    finish_tie()
+  } else if @spot is some(spot) {
+    tools.use_on(spot)
+  } else if @balloon is some(number) {
+    if tools.tool == :bat {
+      tools.tap(number, flipped(seen.place))
+    } else {
+      tools.say("Mind the balloon! Snip its ribbon instead.")
+    }
+  }
+}
+
+pub fn move(event: PointerEvent) {
+  if is_stray(event) { return }
+  seen = sighting_of(event)
+  before = @latest else seen
+  @latest = seen
+  tools.lead(flipped(seen.place))
+
+  Press { id, start, is_swipe, .. } = @press else return
+  if start.distance_to(seen.place) < shortest_drag { return }
+  @press = Press { id, start, is_swipe, is_drag: true }
+  if is_swipe { swipe(before, seen) }
+}
+
+fn swipe(from: Sighting, to: Sighting) {
+  seconds = max(4.0, to.time_stamp - from.time_stamp) / 1000.0
+  velocity = (flipped(to.place) - flipped(from.place)) / seconds
+  if velocity.length() < slowest_swipe { return }
+  for number in aim.balloons_along(night.room, from.place, to.place) {
+    tools.swipe(number, velocity * 1.3)
+  }
+}
+
+// After a plain click with the tie tool the ribbon stays in hand, for a second click to tie it.
+pub fn up(event: PointerEvent) {
+  if is_stray(event) { return }
+  ended = @press.take() else return
+  if tools.tool != :tie {
+    tools.let_go()
+  } else if ended.is_drag and tools.is_holding {
+    finish_tie()
+  }
+
+  if event.touch { @latest = none }
+}
+
+fn finish_tie() {
+  if @spot is some(spot) { tools.tie_to(spot) } else { tools.let_go() }
+}
+
+pub fn leave() {
+  if @press is none { @latest = none }
+}
+
+pub fn cancel() {
+  @press = none
+  @latest = none
+  tools.let_go()
+}
+
+// A button that's let go in another window is never reported.
+task cancel_on_blur {
+  loop {
+    await Window.wait_for(["blur"])
+    cancel()
+  }
+}

@@ -1,0 +1,128 @@
+import test_tabs { css, wait }
+import ./helpers {
+  ballroom, below, click_at, middle_of, open_still_room, place_drawn, point, status,
+}
+
+with test_tabs
+
+test "a tap sends a balloon up and away from the pointer" {
+  tab = open_still_room()
+  before = middle_of(tab, "Cherry")
+  click_at(tab, before + Vector { x: 12.0, y: -10.0 })
+  wait(1s)
+  expect middle_of(tab, "Cherry").y > before.y + 50.0
+  expect middle_of(tab, "Cherry").x < before.x - 30.0
+}
+
+test "a swipe carries a balloon along, and passing over it with no press doesn't" {
+  tab = open_still_room()
+  before = middle_of(tab, "Sky")
+  (left, right) = (before - Vector { x: 45.0 }, before + Vector { x: 20.0 })
+  point(tab, right)
+  point(tab, left)
+  wait(1s)
+  expect middle_of(tab, "Sky").distance_to(before) < 3.0
+  point(tab, left)
+  tab.pointer_down()
+  point(tab, right)
+  tab.pointer_up()
+  wait(500ms)
+  expect middle_of(tab, "Sky").x > before.x + 50.0
+}
+
+// Lemon's neck is at 335 cm, and 38 cm below its middle, so it's held by nine links.
+test "a balloon is pulled down by its ribbon, and goes back up when that's let go" {
+  tab = open_still_room()
+  point(tab, below(tab, "Lemon", 245.0))
+  tab.pointer_down()
+  point(tab, below(tab, "Lemon", 50.0))
+  wait(6s)
+  expect middle_of(tab, "Lemon").y.is_near(50.0 + 90.0 + 38.0, 3.0)
+  tab.pointer_up()
+  wait(6s)
+  expect middle_of(tab, "Lemon").y > 350.0
+}
+
+// Cherry's neck is at 160 cm, so a cut at 100 cm is six links down.
+test "a snip leaves two ribbons, says their lengths, and frees the balloon" {
+  tab = open_still_room()
+  tab.click("Snip")
+  click_at(tab, below(tab, "Cherry", 100.0))
+  expect status(tab) == "Snipped 30 links into 6 and 24."
+  expect tab.count(css(".ribbon")) == 13
+  wait(7s)
+  expect middle_of(tab, "Cherry").y > 360.0 and status(tab) == tools.Tool.snip.hint
+}
+
+test "the scissors do nothing to a balloon or to thin air" {
+  tab = open_still_room()
+  tab.click("Snip")
+  click_at(tab, below(tab, "Lime", 250.0))
+  click_at(tab, middle_of(tab, "Lime"))
+  expect status(tab) == "Mind the balloon! Snip its ribbon instead."
+  expect tab.count(css(".ribbon")) == 12
+}
+
+test "dragging one ribbon onto another ties them, and the scissors untie them" {
+  tab = open_still_room()
+  knots = tab.count(css(".knot"))
+  tab.click("Tie")
+  point(tab, below(tab, "Cherry", 120.0))
+  tab.pointer_down()
+  point(tab, below(tab, "Sky", 120.0))
+  tab.pointer_up()
+  expect status(tab) == "Tied to Sky’s ribbon."
+  wait(500ms)
+  expect tab.count(css(".knot")) == knots + 1 and tab.count(css(".grip")) == 0
+  tab.click("Snip")
+  click_at(tab, place_drawn(tab, ".knot:last-of-type"))
+  expect status(tab) == "Untied Cherry’s ribbon."
+  expect tab.count(css(".knot")) == knots and tab.count(css(".ribbon")) == 12
+}
+
+test "tapping two balloons ties their ends, though they're far apart" {
+  tab = open_still_room()
+  knots = tab.count(css(".knot"))
+  tab.click("Tie")
+  for name in ["Pearl", "Lemon"] {
+    place = flipped(middle_of(tab, name))
+    tab.finger_down(ballroom, place.x, place.y)
+    tab.finger_up()
+  }
+
+  click_at(tab, middle_of(tab, "Tangerine"))
+  expect status(tab) == "One moment. That knot isn’t finished."
+  wait(2s)
+  expect tab.count(css(".knot")) == knots + 1
+}
+
+test "a tie is given up on thin air, on the same balloon, or for another tool" {
+  tab = open_still_room()
+  knots = tab.count(css(".knot"))
+  tab.click("Tie")
+  click_at(tab, middle_of(tab, "Sky"))
+  expect status(tab) == "You have Sky’s ribbon. Now pick another ribbon."
+  expect tab.count(css(".grip")) == 1
+  match each(0..3) {
+    0 => click_at(tab, below(tab, "Lime", 280.0))
+    1 => click_at(tab, middle_of(tab, "Sky"))
+    else => tab.click("Bat")
+  }
+
+  expect tab.count(css(".grip")) == 0 and not status(tab).starts_with("You have")
+  wait(1s)
+  expect tab.count(css(".knot")) == knots
+}
+
+test "a second finger doesn't take the ribbon, and an interrupted touch drops it" {
+  tab = open_still_room()
+  place = flipped(below(tab, "Sky", 150.0))
+  tab.finger_down(ballroom, place.x, place.y)
+  tab.finger_down(ballroom, 100.0, 100.0, finger: 2)
+  tab.finger_move(ballroom, 120.0, 100.0, finger: 2)
+  tab.finger_up(finger: 2)
+  wait(500ms)
+  expect place_drawn(tab, ".grip").distance_to(flipped(place)) < 8.0
+  tab.cancel_touch()
+  expect tab.count(css(".grip")) == 0
+}

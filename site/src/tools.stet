@@ -1,0 +1,79 @@
+// The tool that the guest has chosen, and what using it does and says.
+import ./night
+import ./rules/play
+import ./rules/tangle { Spot }
+import ./rules/vector { Vector }
+
+pub table Tool | label: Str | hint: Str {
+  bat          | "Bat"      | "Tap a balloon or swipe through it. Drag a ribbon to lead it around."
+  tie          | "Tie"      | "Drag one ribbon onto another, or pick one and then the other."
+  snip         | "Snip"     | "Pick a place on a ribbon to cut it. The scissors also undo knots."
+}
+
+pub var tool = Tool.bat
+
+// What just happened. It takes the place of the tool's hint for a while.
+pub var notice: Text? = none
+
+pub live is_holding = night.room.hand is :holding(_, _)
+
+pub action say(text: Text) {
+  restart if running
+
+  @notice = text
+  await sleep(6s)
+  @notice = none
+}
+
+pub fn choose(chosen: Tool) {
+  let_go()
+  @tool = chosen
+  @notice = none
+}
+
+pub fn tap(balloon: Int, from: Vector) { night.change(room => play.tap(edit room, balloon, from)) }
+
+pub fn swipe(balloon: Int, velocity: Vector) {
+  night.change(room => play.bat(edit room, balloon, velocity))
+}
+
+fn take_hold(spot: Spot) {
+  if not night.change(room => play.take_hold(edit room, spot)) {
+    say("One moment. That knot isn’t finished.")
+  } else if @tool == :tie {
+    say("You have {night.room.ribbon_name(spot.ribbon)}. Now pick another ribbon.")
+  }
+}
+
+pub fn lead(to: Vector) { night.change(room => play.lead(edit room, to)) }
+
+pub fn let_go() {
+  if @is_holding { @notice = none }
+  night.change(room => play.let_go(edit room))
+}
+
+pub fn tie_to(spot: Spot) {
+  if night.change(room => play.tie_to(edit room, spot)) {
+    say("Tied to {night.room.ribbon_name(spot.ribbon)}.")
+  } else {
+    let_go()
+    say("A ribbon can’t be tied to itself.")
+  }
+}
+
+fn snip(spot: Spot) {
+  say(match night.change(room => play.snip(edit room, spot)) {
+    :cut(kept, offcut) => "Snipped {kept + offcut} links into {kept} and {offcut}."
+    :untied => "Untied {night.room.ribbon_name(spot.ribbon)}."
+    :too_short => "That’s a single link, which is too short to cut."
+  })
+}
+
+// Uses the tool on a place on a ribbon.
+pub fn use_on(spot: Spot) {
+  match @tool {
+    :tie if @is_holding => tie_to(spot)
+    :bat | :tie => take_hold(spot)
+    :snip => snip(spot)
+  }
+}

@@ -1,0 +1,20 @@
+section { display: grid; align-content: start; gap: 0.55rem }
+.tools { display: grid; grid-auto-flow: column; grid-auto-columns: 1fr; gap: 0.5rem }
+
+.tools button {
+  display: grid;
+  justify-items: center;
+  gap: 0.1rem;
+  padding: 0.5rem 0.25rem 0.4rem;
+  border: 1px solid var(--border);
+  border-radius: 0.7rem;
+  background: var(--card);
+  font-weight: 600;
+}
+
+.tools button:hover { background: var(--accent) }
+.tools button[aria-pressed="true"] { border-color: transparent; background: #e9b95c; color: #241a08 }
+.tools :global(svg) { width: 1.35rem; height: 1.35rem }
+
+p { min-height: 2.6em; margin: 0; color: var(--muted-foreground); line-height: 1.3 }
+.notice { color: var(--candle) }

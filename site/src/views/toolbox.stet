@@ -1,0 +1,21 @@
+// The tools, and a line that says how to use the chosen one or what it just did.
+import icons { Icon }
+import ../tools { Tool }
+
+pub view Toolbox() {
+  <section aria-label="Tools">
+    <div class="tools">
+      for tool in Tool.all {
+        <button class="plain" aria-pressed={tools.tool == tool} on.click={tools.choose(tool)}>
+          match tool {
+            :bat => <Icon name={icons.hand}/>
+            :tie => <Icon name={icons.ribbon}/>
+            :snip => <Icon name={icons.scissors}/>
+          }
+          {tool.label}
+        </button>
+      }
+    </div>
+    <p role="status" class.notice={tools.notice is not none}>{tools.notice else tools.tool.hint}</p>
+  </section>
+}
