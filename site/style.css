@@ -12,6 +12,7 @@ html.dark {
   --popover: #262044;
   --muted: #262044;
   --muted-foreground: #b2a9cf;
+  --secondary: #2f2754;
   --accent: #2f2754;
   --border: #332a58;
 }
@@ -25,7 +26,7 @@ main {
 /* The dock's height is fixed, so that nothing that it says can change the shape of the room. */
 .dock {
   display: grid;
-  grid-template-columns: minmax(19rem, 1fr) 1.15fr 1.15fr;
+  grid-template-columns: minmax(22rem, 1fr) 1.15fr 1.15fr;
   gap: 1.75rem;
   height: 11.5rem;
   padding: 0.85rem 1.25rem 0.5rem;

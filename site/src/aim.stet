@@ -21,6 +21,16 @@ pub fn balloon_at(room: Room, place: Vector) -> Int? {
   )
 }
 
+// The end of ribbon that holds the badge at this place.
+pub fn badge_at(room: Room, place: Vector) -> Spot? {
+  for number, badge in reverse room.badges {
+    offset = place - picture.badge_place(room, number)
+    if offset.x.abs() <= 19.0 and offset.y.abs() <= 10.0 { return room.tangle.end_at(badge.joint) }
+  }
+
+  none
+}
+
 // The balloons that the pointer touches on a straight line between two places.
 pub fn balloons_along(room: Room, from: Vector, to: Vector) -> List<Int> {
   var touched = List<Int>()

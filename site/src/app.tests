@@ -1,4 +1,4 @@
-import test_tabs { css, open_blank_tab, open_tab, wait }
+import test_tabs { becomes_true, css, open_blank_tab, open_tab, wait }
 import ./helpers { doze, middle_of, open_still_room }
 
 with test_tabs
@@ -27,8 +27,7 @@ test "a balloon keeps still without the vents, and wanders with them" {
   wait(5s)
   expect middle_of(tab, "Magenta").x.is_near(start, 2.0)
   tab.click("Vents")
-  wait(5s)
-  expect not middle_of(tab, "Magenta").x.is_near(start, 10.0)
+  expect becomes_true(15s, () => not middle_of(tab, "Magenta").x.is_near(start, 20.0))
 }
 
 test "the vents start off for someone who asks for less motion" {

@@ -19,6 +19,16 @@ pub fn place_of(joint: Joint) -> Vector {
   flipped(joint.position) + Vector { y: joint.depth * groundedness(joint) }
 }
 
+// The middle of a badge. Those on one end hang in a column, or lie in a row on the floor.
+pub fn badge_place(room: Room, number: Int) -> Vector {
+  badge = room.badges[number]
+  joint = room.joints[badge.joint]
+  earlier = F64(room.badges[..number].count(other => other.joint == badge.joint))
+  hanging = Vector { y: 16.0 + earlier * 22.0 }
+  lying = Vector { x: earlier * 36.0, y: 9.0 }
+  place_of(joint) + hanging + (lying - hanging) * groundedness(joint)
+}
+
 pub fn coordinates(place: Vector) -> Text { "{place.x.round_to(1)} {place.y.round_to(1)}" }
 
 // The outline of a ribbon. Its two edges cross at each link, which makes it look twisted.

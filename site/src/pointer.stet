@@ -40,8 +40,12 @@ fn spot_under_pointer() -> Spot? {
     return if tools.tool is :bat | :snip { none } else { room.tail_of(number) }
   }
 
-  aim.spot_near(room, place, reach, near => not tools.is_holding or play.can_tie_to(room, near))
+  if aim.badge_at(room, place) is some(end) and is_usable(end) { return end }
+  near = try aim.spot_near(room, place, reach, is_usable)
+  if tools.tool == :badge { play.end_near(room, near) } else { near }
 }
+
+fn is_usable(spot: Spot) -> Bool { not tools.is_holding or play.can_tie_to(night.room, spot) }
 
 fn sighting_of(event: PointerEvent) -> Sighting {
   size = Vector { x: event.width, y: event.height }

@@ -3,11 +3,13 @@ import ./night
 import ./rules/play
 import ./rules/tangle { Spot }
 import ./rules/vector { Vector }
+import ./tray
 
 pub table Tool | label: Str | hint: Str {
   bat          | "Bat"      | "Tap a balloon or swipe through it. Drag a ribbon to lead it around."
   tie          | "Tie"      | "Drag one ribbon onto another, or pick one and then the other."
-  snip         | "Snip"     | "Pick a place on a ribbon to cut it. The scissors also undo knots."
+  snip         | "Snip"     | "Pick a place on a ribbon to cut it. The scissors also undo knots and take off badges."
+  badge        | "Badge"    | "Pick a balloon or a ribbon to hang this on its end."
 }
 
 pub var tool = Tool.bat
@@ -65,8 +67,19 @@ fn snip(spot: Spot) {
   say(match night.change(room => play.snip(edit room, spot)) {
     :cut(kept, offcut) => "Snipped {kept + offcut} links into {kept} and {offcut}."
     :untied => "Untied {night.room.ribbon_name(spot.ribbon)}."
+    :badge_taken(name) => "Took off the badge that says “{name}”."
     :too_short => "That’s a single link, which is too short to cut."
   })
+}
+
+fn hang_badge(spot: Spot) {
+  (name, stock) = (tray.next_name, tray.stock)
+  if night.change(room => play.hang_badge(edit room, spot, name, stock)) {
+    say("Hung “{name}” on {night.room.ribbon_name(spot.ribbon)}.")
+    tray.move_on()
+  } else {
+    say("That end has no room for another badge.")
+  }
 }
 
 // Uses the tool on a place on a ribbon.
@@ -75,5 +88,6 @@ pub fn use_on(spot: Spot) {
     :tie if @is_holding => tie_to(spot)
     :bat | :tie => take_hold(spot)
     :snip => snip(spot)
+    :badge => hang_badge(spot)
   }
 }

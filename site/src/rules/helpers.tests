@@ -3,14 +3,14 @@ import ./air { Air }
 import ./balloon { Look }
 import ./motion
 import ./play
-import ./room { Room }
+import ./room { Arrival, Room }
 import ./tangle { Spot }
 
 // A room of still air, with a balloon of each lift and number of links, a meter apart.
 pub fn room_with(balloons: [(F64, Int)]) -> Room {
   var room = Room { width: 800.0, air: Air { is_moving: false } }
   for i, (lift, links) in balloons {
-    room.add_balloon(Look.all[i], 300.0 + F64(i) * 100.0, lift, links)
+    room.add_balloon(300.0 + F64(i) * 100.0, Arrival { look: Look.all[i], lift, links })
   }
 
   room

@@ -65,6 +65,11 @@ fn burdens_in(room: Room) -> List<Burden> {
     burdens[balloon.neck].grams += neck_weight
   }
 
+  for badge in room.badges {
+    burdens[badge.joint].bulk += badge.bulk()
+    burdens[badge.joint].grams += badge.stock.grams
+  }
+
   burdens
 }
 

@@ -1,5 +1,6 @@
 import ./balloon { helium_for }
 import ./helpers { let_pass, neck_height, room_with }
+import ./room { Arrival }
 
 test "a balloon settles a meter up for each gram of lift, from above or below" {
   lift = each(0.35, 1.23, 2.9)
@@ -33,8 +34,8 @@ test "a balloon that can't hold itself up ends on the floor" {
 
 test "balloons in the same place jostle apart, and neither holds the other up" {
   var room = room_with([])
-  room.add_balloon(:pearl, 300.0, 1.5, 20)
-  room.add_balloon(:gold, 302.0, 1.7, 20)
+  room.add_balloon(300.0, Arrival { look: :pearl, lift: 1.5, links: 20 })
+  room.add_balloon(302.0, Arrival { look: :gold, lift: 1.7, links: 20 })
   let_pass(edit room, 30)
   (pearl, gold) = (room.balloons[0], room.balloons[1])
   expect pearl.body.position.distance_to(gold.body.position) > pearl.radius() + gold.radius() - 1.0
@@ -52,7 +53,7 @@ test "the room moves the same way at any frame rate" {
 
 test "a leaking balloon kneels, by a meter for each gram that it loses" {
   var room = room_with([])
-  room.add_balloon(:pearl, 300.0, 2.0, 30, leak: 0.6)
+  room.add_balloon(300.0, Arrival { look: :pearl, lift: 2.0, links: 30, leak: 0.6 })
   room.clock.doze()
   let_pass(edit room, 45)
 

@@ -1,4 +1,5 @@
 // What the last guest can do to the room.
+import ./badge { Badge, Stock, most_on_an_end }
 import ./room { Room }
 import ./tangle { Spot }
 import ./vector { Vector }
@@ -21,9 +22,10 @@ pub fn tap(edit room: Room, number: Int, from: Vector) {
   bat(edit room, number, (away + Vector { y: 0.55 }).with_length(560.0))
 }
 
-pub type Snip = cut(kept: Int, offcut: Int) | untied | too_short
+pub type Snip = cut(kept: Int, offcut: Int) | untied | badge_taken(name: Text) | too_short
 
-// The scissors unpick a knot if there's one at the spot, and otherwise cut as near it as they can.
+// The scissors take off a badge if there's one at the spot, or else unpick a knot. Failing those,
+// they cut as near the spot as they can.
 pub fn snip(edit room: Room, spot: Spot) -> Snip {
   require room.tangle.has(spot)
   spec links = old room.tangle.ribbons[spot.ribbon].links()
@@ -31,7 +33,12 @@ pub fn snip(edit room: Room, spot: Spot) -> Snip {
   claim if result is :cut(kept, offcut) { kept >= 1 and offcut >= 1 and kept + offcut == links }
   claim if result is :too_short { links == 1 }
 
-  if room.tangle.is_knot(room.tangle.joint_at(spot)) {
+  joint = room.tangle.joint_at(spot)
+  if room.badges.find_last_where(badge => badge.joint == joint) is some(number) {
+    return :badge_taken(room.badges.remove(number).name)
+  }
+
+  if room.tangle.is_knot(joint) {
     room.joints.push(room.joint_at(spot))
     room.tangle.untie(spot)
     return :untied
@@ -74,5 +81,19 @@ pub fn tie_to(edit room: Room, spot: Spot) -> Bool {
   :holding(joint, _) = room.hand else return false
   if not can_tie_to(room, spot) { return false }
   room.hand = :tying(joint, room.tangle.joint_at(spot))
+  true
+}
+
+// The end of the ribbon that's nearer the spot, leaving out one that a balloon is on.
+pub fn end_near(room: Room, spot: Spot) -> Spot {
+  (head, tail) = (Spot { ..spot, along: 0 }, room.tail_of(spot.ribbon))
+  if room.is_neck(head) or spot.along * 2 >= tail.along { tail } else { head }
+}
+
+// Returns false if the end has no room for another.
+pub fn hang_badge(edit room: Room, near: Spot, name: Str, stock: Stock) -> Bool {
+  joint = room.tangle.joint_at(end_near(room, near))
+  if room.badges.count(badge => badge.joint == joint) >= most_on_an_end { return false }
+  room.badges.push(Badge { name, stock, joint })
   true
 }

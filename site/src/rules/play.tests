@@ -82,3 +82,44 @@ test "nothing is tied to a neck or to the same ribbon, and a knot isn't dropped 
   let_pass(edit room, 2)
   expect room.tangle.bunch_of(0) == [0, 1]
 }
+
+test "a badge on the floor weighs on nothing" {
+  var room = room_with([(1.5, 30)])
+  expect hang_badge(edit room, Spot { ribbon: 0, along: 2 }, "Mo", :brass)
+  let_pass(edit room, 20)
+  expect neck_height(room, 0).is_near(150.0, 2.0) and room.balloons[0].carrying.is_near(1.5, 0.01)
+}
+
+test "a badge that's too heavy moors a balloon at the length of its ribbon" {
+  var room = room_with([(2.5, 18)])
+  expect hang_badge(edit room, Spot { ribbon: 0, along: 18 }, "Mo", :card)
+  let_pass(edit room, 30)
+  expect neck_height(room, 0).is_near(180.0, 2.0)
+  expect snip(edit room, Spot { ribbon: 0, along: 18 }) == :badge_taken("Mo")
+  let_pass(edit room, 20)
+  expect neck_height(room, 0) > 330.0
+}
+
+// The second balloon's ribbon is long enough to lie slack on the floor.
+test "a badge is carried by the taut ribbon, and not by the slack one" {
+  var room = room_with([(2.0, 10), (0.5, 50)])
+  expect hang_badge(edit room, Spot { ribbon: 0, along: 10 }, "Mo", :paper)
+  tie_tails(edit room, 0, 1)
+  let_pass(edit room, 60)
+
+  // The first has 0.6 g to spare after its ribbon and the badge, which lifts 60 cm of the other's.
+  expect room.joints[room.badges[0].joint].position.y.is_near(60.0, 3.0)
+  expect neck_height(room, 1).is_near(50.0, 3.0)
+}
+
+test "an offcut takes badges on either end, and three at most on each" {
+  var room = room_with([(1.5, 30)])
+  _ = snip(edit room, Spot { ribbon: 0, along: 20 })
+  for _ in 0..3 {
+    expect hang_badge(edit room, Spot { ribbon: 1, along: 2 }, "Mo", :card)
+  }
+
+  expect not hang_badge(edit room, Spot { ribbon: 1, along: 0 }, "Mo", :card)
+  expect hang_badge(edit room, Spot { ribbon: 1, along: 8 }, "Tom", :card)
+  expect room.badges.map(badge => badge.joint) == [31, 31, 31, 30]
+}

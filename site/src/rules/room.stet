@@ -1,6 +1,7 @@
 // Everything in the ballroom.
 import ./air { Air }
 import ./clock { NightClock }
+import ./badge { Badge }
 import ./balloon { Balloon, Look, helium_for }
 import ./joint { Joint }
 import ./loads { link_length, link_weight }
@@ -18,6 +19,7 @@ pub data Room {
   tangle: Tangle = Tangle(),
   joints: List<Joint> = [],
   balloons: List<Balloon> = [],
+  badges: List<Badge> = [],
   hand: Hand = :empty,
   air: Air = Air {},
   clock: NightClock = NightClock(),
@@ -43,38 +45,43 @@ pub fn Room.ribbon_name(self, ribbon: Int) -> Text {
 }
 
 // Makes a knot of two joints, at the place of the one that's kept.
-pub fn Room.knot(edit self, moved: Int, kept: Int) { @tangle.tie(moved, kept) }
+pub fn Room.knot(edit self, moved: Int, kept: Int) {
+  @tangle.tie(moved, kept)
+  for edit badge in @badges {
+    if badge.joint == moved { badge.joint = kept }
+  }
+}
 
-// Puts a balloon in the room at about the height where it would settle, with the rest of its ribbon
-// trailing toward the middle of the floor.
-pub fn Room.add_balloon(edit self, look: Look, x: F64, lift: F64, links: Int, leak: F64 = 0.0) {
+// How a balloon starts out. Unless `height` says where its neck is, it's where it would settle.
+pub data Arrival { look: Look, lift: F64, links: Int, leak: F64 = 0.0, height: F64? = none }
+
+pub fn Room.add_balloon(edit self, x: F64, arrival: Arrival) {
   require @tangle.ribbons.size == @balloons.size
 
   // It leans a little, since one that was exactly upright could never topple.
   var balloon = Balloon {
-    look,
+    look: arrival.look,
     body: Joint { position: Vector { x: x + 1.0 } },
     neck: @joints.size,
-    helium: helium_for(lift),
-    leak,
+    helium: helium_for(arrival.lift),
+    leak: arrival.leak,
   }
 
-  highest = ceiling - balloon.radius() - balloon.stem()
-  is_too_light = lift > F64(links) * link_weight
-  height = if is_too_light {
-    highest
-  } else {
-    (lift / link_weight * link_length).clamp(0.0, highest)
-  }
-
+  links_lifted = max(0.0, arrival.lift / link_weight)
+  settled = if links_lifted > F64(arrival.links) { ceiling } else { links_lifted * link_length }
+  height = min(arrival.height else settled, ceiling - balloon.radius() - balloon.stem())
   balloon.body.position.y = height + balloon.stem()
   @balloons.push(balloon)
+  @add_ribbon(Vector { x, y: height }, arrival.links)
+}
 
+// The ribbon hangs straight down, and what's left of it trails toward the middle of the floor.
+fn Room.add_ribbon(edit self, head: Vector, links: Int) {
   @tangle.add(links)
-  trail = if x < @width / 2.0 { 0.55 } else { -0.55 }
+  trail = if head.x < @width / 2.0 { 0.55 } else { -0.55 }
   for along in 0..=links {
-    left_over = F64(along) * link_length - height
-    position = Vector { x: x + max(0.0, left_over) * trail, y: max(0.0, -left_over) }
+    left_over = F64(along) * link_length - head.y
+    position = Vector { x: head.x + max(0.0, left_over) * trail, y: max(0.0, -left_over) }
     @joints.push(Joint { position, depth: meander(F64(@joints.size)) })
   }
 }

@@ -66,7 +66,11 @@ pub fn Tangle.knots(self) -> List<Int> {
   knots
 }
 
-pub fn Tangle.is_end(self, joint: Int) -> Bool { @ribbons.any(ribbon => ribbon.ends_at(joint)) }
+// An end of some ribbon that's at this joint.
+pub fn Tangle.end_at(self, joint: Int) -> Spot? {
+  ribbon = try @ribbons.find_where(it => it.ends_at(joint))
+  Spot { ribbon, along: try @ribbons[ribbon].joints.find(joint) }
+}
 
 // Cuts a ribbon in two. The piece with the head keeps the ribbon's number, and the offcut becomes
 // the last ribbon, headed by a new joint. Returns false at either end, where there's nothing to

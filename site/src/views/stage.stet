@@ -4,6 +4,7 @@ import ../picture
 import ../pointer
 import ../tools
 import ./marks
+import ./badges { Badges }
 import ./balloons
 import ./ballroom { Ballroom }
 import ./vents { Vents }
@@ -38,7 +39,8 @@ pub view Stage() {
       <Vents room={night.room}/>
       <balloons.Reflections room={night.room}/>
       <balloons.Ribbons room={night.room}/>
-      <marks.Knots room={night.room} knots={@knots}/>
+      <g><marks.Knots room={night.room} knots={@knots}/></g>
+      <Badges room={night.room}/>
       <balloons.Balloons room={night.room}/>
       <marks.Grip room={night.room}/>
       if pointer.spot is some(spot) {

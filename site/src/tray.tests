@@ -1,0 +1,34 @@
+import test_tabs { BrowserTab, css, wait }
+import ./helpers { click_at, middle_of, open_still_room, place_drawn, status }
+
+with test_tabs
+
+fn names(tab: BrowserTab) -> List<Text> { tab.texts(css(".name-badge")) }
+
+// Lemon's ribbon is 180 cm long, and its middle is 38 cm above that.
+test "a brass badge with a name of one's own moors a balloon, until it's snipped off" {
+  tab = open_still_room()
+  tab.click("Badge")
+  tab.type("Name on the badge", " Zoë ")
+  tab.click("Brass 4 g")
+  click_at(tab, middle_of(tab, "Lemon"))
+  expect status(tab) == "Hung “Zoë” on Lemon’s ribbon."
+  expect names(tab) == ["Ines", "Otto", "Zoë"] and tab.value("Name on the badge") == ""
+  wait(8s)
+  expect middle_of(tab, "Lemon").y.is_near(218.0, 15.0)
+
+  tab.click("Snip")
+  click_at(tab, place_drawn(tab, ".stock-brass"))
+  expect status(tab) == "Took off the badge that says “Zoë”."
+  expect names(tab) == ["Ines", "Otto"] and tab.count(css(".ribbon")) == 12
+}
+
+test "blank badges get the guests' names, and one that has no room keeps its name for later" {
+  tab = open_still_room()
+  tab.click("Badge")
+  tab.type("Name on the badge", "  ")
+  for _ in 0..4 { click_at(tab, middle_of(tab, "Sky")) }
+  expect status(tab) == "That end has no room for another badge."
+  click_at(tab, middle_of(tab, "Cherry"))
+  expect names(tab) == ["Ines", "Otto", "Aunt Bea", "Mo", "Grandpa", "Priya"]
+}

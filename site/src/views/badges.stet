@@ -1,0 +1,45 @@
+// The name badges that hang in the room, and the tray where the next one is written.
+import ../picture { coordinates, groundedness }
+import ../rules/badge { Stock }
+import ../rules/room { Room }
+import ../tray
+
+pub view Badges(room: Room) {
+  for number, badge in room.badges key number {
+    joint = room.joints[badge.joint]
+    middle = picture.badge_place(room, number)
+
+    // A badge swings back as it's towed, and lies flat on the floor.
+    swing = (joint.velocity.x * 0.12).clamp(-30.0, 30.0) - 9.0 * groundedness(joint)
+    flatness = 1.0 - 0.3 * groundedness(joint)
+    <path class="thread" d="M{coordinates(picture.place_of(joint))}L{coordinates(middle)}"/>
+    <g
+      class="name-badge stock-{badge.stock.name}"
+      transform="translate({coordinates(middle)}) scale(1 {flatness.round_to(2)}) rotate({swing.round()})"
+    >
+      <rect class="face" x="-19" y="-10" width="38" height="20" rx="2.5"/>
+      <path class="band" d="M-17-6.2H17"/>
+      <text y="6" font-size={min(10.5, 58.0 / F64(badge.name.char_count()))}>{badge.name}</text>
+    </g>
+  }
+}
+
+pub view Tray() {
+  <div class="tray">
+    <input
+      aria-label="Name on the badge"
+      placeholder={tray.next_guest}
+      maxlength="12"
+      autocomplete="off"
+      value={tray.name}
+      on.input={tray.write(value)}
+    />
+    <div class="segmented" role="group" aria-label="Kind of badge">
+      for stock in Stock.all {
+        <button aria-pressed={tray.stock == stock} on.click={tray.choose(stock)}>
+          "{stock.label} {stock.grams} g"
+        </button>
+      }
+    </div>
+  </div>
+}
