@@ -31,3 +31,5 @@ main {
   height: 11.5rem;
   padding: 0.85rem 1.25rem 0.5rem;
 }
+
+.dock h2 { margin: 0; color: var(--candle); font: italic 500 1.2rem var(--font-heading) }

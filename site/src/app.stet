@@ -1,5 +1,6 @@
 // Balloons After the Party: tired helium balloons to play with in an empty ballroom.
 import widgets/tooltips
+import ./views/readout { Readout }
 import ./views/stage { Stage }
 import ./views/toolbox { Toolbox }
 import ./views/top_bar { TopBar }
@@ -8,7 +9,7 @@ view Page() {
   <main>
     <TopBar/>
     <Stage/>
-    <div class="dock"><Toolbox/></div>
+    <div class="dock"><Toolbox/><Readout/></div>
     <tooltips.Tooltips/>
   </main>
 }

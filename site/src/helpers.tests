@@ -53,3 +53,7 @@ pub fn below(tab: BrowserTab, name: Str, height: F64) -> Vector {
 pub fn status(tab: BrowserTab) -> Text {
   tab.texts(css("[aria-label=Tools] [role=status]")).join("")
 }
+
+pub fn heading(tab: BrowserTab) -> Text { tab.texts(css(".readout h2")).join("") }
+
+pub fn figures(tab: BrowserTab) -> List<Text> { tab.texts(css(".readout dd")) }

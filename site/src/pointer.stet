@@ -1,5 +1,6 @@
 // Turns what a mouse, a pen or a finger does in the room into uses of the tool.
 import ./aim
+import ./cursor
 import ./night
 import ./picture { flipped }
 import ./rules/play
@@ -56,13 +57,22 @@ fn sighting_of(event: PointerEvent) -> Sighting {
   }
 }
 
+fn look_at(seen: Sighting) {
+  @latest = seen
+  if @spot is some(spot) {
+    cursor.go_to(spot)
+  } else if @balloon is some(number) and not tools.is_holding {
+    cursor.go_to_ribbon(number)
+  }
+}
+
 // The guest has one hand, so a second finger is ignored until the first has lifted.
 fn is_stray(event: PointerEvent) -> Bool { @press is some(press) and press.id != event.id }
 
 pub fn down(event: PointerEvent) {
   if event.button != 0 or is_stray(event) { return }
   seen = sighting_of(event)
-  @latest = seen
+  look_at(seen)
   @press = Press { id: event.id, start: seen.place, is_swipe: tools.tool == :bat and @spot is none }
 
   if tools.tool == :tie and tools.is_holding {
@@ -82,7 +92,7 @@ pub fn move(event: PointerEvent) {
   if is_stray(event) { return }
   seen = sighting_of(event)
   before = @latest else seen
-  @latest = seen
+  look_at(seen)
   tools.lead(flipped(seen.place))
 
   Press { id, start, is_swipe, .. } = @press else return

@@ -1,0 +1,40 @@
+// Measurements of the room, for the guest to read.
+import ./loads { link_weight, weight_on_end }
+import ./room { Room, ceiling }
+
+pub type Posture = hovering | at_ceiling | carried | spent
+
+// The height of a balloon's neck, which is how much ribbon hangs if that reaches the floor.
+pub fn height_of(room: Room, balloon: Int) -> F64 {
+  room.joints[room.balloons[balloon].neck].position.y
+}
+
+pub fn posture_of(room: Room, number: Int) -> Posture {
+  balloon = room.balloons[number]
+  middle = balloon.body.position.y
+  if middle >= ceiling - balloon.radius() - 3.0 { return :at_ceiling }
+  if balloon.lift() > 0.0 { return :hovering }
+  if middle > balloon.stem() + 10.0 and balloon.carrying < 0.0 { :carried } else { :spent }
+}
+
+// How many of a ribbon's links are off the floor, to the nearest one. It's found by weighing them.
+pub fn links_aloft(room: Room, ribbon: Int) -> Int {
+  heights = room.tangle.ribbons[ribbon].joints.map(joint => room.joints[joint].position.y)
+  var grams = 0.0
+  for i in 1..heights.size {
+    grams += weight_on_end(heights[i - 1], heights[i]) + weight_on_end(heights[i], heights[i - 1])
+  }
+
+  (grams / link_weight).round().to_int_clamped(0, heights.size - 1)
+}
+
+// The balloons whose ribbons are in one bunch with this ribbon.
+pub fn balloons_with(room: Room, ribbon: Int) -> List<Int> {
+  room.tangle.bunch_of(ribbon).filter(number => number < room.balloons.size)
+}
+
+// To a tenth of a gram, and never as "-0.0".
+pub fn grams_text(grams: F64) -> Text {
+  tenths = (grams * 10.0).round().to_int_clamped(-99999, 99999)
+  "{if tenths < 0 { "−" } else { "" }}{tenths.abs() / 10}.{tenths.abs() % 10} g"
+}

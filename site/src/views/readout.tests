@@ -1,0 +1,55 @@
+import test_tabs { css, wait }
+import ../helpers { below, click_at, doze, figures, heading, middle_of, open_still_room, point }
+
+with test_tabs
+
+test "the figures are those of the balloon that was last pointed at" {
+  tab = open_still_room()
+  expect heading(tab) == "Cherry from Otto’s birthday, in midair"
+  expect figures(tab) == ["1.6 g", "1.6 g", "1.6 m", "16 of 30"]
+
+  // Pearl has lift to spare, so it carries only what its 22 links weigh.
+  point(tab, middle_of(tab, "Pearl"))
+  expect heading(tab) == "Pearl from the wedding, against the ceiling"
+  expect figures(tab) == ["3.1 g", "2.2 g", "3.4 m", "22 of 22"]
+  expect tab.count(css(".bunch")) == 0
+}
+
+test "a balloon that has leaked away is spent, and carries nothing" {
+  tab = open_still_room()
+  doze(tab, 2)
+  wait(4s)
+  point(tab, middle_of(tab, "Lilac"))
+  expect heading(tab) == "Lilac from the wedding, spent"
+  expect figures(tab)[..2] == ["−0.5 g", "0.0 g"]
+}
+
+// After an hour and a few minutes, they've lost 0.3 g, 0.5 g and 0.4 g.
+test "a bunch's shares are listed, and shift as its balloons leak" {
+  tab = open_still_room()
+  wait(3s)
+  point(tab, middle_of(tab, "Gold"))
+  expect tab.texts(css(".bunch")) == ["The bunch carries: Gold 2.2 g, Silver 1.6 g, Blush 1.7 g"]
+  doze(tab, 1)
+
+  // While a balloon is still being dragged down, it pulls with more than its lift.
+  wait(12s)
+  expect tab.texts(css(".bunch")) == ["The bunch carries: Gold 1.9 g, Silver 1.1 g, Blush 1.3 g"]
+  widths = tab.bounding_boxes(css(".shares span")).map(part => part.width)
+  expect (widths[0] / widths[1]).is_near(1.9 / 1.1, 0.1)
+}
+
+test "the two pieces of a cut ribbon are read out with links that add up" {
+  tab = open_still_room()
+  tab.click("Snip")
+  cut = below(tab, "Cherry", 100.0)
+  click_at(tab, cut)
+  expect figures(tab)[3] == "6 of 6"
+  point(tab, below(tab, "Cherry", 50.0))
+  wait(4s)
+  expect heading(tab) == "Cherry’s offcut" and figures(tab) == ["0 of 24"]
+
+  // A fresh start has no offcuts for the readout to describe.
+  tab.click("Start over")
+  expect heading(tab) == "Tangerine from Otto’s birthday, in midair"
+}
