@@ -1,15 +1,18 @@
 // Balloons After the Party: tired helium balloons to play with in an empty ballroom.
 import widgets/tooltips
+import ./commands
+import ./views/help { Help }
 import ./views/readout { Readout }
 import ./views/stage { Stage }
 import ./views/toolbox { Toolbox }
 import ./views/top_bar { TopBar }
 
 view Page() {
-  <main>
+  <main on.keydown={commands.press(event)}>
     <TopBar/>
     <Stage/>
     <div class="dock"><Toolbox/><Readout/></div>
+    if commands.is_helping { <Help/> }
     <tooltips.Tooltips/>
   </main>
 }

@@ -7,7 +7,7 @@ test "both parties' balloons are there, each on a ribbon" {
   tab = open_tab("/")
   wait(1s)
   expect tab.count(css(".balloon")) == 12 and tab.count(css(".ribbon")) == 12
-  expect tab.count(css(".rings")) == 6 and tab.count(css(".seven")) == 6
+  expect tab.count(css(".balloon .rings")) == 6 and tab.count(css(".balloon .seven")) == 6
 }
 
 // Magenta has 1.3 g of lift, so its neck is 130 cm up, and its middle is 31 cm above that. An hour

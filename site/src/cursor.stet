@@ -25,7 +25,8 @@ pub fn slide(links: Int) { @wanted = Spot { ..@spot, along: @spot.along + links 
 // Steps through the ribbons from left to right by where their heads are, and round again.
 pub fn step_across(steps: Int) {
   room = night.room
-  in_order = List.filled_by(room.tangle.ribbons.size, ribbon => ribbon)
+  in_order = List
+    .filled_by(room.tangle.ribbons.size, ribbon => ribbon)
     .sorted_by(ribbon => room.joint_at(Spot { ribbon, along: 0 }).position.x.ordered_bits())
   position = in_order.find(@spot.ribbon) else panic("the cursor is always on a ribbon")
   go_to_ribbon(in_order[(position + steps).floor_mod(in_order.size)])

@@ -1,5 +1,6 @@
 // Turns what a mouse, a pen or a finger does in the room into uses of the tool.
 import ./aim
+import ./commands
 import ./cursor
 import ./night
 import ./picture { flipped }
@@ -59,6 +60,7 @@ fn sighting_of(event: PointerEvent) -> Sighting {
 
 fn look_at(seen: Sighting) {
   @latest = seen
+  commands.show_cursor(false)
   if @spot is some(spot) {
     cursor.go_to(spot)
   } else if @balloon is some(number) and not tools.is_holding {

@@ -55,7 +55,7 @@ pub fn let_go() {
 }
 
 pub fn tie_to(spot: Spot) {
-  if night.change(room => play.tie_to(edit room, spot)) {
+  if night.change_for_undo(room => play.tie_to(edit room, spot), it => it) {
     say("Tied to {night.room.ribbon_name(spot.ribbon)}.")
   } else {
     let_go()
@@ -64,7 +64,8 @@ pub fn tie_to(spot: Spot) {
 }
 
 fn snip(spot: Spot) {
-  say(match night.change(room => play.snip(edit room, spot)) {
+  outcome = night.change_for_undo(room => play.snip(edit room, spot), it => it != :too_short)
+  say(match outcome {
     :cut(kept, offcut) => "Snipped {kept + offcut} links into {kept} and {offcut}."
     :untied => "Untied {night.room.ribbon_name(spot.ribbon)}."
     :badge_taken(name) => "Took off the badge that says “{name}”."
@@ -74,12 +75,17 @@ fn snip(spot: Spot) {
 
 fn hang_badge(spot: Spot) {
   (name, stock) = (tray.next_name, tray.stock)
-  if night.change(room => play.hang_badge(edit room, spot, name, stock)) {
+  is_hung = night.change_for_undo(room => play.hang_badge(edit room, spot, name, stock), it => it)
+  if is_hung {
     say("Hung “{name}” on {night.room.ribbon_name(spot.ribbon)}.")
     tray.move_on()
   } else {
     say("That end has no room for another badge.")
   }
+}
+
+pub fn undo() {
+  say(if night.go_back() { "Undone." } else { "There’s nothing to undo." })
 }
 
 // Uses the tool on a place on a ribbon.

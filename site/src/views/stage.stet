@@ -1,4 +1,6 @@
 // The ballroom, and all that's in it.
+import ../commands
+import ../cursor
 import ../night
 import ../picture
 import ../pointer
@@ -13,6 +15,7 @@ pub view Stage() {
   live width = night.room.width
   live daylight = night.room.clock.daylight().round_to(2)
   live knots = night.room.tangle.knots()
+  live target = if commands.shows_cursor { cursor.spot } else { pointer.spot }
   live view_box = "0 0 {@width} {picture.height}"
 
   <div class="stage">
@@ -22,13 +25,16 @@ pub view Stage() {
     <svg
       id="room"
       viewBox={@view_box}
-      role="img"
-      aria-label="The ballroom"
+      role="application"
+      tabindex="0"
+      aria-label="The ballroom. The arrow keys choose a place on a ribbon, and Enter uses the tool."
       class="with-{tools.tool.name}"
       class.on-target={
         pointer.spot is not none or (pointer.balloon is not none and tools.tool == :bat)
       }
       class.holding={tools.is_holding}
+      on.keydown={commands.press_in_room(event)}
+      on.blur={commands.show_cursor(false)}
       on.pointerdown={pointer.down(event)}
       on.pointermove={pointer.move(event)}
       on.pointerup={pointer.up(event)}
@@ -43,7 +49,7 @@ pub view Stage() {
       <Badges room={night.room}/>
       <balloons.Balloons room={night.room}/>
       <marks.Grip room={night.room}/>
-      if pointer.spot is some(spot) {
+      if @target is some(spot) {
         <marks.Target room={night.room} spot={spot} tool={tools.tool}/>
       }
     </svg>

@@ -7,7 +7,12 @@ pub view Toolbox() {
   <section aria-label="Tools">
     <div class="tools">
       for tool in Tool.all {
-        <button class="plain" aria-pressed={tools.tool == tool} on.click={tools.choose(tool)}>
+        <button
+          class="plain"
+          aria-pressed={tools.tool == tool}
+          aria-keyshortcuts="{Int(tool) + 1}"
+          on.click={tools.choose(tool)}
+        >
           match tool {
             :bat => <Icon name={icons.hand}/>
             :tie => <Icon name={icons.link}/>

@@ -1,19 +1,15 @@
 // The title, the time, and the controls for the night as a whole.
 import icons { Icon }
+import ../commands
 import ../night
+import ../tools
 
 pub view TopBar() {
-  live clock = night.room.clock
-
   <header>
     <h1>"Balloons After the Party"</h1>
-    <time>{@clock.reading()}</time>
+    <time>{night.room.clock.reading()}</time>
     <div class="controls">
-      <Control
-        label="Doze an hour"
-        disabled={@clock.is_dozing() or @clock.is_morning()}
-        on.click={night.doze()}
-      >
+      <Control label="Doze an hour" disabled={not night.can_doze} on.click={night.doze()}>
         <Icon name={icons.moon}/>
       </Control>
       <Control
@@ -23,8 +19,14 @@ pub view TopBar() {
       >
         <Icon name={icons.wind}/>
       </Control>
+      <Control label="Undo" disabled={not night.can_undo} on.click={tools.undo()}>
+        <Icon name={icons.undo_2}/>
+      </Control>
       <Control label="Start over" on.click={night.start_over()}>
         <Icon name={icons.rotate_ccw}/>
+      </Control>
+      <Control label="How to play" on.click={commands.show_help(true)}>
+        <Icon name={icons.circle_question_mark}/>
       </Control>
     </div>
   </header>

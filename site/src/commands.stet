@@ -1,0 +1,76 @@
+// Everything that can be done from the keyboard.
+import widgets/shortcuts { Command }
+import ./cursor
+import ./night
+import ./rules/tangle { Spot }
+import ./tools { Tool }
+
+pub type Shortcut = choose(Tool) | undo | doze | vents | help | let_go
+pub type Move = across(Int) | along(Int) | use_tool
+
+pub const everywhere: List<Command<Shortcut>> = [
+  Command { id: :choose(:bat), label: "Bat", keys: "1" },
+  Command { id: :choose(:tie), label: "Tie", keys: "2" },
+  Command { id: :choose(:snip), label: "Snip", keys: "3" },
+  Command { id: :choose(:badge), label: "Badge", keys: "4" },
+  Command { id: :let_go, label: "Let go", keys: "escape" },
+  Command { id: :undo, label: "Undo", keys: "mod+z" },
+  Command { id: :doze, label: "Doze an hour", keys: "d" },
+  Command { id: :vents, label: "Vents", keys: "v" },
+  Command { id: :help, label: "How to play", keys: "?" },
+]
+
+pub const in_the_room: List<Command<Move>> = [
+  Command { id: :across(-1), label: "Previous ribbon", keys: "left" },
+  Command { id: :across(1), label: "Next ribbon", keys: "right" },
+  Command { id: :along(-1), label: "Up the ribbon", keys: "up" },
+  Command { id: :along(1), label: "Down the ribbon", keys: "down" },
+  Command { id: :along(1000), label: "To its end", keys: "end" },
+  Command { id: :use_tool, label: "Use the tool there", keys: "enter" },
+]
+
+var page_listener = shortcuts.Listener()
+var room_listener = shortcuts.Listener()
+
+pub var is_helping = false
+
+// The cursor is drawn only for someone who's steering it with the keys.
+pub var shows_cursor = false
+
+pub fn show_help(is_shown: Bool) { @is_helping = is_shown }
+
+pub fn show_cursor(is_shown: Bool) { @shows_cursor = is_shown }
+
+pub fn press(event: KeyEvent) {
+  shortcut = @page_listener.press(event, everywhere) else return
+  match shortcut {
+    :choose(tool) => tools.choose(tool)
+    :let_go => tools.let_go()
+    :undo => tools.undo()
+    :doze => night.doze()
+    :vents => night.switch_vents()
+    :help => show_help(true)
+  }
+}
+
+pub fn press_in_room(event: KeyEvent) {
+  move = @room_listener.press(event, in_the_room) else return
+  @shows_cursor = true
+  match move {
+    :across(steps) => cursor.step_across(steps)
+    :along(links) => cursor.slide(links)
+    :use_tool => if not event.repeat { use_tool() }
+  }
+}
+
+// The keys can't drag, so here the bat taps the balloon whose ribbon the cursor is on.
+fn use_tool() {
+  spot = cursor.spot
+  if tools.tool != :bat {
+    tools.use_on(spot)
+  } else if spot.ribbon < night.room.balloons.size {
+    tools.tap(spot.ribbon, night.room.joint_at(Spot { ..spot, along: 0 }).position)
+  } else {
+    tools.say("An offcut has no balloon to bat.")
+  }
+}

@@ -1,0 +1,26 @@
+import widgets/dialog
+import widgets/shortcuts
+import ../commands
+
+pub view Help() {
+  <dialog.Dialog class="help" aria-label="How to play" on.close={commands.show_help(false)}>
+    <h2>"How to play"</h2>
+    <p>
+      "Two parties have gone home, and you haven’t. A balloon sinks until enough of its ribbon lies "
+      "on the floor, and there it hovers. A meter of ribbon weighs a gram, so a balloon that can "
+      "lift 1.5 g hangs 1.5 m up."
+    </p>
+    <p>
+      "Snip off ribbon that’s on the floor and nothing happens. Snip it any higher, and the balloon "
+      "is off to the ceiling. Tie balloons together and they share a load, but only while their "
+      "ribbons are taut. They all leak, so try the heavy work before you doze."
+    </p>
+    <div class="columns">
+      <div><h3>"Keys"</h3><shortcuts.Sheet commands={commands.everywhere}/></div>
+      <div>
+        <h3>"After tabbing to the room"</h3><shortcuts.Sheet commands={commands.in_the_room}/>
+      </div>
+    </div>
+    <button class="primary" on.click={commands.show_help(false)}>"Back to the ballroom"</button>
+  </dialog.Dialog>
+}
