@@ -49,6 +49,9 @@ pub data Balloon {
   // The grams with which its ribbon pulls it down, averaged over the last moment.
   carrying: F64 = 0.0,
   seconds_since_bat: F64 = F64.infinity(),
+
+  // Whether its ribbon has been cut or untied while it was hovering.
+  was_cut_loose: Bool = false,
 }
 
 pub fn helium_for(lift: F64) -> F64 { lift + skin_weight + neck_weight }

@@ -1,9 +1,9 @@
 // How the room moves on by itself. Nothing here decides how high a balloon hovers, or what share of
 // a load it takes. Those come out of the forces in loads.stet.
-import ./balloon { neck_bulk, neck_weight }
+import ./balloon { Balloon, neck_bulk, neck_weight }
 import ./joint { Bulk, step }
 import ./loads
-import ./room { Room }
+import ./room { Room, mirror_ball_radius }
 import ./vector { Vector }
 
 // Each link adds this to the joint at either end of it.
@@ -20,14 +20,7 @@ const knotting_reach = 4.0
 data Burden { bulk: Bulk, wind: Vector, grams: F64 = 0.0 }
 
 pub fn advance(edit room: Room, seconds: F64) {
-  hours = room.clock.tick(seconds)
-  for edit balloon in room.balloons {
-    balloon.age(hours)
-    balloon.seconds_since_bat += seconds
-  }
-
-  room.air.seconds += seconds
-
+  pass_time(edit room, seconds)
   burdens = burdens_in(room)
   room.spare_seconds += seconds
   while room.spare_seconds >= step {
@@ -35,12 +28,34 @@ pub fn advance(edit room: Room, seconds: F64) {
     take_step(edit room, burdens)
   }
 
-  if room.hand is :tying(joint, target) {
-    if room.joints[joint].position.distance_to(room.joints[target].position) < knotting_reach {
-      room.knot(joint, target)
-      room.hand = :empty
-    }
+  finish_knot(edit room)
+  if room.balloons.any(balloon => hits_mirror_ball(room, balloon)) {
+    room.seconds_since_sparkle = 0.0
   }
+}
+
+fn pass_time(edit room: Room, seconds: F64) {
+  hours = room.clock.tick(seconds)
+  room.air.seconds += seconds
+  room.seconds_since_sparkle += seconds
+  for edit balloon in room.balloons {
+    balloon.age(hours)
+    balloon.seconds_since_bat += seconds
+  }
+}
+
+fn finish_knot(edit room: Room) {
+  :tying(joint, target) = room.hand else return
+  if room.joints[joint].position.distance_to(room.joints[target].position) < knotting_reach {
+    room.knot(joint, target)
+    room.hand = :empty
+  }
+}
+
+// One that only drifts by doesn't count.
+fn hits_mirror_ball(room: Room, balloon: Balloon) -> Bool {
+  reach = balloon.radius() + mirror_ball_radius
+  balloon.seconds_since_bat < 2.5 and balloon.body.position.distance_to(room.mirror_ball()) < reach
 }
 
 fn burdens_in(room: Room) -> List<Burden> {

@@ -1,5 +1,6 @@
 // What the last guest can do to the room.
 import ./badge { Badge, Stock, most_on_an_end }
+import ./readings { posture_of }
 import ./room { Room }
 import ./tangle { Spot }
 import ./vector { Vector }
@@ -41,6 +42,7 @@ pub fn snip(edit room: Room, spot: Spot) -> Snip {
   if room.tangle.is_knot(joint) {
     room.joints.push(room.joint_at(spot))
     room.tangle.untie(spot)
+    note_cut_loose(edit room, spot.ribbon)
     return :untied
   }
 
@@ -49,8 +51,15 @@ pub fn snip(edit room: Room, spot: Spot) -> Snip {
   cut = Spot { ..spot, along: spot.along.clamp(1, whole - 1) }
   room.joints.push(room.joint_at(cut))
   _ = room.tangle.cut(cut)
+  note_cut_loose(edit room, spot.ribbon)
   ribbons = room.tangle.ribbons
   :cut(ribbons[spot.ribbon].links(), ribbons[ribbons.size - 1].links())
+}
+
+fn note_cut_loose(edit room: Room, ribbon: Int) {
+  if ribbon < room.balloons.size and posture_of(room, ribbon) == :hovering {
+    room.balloons[ribbon].was_cut_loose = true
+  }
 }
 
 // Picks up a ribbon. Returns false if the hand is still busy with a knot.

@@ -9,6 +9,7 @@ import ./tangle { Spot, Tangle }
 import ./vector { Vector }
 
 pub const ceiling = 400.0
+pub const mirror_ball_radius = 18.0
 
 // The guest's hand has a joint, which it takes to a place, or to another joint to make a knot.
 pub type Hand = empty | holding(joint: Int, goal: Vector) | tying(joint: Int, target: Int)
@@ -24,11 +25,16 @@ pub data Room {
   air: Air = Air {},
   clock: NightClock = NightClock(),
 
+  // Since a batted balloon last touched the mirror ball.
+  seconds_since_sparkle: F64 = F64.infinity(),
+
   // Time that has passed, but was too short for a step of motion.
   spare_seconds: F64 = 0.0,
 }
 
 pub fn Room.size(self) -> Vector { Vector { x: @width, y: ceiling } }
+
+pub fn Room.mirror_ball(self) -> Vector { Vector { x: @width / 2.0, y: 345.0 } }
 
 pub fn Room.joint_at(self, spot: Spot) -> Joint { @joints[@tangle.joint_at(spot)] }
 

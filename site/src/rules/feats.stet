@@ -1,0 +1,83 @@
+// The things to try that are listed on the dance card, and how each is recognized.
+import json { Json }
+import ./badge { Badge }
+import ./loads { link_weight }
+import ./readings { balloons_with, posture_of }
+import ./room { Room }
+
+// A feat has to last for its `seconds`, so that passing through it by chance doesn't count.
+pub table Feat | label: Str              | tip: Str                                   | seconds: F64 {
+  sparkle      | "Hit the mirror ball"   | "Bat a balloon into it, from underneath."  | 0.0
+  set_free     | "Snip one free"         | "Cut a hovering balloon’s ribbon above the floor, and let it reach the ceiling." | 1.5
+  weigh_down   | "Fetch Pearl or Lemon"  | "Weigh one of them down from the ceiling, with a badge or more ribbon." | 3.0
+  mingle       | "Mix the two parties"   | "Tie a wedding balloon to a birthday one." | 0.0
+  hover_badge  | "Hover a badge"         | "Keep one of your own in midair, clear of the ceiling. It needs a tail that trails on the floor." | 4.0
+  fly_brass    | "Fly a brass badge"     | "No one balloon can. Tie several together, on short ribbons." | 3.0
+  carry_spent  | "Carry a spent balloon" | "Tie one that can’t fly any more to some that can." | 3.0
+  see_dawn     | "Stay until dawn"       | "You can doze, if you like."               | 0.0
+}
+
+pub Feat is Json
+
+// For how many seconds each feat has been going on.
+pub type Watcher { streaks: Map<Feat, F64> = Map() }
+
+pub fn Watcher.new() -> Watcher { Watcher {} }
+
+// Returns the feats that have now lasted long enough.
+pub fn Watcher.watch(edit self, room: Room, seconds: F64) -> List<Feat> {
+  for feat in Feat.all {
+    if is_going_on(feat, room) {
+      @streaks.get_or_insert(feat, 0.0) += seconds
+    } else {
+      _ = @streaks.swap_remove(feat)
+    }
+  }
+
+  @streaks.keys().filter(feat => @streaks.get(feat) is some(streak) and streak >= feat.seconds)
+}
+
+fn is_going_on(feat: Feat, room: Room) -> Bool {
+  balloons = List.filled_by(room.balloons.size, number => number)
+  is_unaided = room.hand == :empty
+  match feat {
+    :sparkle => room.seconds_since_sparkle < 1.0
+    :set_free =>
+      balloons.any(it => room.balloons[it].was_cut_loose and posture_of(room, it) == :at_ceiling)
+    :weigh_down => is_unaided and balloons.any(it => is_weighed_down(room, it))
+    :mingle => balloons.any(it => is_mingling(room, it))
+    :hover_badge => is_unaided and room.badges.any(it => is_hovering(room, it))
+    :fly_brass => is_unaided and room.badges.any(it => it.stock == :brass and is_flying(room, it))
+    :carry_spent => is_unaided and balloons.any(it => posture_of(room, it) == :carried)
+    :see_dawn => room.clock.is_morning()
+  }
+}
+
+// It could lift its own ribbon, so only something more can be keeping it down.
+fn is_weighed_down(room: Room, number: Int) -> Bool {
+  balloon = room.balloons[number]
+  ribbon = room.tangle.ribbons[number]
+  balloon.look is :pearl | :lemon
+    and balloon.lift() > F64(ribbon.links()) * link_weight
+    and posture_of(room, number) == :hovering
+    and balloon.body.velocity.y < 12.0
+    and (room.tangle.bunch_of(number).size > 1 or room.badges.any(it => ribbon.ends_at(it.joint)))
+}
+
+fn is_mingling(room: Room, number: Int) -> Bool {
+  room.balloons[number].look.party == :wedding
+    and balloons_with(room, number).any(other => room.balloons[other].look.party == :birthday)
+}
+
+fn is_flying(room: Room, badge: Badge) -> Bool {
+  joint = room.joints[badge.joint]
+  joint.position.y > 20.0 and joint.velocity.y > -15.0
+}
+
+fn is_hovering(room: Room, badge: Badge) -> Bool {
+  end = room.tangle.end_at(badge.joint) else panic("a badge is always on an end")
+  not badge.was_left_behind
+    and is_flying(room, badge)
+    and room.joints[badge.joint].velocity.y < 15.0
+    and balloons_with(room, end.ribbon).all(number => posture_of(room, number) != :at_ceiling)
+}
