@@ -5,6 +5,7 @@
 /* It's always night here, so the page is dark whatever the device prefers. */
 html.dark {
   --font-heading: "Iowan Old Style", "Palatino Linotype", Palatino, Georgia, serif;
+  --gold: #e9b95c;
   --candle: #f6e3b8;
   --background: #120e22;
   --foreground: #efeaf8;
@@ -33,3 +34,18 @@ main {
 }
 
 .dock h2 { margin: 0; color: var(--candle); font: italic 500 1.2rem var(--font-heading) }
+.dock h2 small { color: var(--muted-foreground); font: 400 0.82rem var(--font-sans) }
+
+.toasts { --toasts-inset: 3.75rem 1rem auto auto }
+
+@media (max-width: 1020px) {
+  .dock { grid-template-columns: 1fr 1fr; grid-template-rows: 10rem auto; gap: 0.5rem 1.5rem; height: auto }
+  .dock > :last-child { grid-column: 1 / -1 }
+  main { grid-template-rows: auto max(17rem, 100svh - 14.5rem) auto }
+}
+
+/* On a phone the room and the tools fill the screen, and the rest is below them. */
+@media (max-width: 680px) {
+  .dock { grid-template: 9rem 8.75rem auto / minmax(0, 1fr); padding: 0.6rem 0.75rem 1.5rem }
+  main { grid-template-rows: auto max(17rem, 100svh - 17rem) auto }
+}

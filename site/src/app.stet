@@ -1,6 +1,9 @@
 // Balloons After the Party: tired helium balloons to play with in an empty ballroom.
+import widgets/floating
+import widgets/toasts
 import widgets/tooltips
 import ./commands
+import ./views/feat_list { FeatList }
 import ./views/help { Help }
 import ./views/readout { Readout }
 import ./views/stage { Stage }
@@ -11,8 +14,9 @@ view Page() {
   <main on.keydown={commands.press(event)}>
     <TopBar/>
     <Stage/>
-    <div class="dock"><Toolbox/><Readout/></div>
+    <div class="dock"><Toolbox/><Readout/><FeatList/></div>
     if commands.is_helping { <Help/> }
-    <tooltips.Tooltips/>
+    <toasts.ToastList/>
+    <tooltips.Tooltips placement={floating.Placement { side: :top, align: :center }}/>
   </main>
 }

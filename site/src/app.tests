@@ -1,5 +1,5 @@
 import test_tabs { becomes_true, css, open_blank_tab, open_tab, wait }
-import ./helpers { doze, middle_of, open_still_room }
+import ./helpers { doze, heading, middle_of, open_still_room }
 
 with test_tabs
 
@@ -50,4 +50,21 @@ test "the night ends at six, and can be started again" {
   expect tab.texts(css("time")) == ["12:00 a.m."] and not tab.is_visible("Six o’clock")
   expect middle_of(tab, "Magenta").y > 150.0
   expect tab.attribute("Vents", "aria-pressed") == "false"
+}
+
+test "a phone gets a narrower room with eight balloons, and nothing spills out" {
+  tab = open_blank_tab()
+  tab.resize(each(320, 390), 780)
+  tab.visit("/")
+  tab.click("Badge")
+  expect tab.count(css(".balloon")) == 8 and heading(tab).starts_with("Cherry ")
+  expect not tab.overflows_horizontally(css("html"))
+}
+
+test "when the window narrows, every balloon stays in the room" {
+  tab = open_still_room()
+  tab.resize(500, 800)
+  wait(3s)
+  boxes = tab.bounding_boxes(css(".balloon"))
+  expect boxes.size == 12 and boxes.all(box => 0.0 < box.x + box.width / 2.0 < 500.0)
 }

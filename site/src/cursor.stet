@@ -1,14 +1,19 @@
 // The place on a ribbon that the guest is attending to. The keys move it, and the pointer takes it
 // to whatever it touches. The readout describes its ribbon.
 import ./night
+import ./rules/aftermath
 import ./rules/room { Room }
 import ./rules/tangle { Spot }
 
-// This is Cherry's ribbon in a full room.
-var wanted = Spot { ribbon: 6, along: 5 }
+var wanted: Spot? = none
 
 // What was wanted may be gone after a snip or a fresh start, so this is the nearest that there is.
-pub live spot = nearest_to(night.room, @wanted)
+pub live spot = nearest_to(night.room, @wanted else first_spot(night.room))
+
+// Cherry is in the middle of the room, under the mirror ball.
+fn first_spot(room: Room) -> Spot {
+  Spot { ribbon: aftermath.number_of(room, :cherry), along: 5 }
+}
 
 fn nearest_to(room: Room, near: Spot) -> Spot {
   ribbon = min(near.ribbon, room.tangle.ribbons.size - 1)
@@ -18,7 +23,7 @@ fn nearest_to(room: Room, near: Spot) -> Spot {
 
 pub fn go_to(spot: Spot) { @wanted = spot }
 
-pub fn go_to_ribbon(ribbon: Int) { @wanted.ribbon = ribbon }
+pub fn go_to_ribbon(ribbon: Int) { @wanted = Spot { ..@spot, ribbon } }
 
 pub fn slide(links: Int) { @wanted = Spot { ..@spot, along: @spot.along + links } }
 

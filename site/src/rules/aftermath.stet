@@ -50,7 +50,7 @@ fn tie_bouquet(edit room: Room) {
   room.badges.push(Badge { name: "Ines", stock: :card, joint: knot, was_left_behind: true })
 }
 
-fn number_of(room: Room, look: Look) -> Int {
+pub fn number_of(room: Room, look: Look) -> Int {
   room.balloons.find_where(balloon => balloon.look == look)
     else panic("every room has this balloon")
 }

@@ -12,3 +12,7 @@ text { fill: #231a33; font-family: var(--font-heading); font-weight: 700; font-s
 .tray { display: flex; gap: 0.5rem }
 .tray input { flex: 1; width: 4rem; min-width: 0 }
 .tray button { padding-inline: 0.5rem; white-space: nowrap }
+
+@media (max-width: 360px) {
+  .tray button { padding-inline: 0.3rem; font-size: 0.75rem }
+}

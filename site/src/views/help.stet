@@ -4,7 +4,8 @@ import ../commands
 
 pub view Help() {
   <dialog.Dialog class="help" aria-label="How to play" on.close={commands.show_help(false)}>
-    <h2>"How to play"</h2>
+    // The focus starts here, so that a small screen doesn't scroll down to the button.
+    <h2 tabindex="-1" autofocus>"How to play"</h2>
     <p>
       "Two parties have gone home, and you haven’t. A balloon sinks until enough of its ribbon lies "
       "on the floor, and there it hovers. A meter of ribbon weighs a gram, so a balloon that can "

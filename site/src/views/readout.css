@@ -1,7 +1,6 @@
 section { display: flex; flex-direction: column; gap: 0.45rem; min-height: 0; overflow: hidden auto }
 h2 { display: flex; align-items: baseline; gap: 0.45rem }
 h2 svg { flex: none; align-self: center; height: 1.5rem }
-small { color: var(--muted-foreground); font: 400 0.82rem var(--font-sans) }
 
 dl { display: grid; grid-template-columns: 1fr 1fr 1fr 1.3fr; gap: 0.5rem; margin: 0 }
 dt { color: var(--muted-foreground); font-size: 0.78rem; font-weight: 400 }

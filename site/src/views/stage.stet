@@ -9,6 +9,7 @@ import ./marks
 import ./badges { Badges }
 import ./balloons
 import ./ballroom { Ballroom }
+import ./mirror_ball { MirrorBall }
 import ./vents { Vents }
 
 pub view Stage() {
@@ -42,6 +43,7 @@ pub view Stage() {
       on.pointercancel={pointer.cancel()}
     >
       <defs><balloons.Shading/></defs>
+      <MirrorBall room={night.room}/>
       <Vents room={night.room}/>
       <balloons.Reflections room={night.room}/>
       <balloons.Ribbons room={night.room}/>

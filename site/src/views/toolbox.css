@@ -1,4 +1,4 @@
-section { display: grid; align-content: start; gap: 0.55rem }
+section { display: grid; grid-template-columns: minmax(0, 1fr); align-content: start; gap: 0.55rem }
 .tools { display: grid; grid-auto-flow: column; grid-auto-columns: 1fr; gap: 0.5rem }
 
 .tools button {
@@ -13,7 +13,7 @@ section { display: grid; align-content: start; gap: 0.55rem }
 }
 
 .tools button:hover { background: var(--accent) }
-.tools button[aria-pressed="true"] { border-color: transparent; background: #e9b95c; color: #241a08 }
+.tools button[aria-pressed="true"] { border-color: transparent; background: var(--gold); color: #241a08 }
 .tools :global(svg) { width: 1.35rem; height: 1.35rem }
 
 p { min-height: 2.6em; margin: 0; color: var(--muted-foreground); line-height: 1.3 }
