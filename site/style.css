@@ -36,7 +36,10 @@ main {
 .dock h2 { margin: 0; color: var(--candle); font: italic 500 1.2rem var(--font-heading) }
 .dock h2 small { color: var(--muted-foreground); font: 400 0.82rem var(--font-sans) }
 
-.toasts { --toasts-inset: 3.75rem 1rem auto auto }
+/* A toast mustn't cover a balloon, or the dance card that it's about. */
+@media (min-width: 1021px) {
+  .toasts { --toasts-inset: auto auto 0.5rem calc(50% - 11rem) }
+}
 
 @media (max-width: 1020px) {
   .dock { grid-template-columns: 1fr 1fr; grid-template-rows: 10rem auto; gap: 0.5rem 1.5rem; height: auto }

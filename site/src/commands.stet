@@ -5,7 +5,7 @@ import ./night
 import ./rules/tangle { Spot }
 import ./tools { Tool }
 
-pub type Shortcut = choose(Tool) | undo | doze | vents | help | let_go
+pub type Shortcut = choose(Tool) | undo | doze | vents | loads | help | let_go
 pub type Move = across(Int) | along(Int) | use_tool
 
 pub const everywhere: List<Command<Shortcut>> = [
@@ -17,6 +17,7 @@ pub const everywhere: List<Command<Shortcut>> = [
   Command { id: :undo, label: "Undo", keys: "mod+z" },
   Command { id: :doze, label: "Doze an hour", keys: "d" },
   Command { id: :vents, label: "Vents", keys: "v" },
+  Command { id: :loads, label: "Show loads", keys: "l" },
   Command { id: :help, label: "How to play", keys: "?" },
 ]
 
@@ -33,11 +34,14 @@ var page_listener = shortcuts.Listener()
 var room_listener = shortcuts.Listener()
 
 pub var is_helping = false
+pub var shows_loads = false
 
 // The cursor is drawn only for someone who's steering it with the keys.
 pub var shows_cursor = false
 
 pub fn show_help(is_shown: Bool) { @is_helping = is_shown }
+
+pub fn switch_loads() { @shows_loads = not @shows_loads }
 
 pub fn show_cursor(is_shown: Bool) { @shows_cursor = is_shown }
 
@@ -49,6 +53,7 @@ pub fn press(event: KeyEvent) {
     :undo => tools.undo()
     :doze => night.doze()
     :vents => night.switch_vents()
+    :loads => switch_loads()
     :help => show_help(true)
   }
 }

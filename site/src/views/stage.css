@@ -23,3 +23,6 @@ svg { position: absolute; inset: 0; width: 100%; height: 100% }
 
 #room { outline: none }
 #room:focus-visible { outline: 2px solid var(--gold); outline-offset: -2px }
+
+.backdrop { transition: opacity 0.4s }
+.dimmed { opacity: 0.35 }

@@ -10,6 +10,7 @@ import ./badges { Badges }
 import ./balloons
 import ./ballroom { Ballroom }
 import ./mirror_ball { MirrorBall }
+import ./strain
 import ./vents { Vents }
 
 pub view Stage() {
@@ -20,7 +21,7 @@ pub view Stage() {
   live view_box = "0 0 {@width} {picture.height}"
 
   <div class="stage">
-    <svg viewBox={@view_box} aria-hidden="true">
+    <svg viewBox={@view_box} aria-hidden="true" class="backdrop" class.dimmed={commands.shows_loads}>
       <Ballroom width={@width} daylight={@daylight}/>
     </svg>
     <svg
@@ -46,15 +47,17 @@ pub view Stage() {
       <MirrorBall room={night.room}/>
       <Vents room={night.room}/>
       <balloons.Reflections room={night.room}/>
-      <balloons.Ribbons room={night.room}/>
+      if commands.shows_loads { <strain.Links room={night.room}/> } else { <balloons.Ribbons room={night.room}/> }
       <g><marks.Knots room={night.room} knots={@knots}/></g>
       <Badges room={night.room}/>
       <balloons.Balloons room={night.room}/>
+      if commands.shows_loads { <strain.Labels room={night.room}/> }
       <marks.Grip room={night.room}/>
       if @target is some(spot) {
         <marks.Target room={night.room} spot={spot} tool={tools.tool}/>
       }
     </svg>
+    if commands.shows_loads { <strain.Legend/> }
     if night.room.clock.is_morning() { <Morning/> }
   </div>
 }

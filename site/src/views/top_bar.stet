@@ -19,6 +19,7 @@ pub view TopBar() {
       >
         <Icon name={icons.wind}/>
       </Control>
+      <Control label="Show loads" aria-pressed={commands.shows_loads} on.click={commands.switch_loads()}><Icon name={icons.weight}/></Control>
       <Control label="Undo" disabled={not night.can_undo} on.click={tools.undo()}>
         <Icon name={icons.undo_2}/>
       </Control>
