@@ -10,7 +10,7 @@ const leftovers: List<(F64, Arrival)> = [
   (0.05, Arrival { look: :sage, lift: 1.05, links: 24, leak: 0.3 }),
   (0.11, Arrival { look: :pearl, lift: 3.1, links: 22, leak: 0.5 }),
   (0.287, Arrival { look: :gold, lift: 2.2, links: 11, leak: 0.3, height: 245.0 }),
-  (0.29, Arrival { look: :silver, lift: 1.65, links: 32, leak: 0.5, height: 225.0 }),
+  (0.29, Arrival { look: :silver, lift: 1.62, links: 32, leak: 0.5, height: 225.0 }),
   (0.293, Arrival { look: :blush, lift: 1.7, links: 10, leak: 0.42, height: 235.0 }),
   (0.42, Arrival { look: :lilac, lift: 0.4, links: 20, leak: 0.45 }),
   (0.54, Arrival { look: :cherry, lift: 1.6, links: 30, leak: 0.4 }),

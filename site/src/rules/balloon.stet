@@ -32,6 +32,8 @@ pub const neck_bulk = Bulk { inertia: 1.2, drag: 5.0 }
 
 const stem_stiffness = 24.0
 const stem_damping = 0.06
+const squash_stiffness = 0.7
+const squash_damping = 0.025
 
 pub data Balloon {
   look: Look,
@@ -89,5 +91,7 @@ pub fn Balloon.jostled_by(self, other: Balloon) -> Vector {
   apart = @body.position - other.body.position
   overlap = @radius() + other.radius() - apart.length()
   if overlap <= 0.0 { return Vector {} }
-  Vector { x: 0.12 * overlap * (apart.x / 6.0).clamp(-1.0, 1.0) }
+  side = (apart.x / 10.0).clamp(-1.0, 1.0)
+  closing_speed = (other.body.velocity.x - @body.velocity.x) * side
+  Vector { x: side * max(0.0, squash_stiffness * overlap + squash_damping * closing_speed) }
 }

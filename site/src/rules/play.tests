@@ -123,3 +123,11 @@ test "an offcut takes badges on either end, and three at most on each" {
   expect hang_badge(edit room, Spot { ribbon: 1, along: 8 }, "Tom", :card)
   expect room.badges.map(badge => badge.joint) == [31, 31, 31, 30]
 }
+
+test "a batted balloon knocks another along, and doesn't pass through it" {
+  var room = room_with([(1.5, 20), (1.5, 20)])
+  bat(edit room, 0, Vector { x: 600.0 })
+  let_pass(edit room, 2)
+  (batted, struck) = (room.balloons[0].body.position.x, room.balloons[1].body.position.x)
+  expect batted < struck and struck > 450.0
+}
