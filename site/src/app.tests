@@ -68,3 +68,11 @@ test "when the window narrows, every balloon stays in the room" {
   boxes = tab.bounding_boxes(css(".balloon"))
   expect boxes.size == 12 and boxes.all(box => 0.0 < box.x + box.width / 2.0 < 500.0)
 }
+
+test "the sound stays off once it's been switched off" {
+  tab = open_tab("/")
+  expect tab.attribute("Sound", "aria-pressed") == "true"
+  tab.click("Sound")
+  tab.reload()
+  expect tab.attribute("Sound", "aria-pressed") == "false"
+}

@@ -4,6 +4,7 @@ import storage
 import widgets/toasts
 import ./night
 import ./rules/feats { Feat, Watcher }
+import ./sound
 
 data DanceCard { done: List<Feat> = [] }
 DanceCard is Json
@@ -30,6 +31,7 @@ task watch_for_feats {
 
 fn tick_off(feat: Feat) {
   @saved.change(card => if not card.done.has(feat) { card.done.push(feat) })
+  sound.chime()
   toasts.show("Done: {feat.label}", kind: :success)
   if Feat.all.all(other => @done.has(other)) {
     toasts.show("Your dance card is full. Thank you for staying.", duration: 10s)

@@ -3,6 +3,7 @@ import ./night
 import ./rules/play
 import ./rules/tangle { Spot }
 import ./rules/vector { Vector }
+import ./sound
 import ./tray
 
 pub table Tool | label: Str | hint: Str {
@@ -33,9 +34,15 @@ pub fn choose(chosen: Tool) {
   @notice = none
 }
 
-pub fn tap(balloon: Int, from: Vector) { night.change(room => play.tap(edit room, balloon, from)) }
+pub fn tap(balloon: Int, from: Vector) {
+  sound.bop(night.room.balloons[balloon].radius())
+  night.change(room => play.tap(edit room, balloon, from))
+}
 
 pub fn swipe(balloon: Int, velocity: Vector) {
+  // One swipe touches a balloon several times, and is heard once.
+  struck = night.room.balloons[balloon]
+  if struck.seconds_since_bat > 0.25 { sound.bop(struck.radius()) }
   night.change(room => play.bat(edit room, balloon, velocity))
 }
 
@@ -56,6 +63,7 @@ pub fn let_go() {
 
 pub fn tie_to(spot: Spot) {
   if night.change_for_undo(room => play.tie_to(edit room, spot), it => it) {
+    sound.squeak()
     say("Tied to {night.room.ribbon_name(spot.ribbon)}.")
   } else {
     let_go()
@@ -65,6 +73,7 @@ pub fn tie_to(spot: Spot) {
 
 fn snip(spot: Spot) {
   outcome = night.change_for_undo(room => play.snip(edit room, spot), it => it != :too_short)
+  if outcome != :too_short { sound.snip() }
   say(match outcome {
     :cut(kept, offcut) => "Snipped {kept + offcut} links into {kept} and {offcut}."
     :untied => "Untied {night.room.ribbon_name(spot.ribbon)}."
@@ -77,6 +86,7 @@ fn hang_badge(spot: Spot) {
   (name, stock) = (tray.next_name, tray.stock)
   is_hung = night.change_for_undo(room => play.hang_badge(edit room, spot, name, stock), it => it)
   if is_hung {
+    sound.clink()
     say("Hung “{name}” on {night.room.ribbon_name(spot.ribbon)}.")
     tray.move_on()
   } else {

@@ -21,7 +21,12 @@ pub view Stage() {
   live view_box = "0 0 {@width} {picture.height}"
 
   <div class="stage">
-    <svg viewBox={@view_box} aria-hidden="true" class="backdrop" class.dimmed={commands.shows_loads}>
+    <svg
+      viewBox={@view_box}
+      aria-hidden="true"
+      class="backdrop"
+      class.dimmed={commands.shows_loads}
+    >
       <Ballroom width={@width} daylight={@daylight}/>
     </svg>
     <svg
@@ -47,7 +52,11 @@ pub view Stage() {
       <MirrorBall room={night.room}/>
       <Vents room={night.room}/>
       <balloons.Reflections room={night.room}/>
-      if commands.shows_loads { <strain.Links room={night.room}/> } else { <balloons.Ribbons room={night.room}/> }
+      if commands.shows_loads {
+        <strain.Links room={night.room}/>
+      } else {
+        <balloons.Ribbons room={night.room}/>
+      }
       <g><marks.Knots room={night.room} knots={@knots}/></g>
       <Badges room={night.room}/>
       <balloons.Balloons room={night.room}/>

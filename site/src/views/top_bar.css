@@ -3,12 +3,12 @@ h1 { margin: 0; color: var(--candle); font-size: 1.45rem; font-style: italic; fo
 time { color: var(--muted-foreground); font-variant-numeric: tabular-nums }
 .controls { display: flex; gap: 0.25rem; margin-inline-start: auto }
 
-@media (max-width: 1100px) {
+@media (max-width: 1220px) {
   button span { display: none }
 }
 
 @media (max-width: 640px) {
   header { justify-content: space-between; padding-inline: 0.75rem }
   h1 { font-size: 1.25rem }
-  .controls { width: 100%; justify-content: space-between }
+  .controls { gap: 0; width: 100%; justify-content: space-between }
 }

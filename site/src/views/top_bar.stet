@@ -2,6 +2,7 @@
 import icons { Icon }
 import ../commands
 import ../night
+import ../sound
 import ../tools
 
 pub view TopBar() {
@@ -19,7 +20,16 @@ pub view TopBar() {
       >
         <Icon name={icons.wind}/>
       </Control>
-      <Control label="Show loads" aria-pressed={commands.shows_loads} on.click={commands.switch_loads()}><Icon name={icons.weight}/></Control>
+      <Control
+        label="Show loads"
+        aria-pressed={commands.shows_loads}
+        on.click={commands.switch_loads()}
+      >
+        <Icon name={icons.weight}/>
+      </Control>
+      <Control label="Sound" aria-pressed={sound.is_on} on.click={sound.switch()}>
+        if sound.is_on { <Icon name={icons.volume_2}/> } else { <Icon name={icons.volume_x}/> }
+      </Control>
       <Control label="Undo" disabled={not night.can_undo} on.click={tools.undo()}>
         <Icon name={icons.undo_2}/>
       </Control>
