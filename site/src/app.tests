@@ -61,6 +61,14 @@ test "a phone gets a narrower room with eight balloons, and nothing spills out" 
   expect not tab.overflows_horizontally(css("html"))
 }
 
+test "a phone on its side shows the tools without scrolling" {
+  tab = open_blank_tab()
+  tab.resize(800, 360)
+  tab.visit("/")
+  boxes = tab.bounding_boxes(css("[aria-label=Tools] button"))
+  expect boxes.size == 4 and boxes.all(box => box.y + box.height <= 360.0)
+}
+
 test "when the window narrows, every balloon stays in the room" {
   tab = open_still_room()
   tab.resize(500, 800)
