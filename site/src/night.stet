@@ -32,6 +32,7 @@ fn go_to_midnight() {
   @room.air.is_moving = are_vents_on
 }
 
+// Makes a change that leaves no step to undo, such as batting a balloon.
 pub fn change<T>(apply: fn(edit Room) -> T) -> T { apply(edit @room) }
 
 // Makes a change that can be undone, unless `did_change` finds that it was refused.

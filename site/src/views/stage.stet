@@ -5,10 +5,10 @@ import ../night
 import ../picture
 import ../pointer
 import ../tools
-import ./marks
 import ./badges { Badges }
 import ./balloons
 import ./ballroom { Ballroom }
+import ./marks
 import ./mirror_ball { MirrorBall }
 import ./strain
 import ./vents { Vents }
@@ -16,8 +16,6 @@ import ./vents { Vents }
 pub view Stage() {
   live width = night.room.width
   live daylight = night.room.clock.daylight().round_to(2)
-  live knots = night.room.tangle.knots()
-  live target = if commands.shows_cursor { cursor.spot } else { pointer.spot }
   live view_box = "0 0 {@width} {picture.height}"
 
   <div class="stage">
@@ -48,27 +46,35 @@ pub view Stage() {
       on.pointerleave={pointer.leave()}
       on.pointercancel={pointer.cancel()}
     >
-      <defs><balloons.Shading/></defs>
-      <MirrorBall room={night.room}/>
-      <Vents room={night.room}/>
-      <balloons.Reflections room={night.room}/>
-      if commands.shows_loads {
-        <strain.Links room={night.room}/>
-      } else {
-        <balloons.Ribbons room={night.room}/>
-      }
-      <g><marks.Knots room={night.room} knots={@knots}/></g>
-      <Badges room={night.room}/>
-      <balloons.Balloons room={night.room}/>
-      if commands.shows_loads { <strain.Labels room={night.room}/> }
-      <marks.Grip room={night.room}/>
-      if @target is some(spot) {
-        <marks.Target room={night.room} spot={spot} tool={tools.tool}/>
-      }
+      <Contents/>
     </svg>
     if commands.shows_loads { <strain.Legend/> }
     if night.room.clock.is_morning() { <Morning/> }
   </div>
+}
+
+// Everything that moves, from the back to the front.
+view Contents() {
+  live knots = night.room.tangle.knots()
+  live target = if commands.shows_cursor { cursor.spot } else { pointer.spot }
+
+  <defs><balloons.Shading/></defs>
+  <MirrorBall room={night.room}/>
+  <Vents room={night.room}/>
+  <balloons.Reflections room={night.room}/>
+  if commands.shows_loads {
+    <strain.Links room={night.room}/>
+  } else {
+    <balloons.Ribbons room={night.room}/>
+  }
+  <g><marks.Knots room={night.room} knots={@knots}/></g>
+  <Badges room={night.room}/>
+  <balloons.Balloons room={night.room}/>
+  if commands.shows_loads { <strain.Labels room={night.room}/> }
+  <marks.Grip room={night.room}/>
+  if @target is some(spot) {
+    <marks.Target room={night.room} spot={spot} tool={tools.tool}/>
+  }
 }
 
 view Morning() {
