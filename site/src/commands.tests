@@ -53,7 +53,7 @@ test "the keys tie a knot, and one that's undone on the way is never made" {
 test "a ribbon isn't tied to itself, and Escape lets go of it" {
   tab = open_still_room()
   press_all(tab, "2 enter down down enter")
-  expect status(tab) == "A ribbon can’t be tied to itself."
+  expect status(tab) == "That would tie a ribbon to itself."
   press_all(tab, "enter")
   expect tab.count(css(".grip")) == 1
   press_all(tab, "escape")

@@ -67,7 +67,7 @@ pub fn tie_to(spot: Spot) {
     say("Tied to {night.room.ribbon_name(spot.ribbon)}.")
   } else {
     let_go()
-    say("A ribbon can’t be tied to itself.")
+    say("That would tie a ribbon to itself.")
   }
 }
 
