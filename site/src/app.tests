@@ -84,3 +84,20 @@ test "the sound stays off once it's been switched off" {
   tab.reload()
   expect tab.attribute("Sound", "aria-pressed") == "false"
 }
+
+test "the night waits while the tab is hidden" {
+  tab = open_still_room()
+  before = middle_of(tab, "Magenta")
+  tab.hide()
+  wait(10m)
+  tab.show()
+  wait(1s)
+  expect tab.texts(css("time")) == ["12:00 a.m."]
+  expect middle_of(tab, "Magenta").distance_to(before) < 1.0
+}
+
+test "the page stands up to someone who clicks and types at random" {
+  set_time_limit(120s)
+  tab = open_still_room()
+  tab.run_random_steps(40)
+}

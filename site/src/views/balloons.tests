@@ -1,0 +1,32 @@
+import test_tabs { BoundingBox, BrowserTab, css, wait }
+import ../helpers { below, click_at, open_still_room }
+
+with test_tabs
+
+// The top and the bottom of a shape as it's drawn, in centimeters above the floor.
+fn heights(tab: BrowserTab, shape: BoundingBox) -> (F64, F64) {
+  stage = tab.bounding_box(css("#room"))
+  scale = picture.height / stage.height
+  top = picture.floor_line - (shape.y - stage.y) * scale
+  (top, top - shape.height * scale)
+}
+
+// Lemon is the tenth balloon. Its neck is at 335 cm, and its 18 links all hang.
+test "a ribbon is drawn from its balloon's neck, at its length and in its color" {
+  tab = open_still_room()
+  (top, bottom) = heights(tab, tab.bounding_boxes(css(".ribbon"))[9])
+  expect top.is_near(335.0, 3.0) and (top - bottom).is_near(180.0, 3.0)
+  expect tab.count(css(".ribbon[fill='#f7d832']")) == 1
+}
+
+test "a cut is drawn as two pieces of one color, and the offcut falls to the floor" {
+  tab = open_still_room()
+  tab.click("Snip")
+  click_at(tab, below(tab, "Lemon", 265.0))
+  wait(8s)
+  pieces = tab.bounding_boxes(css(".ribbon[fill='#f7d832']"))
+  expect pieces.size == 2
+  (top, bottom) = heights(tab, pieces[0])
+  (offcut_top, _) = heights(tab, pieces[1])
+  expect (top - bottom).is_near(70.0, 3.0) and offcut_top < 20.0
+}
