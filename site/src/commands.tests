@@ -89,3 +89,23 @@ test "the help opens and closes" {
   tab.click("Back to the ballroom")
   expect tab.count(role(:dialog)) == 0
 }
+
+test "undoing after the window has changed keeps the room in its new shape" {
+  tab = open_still_room()
+  press_all(tab, "3 enter")
+  wide = tab.attribute(ballroom, "viewBox")
+  tab.resize(700, 800)
+  narrow = tab.attribute(ballroom, "viewBox")
+  tab.click("Undo")
+  expect narrow != wide and tab.attribute(ballroom, "viewBox") == narrow
+  expect tab.count(css(".ribbon")) == 12
+}
+
+test "holding Enter down snips once" {
+  tab = open_still_room()
+  press_all(tab, "3 end")
+  tab.key_down("enter")
+  tab.key_repeat("enter")
+  tab.key_up("enter")
+  expect tab.count(css(".ribbon")) == 13
+}

@@ -126,3 +126,22 @@ test "a second finger doesn't take the ribbon, and an interrupted touch drops it
   tab.cancel_touch()
   expect tab.count(css(".grip")) == 0
 }
+
+test "a right click hangs no badge, where a left one does" {
+  tab = open_still_room()
+  tab.click("Badge")
+  tab.right_click(css(".balloon[data-name=Cherry]"))
+  expect tab.count(css(".name-badge")) == 2
+  tab.click(css(".balloon[data-name=Cherry]"))
+  expect tab.count(css(".name-badge")) == 3
+}
+
+test "a finger that has lifted leaves no mark behind" {
+  tab = open_still_room()
+  tab.click("Badge")
+  place = flipped(middle_of(tab, "Sky"))
+  tab.finger_down(ballroom, place.x, place.y)
+  expect tab.count(css(".target")) == 1
+  tab.finger_up()
+  expect tab.count(css(".target")) == 0
+}

@@ -32,3 +32,16 @@ test "blank badges get the guests' names, and one that has no room keeps its nam
   click_at(tab, middle_of(tab, "Cherry"))
   expect names(tab) == ["Ines", "Otto", "Aunt Bea", "Mo", "Grandpa", "Priya"]
 }
+
+test "two badges on one end hang one below the other, and Undo takes back each in turn" {
+  tab = open_still_room()
+  tab.click("Badge")
+  tab.click("Paper 0.4 g")
+  for _ in 0..2 { click_at(tab, middle_of(tab, "Lemon")) }
+  boxes = tab.bounding_boxes(css(".name-badge"))
+  expect boxes[2].y + boxes[2].height <= boxes[3].y
+  tab.click("Undo")
+  expect names(tab) == ["Ines", "Otto", "Aunt Bea"]
+  tab.click("Undo")
+  expect names(tab) == ["Ines", "Otto"] and tab.is_disabled("Undo")
+}

@@ -98,3 +98,13 @@ test "Lemon carries Lilac once that's spent" {
   tie_tails(edit room, lilac, lemon)
   expect earned(edit room, 20).has(:carry_spent)
 }
+
+test "a feat that's interrupted has to last its whole time again" {
+  var room = midnight()
+  shorten(edit room, cherry, 8)
+  let_pass(edit room, 15)
+  var watcher = Watcher()
+  expect watcher.watch(room, 1.0) == [] and watcher.watch(midnight(), 0.1) == []
+  expect watcher.watch(room, 1.0) == []
+  expect watcher.watch(room, 1.0) == [:set_free]
+}

@@ -131,3 +131,15 @@ test "a batted balloon knocks another along, and doesn't pass through it" {
   (batted, struck) = (room.balloons[0].body.position.x, room.balloons[1].body.position.x)
   expect batted < struck and struck > 450.0
 }
+
+// Ten links weigh 1 g, and the badges weigh 0.4 g and 1.2 g.
+test "the badges on an end all weigh, and come off with the newest first" {
+  var room = room_with([(3.0, 10)])
+  tail = room.tail_of(0)
+  expect hang_badge(edit room, tail, "Mo", :paper) and hang_badge(edit room, tail, "Tom", :card)
+  let_pass(edit room, 20)
+  expect room.balloons[0].carrying.is_near(2.6, 0.01)
+  expect snip(edit room, tail) == :badge_taken("Tom")
+  let_pass(edit room, 20)
+  expect room.balloons[0].carrying.is_near(1.4, 0.01)
+}

@@ -1,5 +1,7 @@
 import test_tabs { BoundingBox, BrowserTab, css, wait }
 import ../helpers { below, click_at, open_still_room }
+import ../rules/helpers as rule_helpers
+import ../rules/vector { Vector }
 
 with test_tabs
 
@@ -29,4 +31,14 @@ test "a cut is drawn as two pieces of one color, and the offcut falls to the flo
   (top, bottom) = heights(tab, pieces[0])
   (offcut_top, _) = heights(tab, pieces[1])
   expect (top - bottom).is_near(70.0, 3.0) and offcut_top < 20.0
+}
+
+// With 6 g of helium a balloon's radius is 27 cm, and its area is in proportion to its helium.
+test "a balloon is drawn leaning away from its neck, and smaller as it empties" {
+  var room = rule_helpers.room_with([(3.0, 20)])
+  room.balloons[0].body.position = Vector { x: 330.0, y: 230.0 }
+  neck = Joint { position: Vector { x: 300.0, y: 200.0 } }
+  expect placement(room.balloons[0], neck) == "translate(330 180) rotate(45) scale(0.27)"
+  room.balloons[0].helium = 1.5
+  expect placement(room.balloons[0], neck).ends_with("scale(0.135)")
 }
