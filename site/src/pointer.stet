@@ -121,14 +121,13 @@ pub fn up(event: PointerEvent) {
   } else if ended.is_drag and tools.is_holding {
     finish_tie()
   }
-
-  if event.touch { @latest = none }
 }
 
 fn finish_tie() {
   if @spot is some(spot) { tools.tie_to(spot) } else { tools.let_go() }
 }
 
+// A finger leaves when it lifts.
 pub fn leave() {
   if @press is none { @latest = none }
 }
