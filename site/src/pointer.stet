@@ -68,7 +68,7 @@ fn look_at(seen: Sighting) {
   }
 }
 
-// The guest has one hand, so a second finger is ignored until the first has lifted.
+// The guest does one thing at a time, so a second finger is ignored until the first has lifted.
 fn is_stray(event: PointerEvent) -> Bool { @press is some(press) and press.id != event.id }
 
 pub fn down(event: PointerEvent) {

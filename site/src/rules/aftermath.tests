@@ -108,3 +108,23 @@ test "the heaviest knot that can be made, flung about, comes to rest in one piec
   let_pass(edit room, 10)
   expect longest_link(room) < loads.link_length * 1.05
 }
+
+// Pearl's tail is one link from the first knot, so it's swung about by what's brought toward it.
+test "a second knot between two ribbons is finished, though each drags the other" {
+  var room = room_of_width(400.0)
+  moves: List<Move> = [
+    :doze,
+    :tie(Pick { ribbon: 0, along: 1 }, Pick { ribbon: 1, along: 5 }),
+    :doze,
+    :tie(Pick { ribbon: 1, along: 1 }, Pick { ribbon: 0, along: 0 }),
+    :doze,
+  ]
+
+  for move in moves {
+    make(edit room, move)
+    motion.advance(edit room, 0.1)
+  }
+
+  let_pass(edit room, 4)
+  expect room.hand == :empty and room.tangle.knots().size == 3
+}

@@ -1,7 +1,7 @@
 // How the room moves on by itself. Nothing here decides how high a balloon hovers, or what share of
 // a load it takes. Those come out of the forces in loads.stet.
 import ./balloon { Balloon, neck_bulk, neck_weight }
-import ./joint { Bulk, step }
+import ./joint { Bulk, Joint, step }
 import ./loads
 import ./room { Room, mirror_ball_radius }
 import ./vector { Vector }
@@ -112,13 +112,19 @@ fn take_step(edit room: Room, burdens: [Burden]) {
 
 // The hand is far stronger than anything that it holds, so it simply sets the joint's velocity.
 fn move_hand(edit room: Room) {
-  (held, goal) = match room.hand {
-    :empty => return
-    :holding(joint, place) => (joint, place)
-    :tying(joint, target) => (joint, room.joints[target].position)
+  match room.hand {
+    :empty => {}
+    :holding(joint, place) => carry(edit room.joints[joint], place)
+    :tying(joint, target) => {
+      // The target is held still, or one that's joined to the other could be chased for ever.
+      place = room.joints[target].position
+      carry(edit room.joints[target], place)
+      carry(edit room.joints[joint], place)
+    }
   }
+}
 
-  edit joint = room.joints[held]
+fn carry(edit joint: Joint, goal: Vector) {
   joint.velocity = ((goal - joint.position) * 30.0).limited_to(hand_speed)
 }
 
