@@ -6,6 +6,11 @@
 pub type Ribbon { pub readonly joints: List<Int>, pub readonly origin: Int }
   claim @joints.size >= 2
 
+  // It never runs through one joint twice.
+  claim every later in 0..@joints.size {
+    every earlier in 0..later { @joints[earlier] != @joints[later] }
+  }
+
 pub fn Ribbon.links(self) -> Int { @joints.size - 1 }
 
 pub fn Ribbon.ends_at(self, joint: Int) -> Bool {
@@ -124,9 +129,10 @@ pub fn Tangle.can_tie(self, joint: Int, other: Int) -> Bool {
 
 // Makes a knot at `kept`, by running every ribbon that went through `moved` through it instead.
 pub fn Tangle.tie(edit self, moved: Int, kept: Int) {
-  require 0 <= kept < @joint_count
+  require 0 <= kept < @joint_count, @can_tie(moved, kept)
   claim @links_brought == old @links_brought and @ribbons.size == old @ribbons.size
-  claim every i, ribbon in @ribbons { ribbon.links() == old @ribbons[i].links() }
+  claim @joint_count == old @joint_count
+  claim every i, ribbon in @ribbons { is_rerouted(ribbon, old @ribbons[i], moved, kept) }
 
   @ribbons = @ribbons.map(ribbon => ribbon.rerouted(moved, kept))
 }
@@ -135,14 +141,33 @@ pub fn Tangle.tie(edit self, moved: Int, kept: Int) {
 pub fn Tangle.untie(edit self, spot: Spot) {
   require @has(spot)
   claim @links_brought == old @links_brought and @ribbons.size == old @ribbons.size
-  claim every i, ribbon in @ribbons { ribbon.links() == old @ribbons[i].links() }
+  claim @joint_count == old @joint_count + 1
+  claim is_rerouted(
+    @ribbons[spot.ribbon],
+    old @ribbons[spot.ribbon],
+    old @joint_at(spot),
+    old @joint_count,
+  )
+  claim every i, ribbon in @ribbons { i == spot.ribbon or ribbon == old @ribbons[i] }
   claim every i, ribbon in @ribbons { i == spot.ribbon or not ribbon.joints.has(@joint_at(spot)) }
 
   @ribbons[spot.ribbon] = @ribbons[spot.ribbon].rerouted(@joint_at(spot), @joint_count)
   @joint_count += 1
 }
 
+// Whether a ribbon is as it was, with as many links, except that it runs through `to` for `from`.
+pub spec fn is_rerouted(ribbon: Ribbon, before: Ribbon, from: Int, to: Int) -> Bool {
+  ribbon.links() == before.links()
+    and ribbon.origin == before.origin
+    and every along, joint in before.joints {
+      ribbon.joints[along] == if joint == from { to } else { joint }
+    }
+}
+
 fn Ribbon.rerouted(self, from: Int, to: Int) -> Ribbon {
+  proved require not (@joints.has(from) and @joints.has(to))
+  claim is_rerouted(result, self, from, to)
+
   Ribbon { joints: @joints.map(joint => if joint == from { to } else { joint }), origin: @origin }
 }
 
