@@ -25,7 +25,7 @@ const leftovers: List<(F64, Arrival)> = [
 const spacious_width = 560.0
 
 pub fn room_of_width(width: F64) -> Room {
-  var room = Room { width }
+  var room = Room(width)
   for (across, arrival) in leftovers {
     if width < spacious_width and arrival.look is :sage | :lilac | :lime | :tangerine { continue }
     room.add_balloon(across * width, arrival)
@@ -33,7 +33,7 @@ pub fn room_of_width(width: F64) -> Room {
 
   tie_bouquet(edit room)
   otto = room.tangle.joint_at(room.tail_of(number_of(room, :magenta)))
-  room.badges.push(Badge { name: "Otto", stock: :paper, joint: otto, was_left_behind: true })
+  room.hang(Badge { name: "Otto", stock: :paper, joint: otto, was_left_behind: true })
 
   // The bouquet's balloons start in one place, and need a moment to jostle apart.
   motion.advance(edit room, 1.0)
@@ -47,7 +47,7 @@ fn tie_bouquet(edit room: Room) {
     room.knot(room.tangle.joint_at(room.tail_of(number_of(room, look))), knot)
   }
 
-  room.badges.push(Badge { name: "Ines", stock: :card, joint: knot, was_left_behind: true })
+  room.hang(Badge { name: "Ines", stock: :card, joint: knot, was_left_behind: true })
 }
 
 pub fn number_of(room: Room, look: Look) -> Int {

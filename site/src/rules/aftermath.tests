@@ -61,6 +61,7 @@ test "no play loses a link, strands a badge, leaves a knot unfinished or tears a
 ) {
   set_time_limit(120s)
   var room = room_of_width(400.0)
+  necks = List.filled_by(room.balloons.size, number => room.neck_of(number))
   for move in moves {
     make(edit room, move)
     motion.advance(edit room, 0.1)
@@ -75,9 +76,9 @@ test "no play loses a link, strands a badge, leaves a knot unfinished or tears a
     it => 0.0 <= it.position.x <= room.width and 0.0 <= it.position.y <= ceiling
   )
   expect room.badges.all(badge => room.tangle.end_at(badge.joint) is not none)
-  for number, balloon in room.balloons {
-    expect room.tangle.ribbons[number].joints[0] == balloon.neck
-    expect not room.tangle.is_knot(balloon.neck)
+  for number in 0..room.balloons.size {
+    expect room.neck_of(number) == necks[number]
+    expect not room.tangle.is_knot(necks[number])
   }
 }
 

@@ -39,9 +39,6 @@ pub data Balloon {
   look: Look,
   body: Joint,
 
-  // The joint at the head of its ribbon.
-  neck: Int,
-
   // The grams that its helium holds up, counting its own rubber.
   helium: F64,
 

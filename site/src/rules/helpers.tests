@@ -1,5 +1,4 @@
 // What the tests of the rules have in common.
-import ./air { Air }
 import ./balloon { Look }
 import ./motion
 import ./play
@@ -8,7 +7,8 @@ import ./tangle { Spot }
 
 // A room of still air, with a balloon of each lift and number of links, a meter apart.
 pub fn room_with(balloons: [(F64, Int)]) -> Room {
-  var room = Room { width: 800.0, air: Air { is_moving: false } }
+  var room = Room(800.0)
+  room.air.is_moving = false
   for i, (lift, links) in balloons {
     room.add_balloon(300.0 + F64(i) * 100.0, Arrival { look: Look.all[i], lift, links })
   }
@@ -21,7 +21,7 @@ pub fn let_pass(edit room: Room, seconds: Int) {
 }
 
 pub fn neck_height(room: Room, balloon: Int) -> F64 {
-  room.joints[room.balloons[balloon].neck].position.y
+  room.joints[room.neck_of(balloon)].position.y
 }
 
 pub fn tie(edit room: Room, from: Spot, to: Spot) {

@@ -38,7 +38,7 @@ fn pass_time(edit room: Room, seconds: F64) {
   hours = room.clock.tick(seconds)
   room.air.seconds += seconds
   room.seconds_since_sparkle += seconds
-  for edit balloon in room.balloons {
+  for edit balloon in room.edit_balloons() {
     balloon.age(hours)
     balloon.seconds_since_bat += seconds
   }
@@ -48,7 +48,6 @@ fn finish_knot(edit room: Room) {
   :tying(joint, target) = room.hand else return
   if room.joints[joint].position.distance_to(room.joints[target].position) < knotting_reach {
     room.knot(joint, target)
-    room.hand = :empty
   }
 }
 
@@ -75,9 +74,9 @@ fn burdens_in(room: Room) -> List<Burden> {
     burdens.push(Burden { bulk, wind: room.air.wind_at(joint.position, room.width) })
   }
 
-  for balloon in room.balloons {
-    burdens[balloon.neck].bulk += neck_bulk
-    burdens[balloon.neck].grams += neck_weight
+  for number in 0..room.balloons.size {
+    burdens[room.neck_of(number)].bulk += neck_bulk
+    burdens[room.neck_of(number)].grams += neck_weight
   }
 
   for badge in room.badges {
@@ -95,31 +94,32 @@ fn take_step(edit room: Room, burdens: [Burden]) {
 
   jostles = jostles_in(room)
   size = room.size()
-  for i, edit balloon in room.balloons {
-    balloon.carrying += (-forces[balloon.neck].y - balloon.carrying) * step * 5.0
-    pull = balloon.pull_on_neck(room.joints[balloon.neck])
-    forces[balloon.neck] += pull
-    balloon.float(jostles[i] - pull, burdens[balloon.neck].wind, size)
+  for i, edit balloon in room.edit_balloons() {
+    neck = room.tangle.ribbons[i].head()
+    balloon.carrying += (-forces[neck].y - balloon.carrying) * step * 5.0
+    pull = balloon.pull_on_neck(room.joints[neck])
+    forces[neck] += pull
+    balloon.float(jostles[i] - pull, burdens[neck].wind, size)
   }
 
-  for i, edit joint in room.joints {
+  for i, edit joint in room.edit_joints() {
     joint.push(forces[i] - Vector { y: burdens[i].grams }, burdens[i].wind, burdens[i].bulk)
   }
 
   move_hand(edit room)
-  for edit joint in room.joints { joint.move(size) }
+  for edit joint in room.edit_joints() { joint.move(size) }
 }
 
 // The hand is far stronger than anything that it holds, so it simply sets the joint's velocity.
 fn move_hand(edit room: Room) {
   match room.hand {
     :empty => {}
-    :holding(joint, place) => carry(edit room.joints[joint], place)
+    :holding(joint, place) => carry(edit room.edit_joints()[joint], place)
     :tying(joint, target) => {
       // The target is held still, or one that's joined to the other could be chased for ever.
       place = room.joints[target].position
-      carry(edit room.joints[target], place)
-      carry(edit room.joints[joint], place)
+      carry(edit room.edit_joints()[target], place)
+      carry(edit room.edit_joints()[joint], place)
     }
   }
 }

@@ -5,7 +5,7 @@ import ./room { Arrival }
 test "a balloon settles a meter up for each gram of lift, from above or below" {
   lift = each(0.35, 1.23, 2.9)
   var room = room_with([(1.8, 34)])
-  room.balloons[0].helium = helium_for(lift)
+  room.edit_balloons()[0].helium = helium_for(lift)
   let_pass(edit room, 40)
   expect neck_height(room, 0).is_near(lift * 100.0, 3.0)
   expect room.balloons[0].carrying.is_near(lift, 0.01)
@@ -19,7 +19,7 @@ test "more ribbon on the floor makes no difference to the height" {
 
 test "a balloon that can lift its whole ribbon goes to the ceiling, and carries just that" {
   var room = room_with([(1.0, 20)])
-  room.balloons[0].helium = helium_for(2.4)
+  room.edit_balloons()[0].helium = helium_for(2.4)
   let_pass(edit room, 20)
   expect room.balloons[0].body.position.y.is_near(400.0 - room.balloons[0].radius(), 0.5)
   expect room.balloons[0].carrying.is_near(2.0, 0.01)
@@ -27,7 +27,7 @@ test "a balloon that can lift its whole ribbon goes to the ceiling, and carries 
 
 test "a balloon that can't hold itself up ends on the floor" {
   var room = room_with([(1.0, 20)])
-  room.balloons[0].helium = helium_for(-0.8)
+  room.edit_balloons()[0].helium = helium_for(-0.8)
   let_pass(edit room, 20)
   expect room.balloons[0].body.position.y.is_near(room.balloons[0].radius(), 0.5)
 }
@@ -44,7 +44,7 @@ test "balloons in the same place jostle apart, and neither holds the other up" {
 
 test "the room moves the same way at any frame rate" {
   var slow = room_with([(1.5, 20)])
-  slow.balloons[0].body.velocity.y = 300.0
+  slow.edit_balloons()[0].body.velocity.y = 300.0
   var fast = copy slow
   let_pass(edit slow, 1)
   for _ in 0..144 { advance(edit fast, 1.0 / 144.0) }

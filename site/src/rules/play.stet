@@ -8,12 +8,13 @@ import ./vector { Vector }
 const hardest_bat = 900.0
 
 pub fn bat(edit room: Room, number: Int, velocity: Vector) {
-  edit balloon = room.balloons[number]
+  neck = room.neck_of(number)
+  edit balloon = room.edit_balloons()[number]
   balloon.body.velocity = velocity.limited_to(hardest_bat)
   balloon.seconds_since_bat = 0.0
 
   // The neck lags behind, which sets the balloon wobbling.
-  room.joints[balloon.neck].velocity = balloon.body.velocity * 0.6
+  room.edit_joints()[neck].velocity = balloon.body.velocity * 0.6
 }
 
 // A tap sends a balloon away from the hand, and upward unless it's hit from above.
@@ -36,21 +37,18 @@ pub fn snip(edit room: Room, spot: Spot) -> Snip {
 
   joint = room.tangle.joint_at(spot)
   if room.badges.find_last_where(badge => badge.joint == joint) is some(number) {
-    return :badge_taken(room.badges.remove(number).name)
+    return :badge_taken(room.take_off_badge(number).name)
   }
 
   if room.tangle.is_knot(joint) {
-    room.joints.push(room.joint_at(spot))
-    room.tangle.untie(spot)
+    room.untie(spot)
     note_cut_loose(edit room, spot.ribbon)
     return :untied
   }
 
   whole = room.tangle.ribbons[spot.ribbon].links()
   if whole == 1 { return :too_short }
-  cut = Spot { ..spot, along: spot.along.clamp(1, whole - 1) }
-  room.joints.push(room.joint_at(cut))
-  _ = room.tangle.cut(cut)
+  room.cut(Spot { ..spot, along: spot.along.clamp(1, whole - 1) })
   note_cut_loose(edit room, spot.ribbon)
   ribbons = room.tangle.ribbons
   :cut(ribbons[spot.ribbon].links(), ribbons[ribbons.size - 1].links())
@@ -58,7 +56,7 @@ pub fn snip(edit room: Room, spot: Spot) -> Snip {
 
 fn note_cut_loose(edit room: Room, ribbon: Int) {
   if ribbon < room.balloons.size and posture_of(room, ribbon) == :hovering {
-    room.balloons[ribbon].was_cut_loose = true
+    room.edit_balloons()[ribbon].was_cut_loose = true
   }
 }
 
@@ -67,17 +65,17 @@ pub fn take_hold(edit room: Room, spot: Spot) -> Bool {
   require not room.is_neck(spot)
 
   if room.hand is :tying(_, _) { return false }
-  room.hand = :holding(room.tangle.joint_at(spot), room.joint_at(spot).position)
+  room.set_hand(:holding(room.tangle.joint_at(spot), room.joint_at(spot).position))
   true
 }
 
 pub fn lead(edit room: Room, to: Vector) {
-  if room.hand is :holding(joint, _) { room.hand = :holding(joint, to) }
+  if room.hand is :holding(joint, _) { room.set_hand(:holding(joint, to)) }
 }
 
 // A knot that has been begun is still finished.
 pub fn let_go(edit room: Room) {
-  if room.hand is :holding(_, _) { room.hand = :empty }
+  if room.hand is :holding(_, _) { room.set_hand(:empty) }
 }
 
 pub fn can_tie_to(room: Room, spot: Spot) -> Bool {
@@ -89,7 +87,7 @@ pub fn can_tie_to(room: Room, spot: Spot) -> Bool {
 pub fn tie_to(edit room: Room, spot: Spot) -> Bool {
   :holding(joint, _) = room.hand else return false
   if not can_tie_to(room, spot) { return false }
-  room.hand = :tying(joint, room.tangle.joint_at(spot))
+  room.set_hand(:tying(joint, room.tangle.joint_at(spot)))
   true
 }
 
@@ -103,6 +101,6 @@ pub fn end_near(room: Room, spot: Spot) -> Spot {
 pub fn hang_badge(edit room: Room, near: Spot, name: Str, stock: Stock) -> Bool {
   joint = room.tangle.joint_at(end_near(room, near))
   if room.badges.count(badge => badge.joint == joint) >= most_on_an_end { return false }
-  room.badges.push(Badge { name, stock, joint })
+  room.hang(Badge { name, stock, joint })
   true
 }

@@ -46,7 +46,7 @@ test "a balloon that weakens hands its load to the one that it's tied to" {
   tie_tails(edit room, 0, 1)
   let_pass(edit room, 30)
   expect room.balloons[0].carrying < 0.8 and room.balloons[1].carrying > 0.7
-  room.balloons[1].helium = helium_for(-0.5)
+  room.edit_balloons()[1].helium = helium_for(-0.5)
   let_pass(edit room, 30)
   expect room.balloons[0].carrying.is_near(2.0, 0.02)
   expect room.balloons[1].carrying.is_near(-0.5, 0.02) and neck_height(room, 1) > 150.0

@@ -5,9 +5,7 @@ import ./room { Room, ceiling }
 pub type Posture = hovering | at_ceiling | carried | spent
 
 // The height of a balloon's neck, which is how much ribbon hangs if that reaches the floor.
-pub fn height_of(room: Room, balloon: Int) -> F64 {
-  room.joints[room.balloons[balloon].neck].position.y
-}
+pub fn height_of(room: Room, balloon: Int) -> F64 { room.joints[room.neck_of(balloon)].position.y }
 
 pub fn posture_of(room: Room, number: Int) -> Posture {
   balloon = room.balloons[number]

@@ -13,7 +13,7 @@ test "links are counted as aloft only while they hang" {
 test "a spent balloon is carried while it hangs from another, and not while it falls" {
   var room = room_with([(2.6, 5), (1.4, 10), (1.5, 20)])
   tie_tails(edit room, 0, 1)
-  for number in [1, 2] { room.balloons[number].helium = helium_for(-0.5) }
+  for number in [1, 2] { room.edit_balloons()[number].helium = helium_for(-0.5) }
   let_pass(edit room, 1)
   expect height_of(room, 2) > 50.0 and posture_of(room, 2) == :spent
   let_pass(edit room, 20)

@@ -14,23 +14,78 @@ pub const mirror_ball_radius = 18.0
 // The guest's hand has a joint, which it takes to a place, or to another joint to make a knot.
 pub type Hand = empty | holding(joint: Int, goal: Vector) | tying(joint: Int, target: Int)
 
-// Balloon n is on ribbon n, and the ribbons after the last balloon's are offcuts.
-pub data Room {
-  width: F64,
-  tangle: Tangle = Tangle(),
-  joints: List<Joint> = [],
-  balloons: List<Balloon> = [],
-  badges: List<Badge> = [],
-  hand: Hand = :empty,
-  air: Air = Air {},
-  clock: NightClock = NightClock(),
+pub type Room {
+  pub width: F64,
+  pub readonly tangle: Tangle = Tangle(),
+  pub readonly joints: List<Joint> = [],
+  pub readonly balloons: List<Balloon> = [],
+  pub readonly badges: List<Badge> = [],
+  pub readonly hand: Hand = :empty,
+  pub air: Air = Air {},
+  pub clock: NightClock = NightClock(),
 
   // Since a batted balloon last touched the mirror ball.
-  seconds_since_sparkle: F64 = F64.infinity(),
+  pub seconds_since_sparkle: F64 = F64.infinity(),
 
   // Time that has passed, but was too short for a step of motion.
-  spare_seconds: F64 = 0.0,
+  pub spare_seconds: F64 = 0.0,
 }
+  // Each joint has a position.
+  claim @joints.size == @tangle.joint_count
+
+  // Balloon n heads ribbon n, and the ribbons after the last balloon's are offcuts of those.
+  claim @balloons.size <= @tangle.ribbons.size
+  claim every ribbon in @tangle.ribbons { 0 <= ribbon.origin < @balloons.size }
+
+  // A neck is never in a knot.
+  claim every number in 0..@balloons.size {
+    every other, ribbon in @tangle.ribbons {
+      other == number or not ribbon.joints.has(@tangle.ribbons[number].head())
+    }
+  }
+
+  // A badge is always on a ribbon's end, and never on a neck.
+  claim every badge in @badges { @tangle.has_end_at(badge.joint) }
+  claim every badge in @badges { can_grip(badge.joint, @tangle, @balloons.size) }
+
+  // Whatever is done while a knot is on its way, it's still one that may be made.
+  claim is_allowed(@hand, @tangle, @balloons.size)
+
+  // A balloon stays on its neck, and no link is lost or gained once the ribbons have been brought.
+  claim every method except [edit_joints, edit_balloons] {
+    @balloons.size >= old @balloons.size and every number in 0..old @balloons.size {
+      @tangle.ribbons[number].head() == old @tangle.ribbons[number].head()
+    }
+  }
+  claim every method except [add_balloon, edit_joints, edit_balloons] {
+    @tangle.links_brought == old @tangle.links_brought
+  }
+
+// Whether this is one of the joints, and isn't a balloon's neck.
+fn can_grip(joint: Int, tangle: Tangle, balloon_count: Int) -> Bool {
+  0 <= joint < tangle.joint_count
+    and every number, ribbon in tangle.ribbons { number >= balloon_count or ribbon.head() != joint }
+}
+
+fn is_allowed(hand: Hand, tangle: Tangle, balloon_count: Int) -> Bool {
+  match hand {
+    :empty => true
+    :holding(joint, _) => can_grip(joint, tangle, balloon_count)
+    :tying(joint, target) => can_grip(joint, tangle, balloon_count)
+      and can_grip(target, tangle, balloon_count)
+      and tangle.can_tie(joint, target)
+  }
+}
+
+pub fn Room.new(width: F64) -> Room { Room { width } }
+
+// Other modules can change a joint or a balloon through these, but can't add or remove one.
+pub fn Room.edit_joints(self) -> edit [Joint] { @joints }
+
+pub fn Room.edit_balloons(self) -> edit [Balloon] { @balloons }
+
+// The number of the joint that a balloon is on.
+pub fn Room.neck_of(self, balloon: Int) -> Int { @tangle.ribbons[balloon].head() }
 
 pub fn Room.size(self) -> Vector { Vector { x: @width, y: ceiling } }
 
@@ -50,13 +105,48 @@ pub fn Room.ribbon_name(self, ribbon: Int) -> Text {
   if ribbon < @balloons.size { "{owner}’s ribbon" } else { "{owner}’s offcut" }
 }
 
-// Makes a knot of two joints, at the place of the one that's kept.
+pub fn Room.set_hand(edit self, hand: Hand) {
+  proved require is_allowed(hand, @tangle, @balloons.size)
+
+  @hand = hand
+}
+
+// Makes a knot of two joints, at the place of the one that's kept, and leaves the hand empty.
 pub fn Room.knot(edit self, moved: Int, kept: Int) {
+  require is_allowed(:tying(moved, kept), @tangle, @balloons.size)
+
+  @hand = :empty
   @tangle.tie(moved, kept)
   for edit badge in @badges {
     if badge.joint == moved { badge.joint = kept }
   }
 }
+
+// Frees a ribbon from a knot that has no badge on it. Its new joint starts out where the knot is.
+pub fn Room.untie(edit self, spot: Spot) {
+  require @tangle.has(spot)
+  proved require @tangle.is_knot(@tangle.joint_at(spot))
+  proved require every badge in @badges { badge.joint != @tangle.joint_at(spot) }
+
+  @joints.push(@joint_at(spot))
+  @tangle.untie(spot)
+}
+
+// Cuts a ribbon between its ends. The offcut's new end starts out where the cut is.
+pub fn Room.cut(edit self, spot: Spot) {
+  require @tangle.has(spot), 0 < spot.along < @tangle.ribbons[spot.ribbon].links()
+
+  @joints.push(@joint_at(spot))
+  _ = @tangle.cut(spot)
+}
+
+pub fn Room.hang(edit self, take badge: Badge) {
+  require @tangle.has_end_at(badge.joint), can_grip(badge.joint, @tangle, @balloons.size)
+
+  @badges.push(badge)
+}
+
+pub fn Room.take_off_badge(edit self, number: Int) -> Badge { @badges.remove(number) }
 
 // How a balloon starts out. Unless `height` says where its neck is, it's where it would settle.
 pub data Arrival { look: Look, lift: F64, links: Int, leak: F64 = 0.0, height: F64? = none }
@@ -68,7 +158,6 @@ pub fn Room.add_balloon(edit self, x: F64, arrival: Arrival) {
   var balloon = Balloon {
     look: arrival.look,
     body: Joint { position: Vector { x: x + 1.0 } },
-    neck: @joints.size,
     helium: helium_for(arrival.lift),
     leak: arrival.leak,
   }
@@ -78,17 +167,17 @@ pub fn Room.add_balloon(edit self, x: F64, arrival: Arrival) {
   height = min(arrival.height else settled, ceiling - balloon.radius() - balloon.stem())
   balloon.body.position.y = height + balloon.stem()
   @balloons.push(balloon)
-  @add_ribbon(Vector { x, y: height }, arrival.links)
+  @tangle.add(arrival.links)
+  lay_out_ribbon(edit @joints, Vector { x, y: height }, arrival.links, @width)
 }
 
 // The ribbon hangs straight down, and what's left of it trails toward the middle of the floor.
-fn Room.add_ribbon(edit self, head: Vector, links: Int) {
-  @tangle.add(links)
-  trail = if head.x < @width / 2.0 { 0.55 } else { -0.55 }
+fn lay_out_ribbon(edit joints: List<Joint>, head: Vector, links: Int, room_width: F64) {
+  trail = if head.x < room_width / 2.0 { 0.55 } else { -0.55 }
   for along in 0..=links {
     left_over = F64(along) * link_length - head.y
     position = Vector { x: head.x + max(0.0, left_over) * trail, y: max(0.0, -left_over) }
-    @joints.push(Joint { position, depth: meander(F64(@joints.size)) })
+    joints.push(Joint { position, depth: meander(F64(joints.size)) })
   }
 }
 

@@ -13,6 +13,8 @@ pub type Ribbon { pub readonly joints: List<Int>, pub readonly origin: Int }
 
 pub fn Ribbon.links(self) -> Int { @joints.size - 1 }
 
+pub fn Ribbon.head(self) -> Int { @joints[0] }
+
 pub fn Ribbon.ends_at(self, joint: Int) -> Bool {
   @joints[0] == joint or @joints[@links()] == joint
 }
@@ -71,8 +73,17 @@ pub fn Tangle.knots(self) -> List<Int> {
   knots
 }
 
+pub fn Tangle.has_end_at(self, joint: Int) -> Bool { @ribbons.any(ribbon => ribbon.ends_at(joint)) }
+
 // An end of some ribbon that's at this joint.
 pub fn Tangle.end_at(self, joint: Int) -> Spot? {
+  claim (result is not none) == @has_end_at(joint)
+  claim if result is some(end) {
+    @has(end)
+      and @joint_at(end) == joint
+      and (end.along == 0 or end.along == @ribbons[end.ribbon].links())
+  }
+
   ribbon = try @ribbons.find_where(it => it.ends_at(joint))
   Spot { ribbon, along: try @ribbons[ribbon].joints.find(joint) }
 }

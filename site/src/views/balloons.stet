@@ -29,7 +29,7 @@ pub view Balloons(room: Room) {
     <g
       class="balloon"
       data-name={balloon.look.label}
-      transform={placement(balloon, room.joints[balloon.neck])}
+      transform={placement(balloon, room.joints[room.neck_of(number)])}
     >
       <Skin look={balloon.look}/>
     </g>

@@ -36,9 +36,9 @@ test "a cut is drawn as two pieces of one color, and the offcut falls to the flo
 // With 6 g of helium a balloon's radius is 27 cm, and its area is in proportion to its helium.
 test "a balloon is drawn leaning away from its neck, and smaller as it empties" {
   var room = rule_helpers.room_with([(3.0, 20)])
-  room.balloons[0].body.position = Vector { x: 330.0, y: 230.0 }
+  room.edit_balloons()[0].body.position = Vector { x: 330.0, y: 230.0 }
   neck = Joint { position: Vector { x: 300.0, y: 200.0 } }
   expect placement(room.balloons[0], neck) == "translate(330 180) rotate(45) scale(0.27)"
-  room.balloons[0].helium = 1.5
+  room.edit_balloons()[0].helium = 1.5
   expect placement(room.balloons[0], neck).ends_with("scale(0.135)")
 }
