@@ -2,7 +2,7 @@
 import ./badge { Badge, Stock, most_on_an_end }
 import ./readings { posture_of }
 import ./room { Room }
-import ./tangle { Spot }
+import ./tangle { Spot, is_rerouted }
 import ./vector { Vector }
 
 const hardest_bat = 900.0
@@ -30,10 +30,56 @@ pub type Snip = cut(kept: Int, offcut: Int) | untied | badge_taken(name: Text) |
 // they cut as near the spot as they can.
 pub fn snip(edit room: Room, spot: Spot) -> Snip {
   require room.tangle.has(spot)
-  spec links = old room.tangle.ribbons[spot.ribbon].links()
+  spec before = old room
+  spec whole = before.tangle.ribbons[spot.ribbon]
+  spec links = whole.links()
+  spec picked = whole.joints[spot.along]
+  spec has_badge = any badge in before.badges { badge.joint == picked }
+  spec is_knotted = any other, ribbon in before.tangle.ribbons {
+    other != spot.ribbon and ribbon.joints.has(picked)
+  }
+
   claim room.tangle.links_brought == old room.tangle.links_brought
   claim if result is :cut(kept, offcut) { kept >= 1 and offcut >= 1 and kept + offcut == links }
-  claim if result is :too_short { links == 1 }
+
+  // It cuts whenever there's nothing else to do and there are two links to part.
+  claim match result {
+    :badge_taken(_) => has_badge
+    :untied => not has_badge and is_knotted
+    :cut(_, _) => not has_badge and not is_knotted
+    :too_short => not has_badge and not is_knotted and links == 1
+  }
+
+  // The cut is where it was picked, or one link in from an end, and leaves the pieces reported.
+  claim if result is :cut(kept, offcut) {
+    kept == (if spot.along == 0 { 1 } else if spot.along == links { links - 1 } else { spot.along })
+      and is_cut(room, before, Spot { ..spot, along: kept })
+      and room.tangle.ribbons[spot.ribbon].links() == kept
+      and room.tangle.ribbons[before.tangle.ribbons.size].links() == offcut
+  }
+
+  // Untying frees the ribbon that was picked, and no other.
+  claim if result is :untied {
+    is_rerouted(room.tangle.ribbons[spot.ribbon], whole, picked, before.joints.size)
+      and identical(room.joints, before.joints + [before.joints[picked]])
+      and room.tangle.ribbons.size == before.tangle.ribbons.size
+      and every other, ribbon in before.tangle.ribbons {
+        other == spot.ribbon or room.tangle.ribbons[other] == ribbon
+      }
+  }
+
+  // A badge comes off only if the snip says so, and then no ribbon is touched.
+  claim match result {
+    :badge_taken(name) => room.tangle == before.tangle
+      and identical(room.joints, before.joints)
+      and any number, badge in before.badges {
+        badge.joint == picked
+          and badge.name == name
+          and room.badges == before.badges.without(number)
+      }
+    :too_short => identical(room, before)
+    else => room.badges == before.badges
+  }
 
   joint = room.tangle.joint_at(spot)
   if room.badges.find_last_where(badge => badge.joint == joint) is some(number) {
@@ -52,6 +98,20 @@ pub fn snip(edit room: Room, spot: Spot) -> Snip {
   note_cut_loose(edit room, spot.ribbon)
   ribbons = room.tangle.ribbons
   :cut(ribbons[spot.ribbon].links(), ribbons[ribbons.size - 1].links())
+}
+
+// Whether the room's ribbons are as they were, except that one has been parted at a spot. Its two
+// pieces lie just where it lay, and the offcut is the last ribbon, headed by a joint of its own.
+spec fn is_cut(room: Room, before: Room, spot: Spot) -> Bool {
+  (ribbons, earlier) = (room.tangle.ribbons, before.tangle.ribbons)
+  if not before.tangle.has(spot) or ribbons.size != earlier.size + 1 { return false }
+  (whole, kept, offcut) = (earlier[spot.ribbon], ribbons[spot.ribbon], ribbons[earlier.size])
+  kept.joints == whole.joints[..spot.along + 1]
+    and offcut.joints == [before.joints.size] + whole.joints[spot.along + 1..]
+    and kept.origin == whole.origin
+    and offcut.origin == whole.origin
+    and identical(room.joints, before.joints + [before.joint_at(spot)])
+    and every other, ribbon in earlier { other == spot.ribbon or ribbons[other] == ribbon }
 }
 
 fn note_cut_loose(edit room: Room, ribbon: Int) {

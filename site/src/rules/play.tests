@@ -143,3 +143,20 @@ test "the badges on an end all weigh, and come off with the newest first" {
   let_pass(edit room, 20)
   expect room.balloons[0].carrying.is_near(1.4, 0.01)
 }
+
+// The second ribbon's end is knotted one link up from the first one's tail.
+test "a snip at an end that's a link from a knot leaves the knot on the longer piece" {
+  var room = room_with([(2.0, 25), (1.0, 20)])
+  tie(edit room, Spot { ribbon: 1, along: 20 }, Spot { ribbon: 0, along: 24 })
+  expect snip(edit room, Spot { ribbon: 0, along: 25 }) == :cut(24, 1)
+  expect room.tangle.bunch_of(0) == [0, 1] and room.tangle.bunch_of(2) == [2]
+}
+
+test "a knot is still finished if either ribbon is cut while it's on its way" {
+  var room = room_with([(2.0, 25), (1.0, 20)])
+  expect take_hold(edit room, room.tail_of(0)) and tie_to(edit room, room.tail_of(1))
+  cut = each(0, 1)
+  expect snip(edit room, Spot { ribbon: cut, along: 10 }) is :cut(10, _)
+  let_pass(edit room, 2)
+  expect room.hand == :empty and room.tangle.bunch_of(2) == [1 - cut, 2]
+}
