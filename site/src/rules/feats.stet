@@ -26,6 +26,8 @@ pub fn Watcher.new() -> Watcher { Watcher {} }
 
 // Returns the feats that have now lasted long enough.
 pub fn Watcher.watch(edit self, room: Room, seconds: F64) -> List<Feat> {
+  claim never panics
+
   for feat in Feat.all {
     if is_going_on(feat, room) {
       @streaks.get_or_insert(feat, 0.0) += seconds
@@ -65,6 +67,9 @@ fn is_weighed_down(room: Room, number: Int) -> Bool {
 }
 
 fn is_mingling(room: Room, number: Int) -> Bool {
+  require 0 <= number < room.balloons.size
+  claim never panics
+
   room.balloons[number].look.party == :wedding
     and balloons_with(room, number).any(other => room.balloons[other].look.party == :birthday)
 }
@@ -75,6 +80,9 @@ fn is_flying(room: Room, badge: Badge) -> Bool {
 }
 
 fn is_hovering(room: Room, badge: Badge) -> Bool {
+  proved require room.badges.has(badge)
+  claim never panics
+
   end = room.tangle.end_at(badge.joint) else panic("a badge is always on an end")
   not badge.was_left_behind
     and is_flying(room, badge)

@@ -39,6 +39,7 @@ pub fn snip(edit room: Room, spot: Spot) -> Snip {
     other != spot.ribbon and ribbon.joints.has(picked)
   }
 
+  claim never panics
   claim room.tangle.links_brought == old room.tangle.links_brought
   claim if result is :cut(kept, offcut) { kept >= 1 and offcut >= 1 and kept + offcut == links }
 
@@ -122,7 +123,14 @@ fn note_cut_loose(edit room: Room, ribbon: Int) {
 
 // Picks up a ribbon. Returns false if the hand is still busy with a knot.
 pub fn take_hold(edit room: Room, spot: Spot) -> Bool {
-  require not room.is_neck(spot)
+  require room.tangle.has(spot), not room.is_neck(spot)
+  claim never panics
+  claim result == (old room.hand is not :tying(_, _))
+  claim if result {
+    room.hand is :holding(joint, _) and joint == room.tangle.joint_at(spot)
+  } else {
+    identical(room, old room)
+  }
 
   if room.hand is :tying(_, _) { return false }
   room.set_hand(:holding(room.tangle.joint_at(spot), room.joint_at(spot).position))
@@ -145,6 +153,24 @@ pub fn can_tie_to(room: Room, spot: Spot) -> Bool {
 
 // Sets off to carry what's held to a spot on another ribbon, where it will be knotted.
 pub fn tie_to(edit room: Room, spot: Spot) -> Bool {
+  require room.tangle.has(spot)
+  spec target = old room.tangle.joint_at(spot)
+  claim never panics
+
+  // It's refused only at a neck, or if it would tie some ribbon to itself.
+  claim result
+    == (old room.hand is :holding(held, _)
+      and not room.is_neck(spot)
+      and every ribbon in room.tangle.ribbons {
+        not (ribbon.joints.has(held) and ribbon.joints.has(target))
+      })
+
+  claim if result {
+    old room.hand is :holding(held, _) and room.hand == :tying(held, target)
+  } else {
+    identical(room, old room)
+  }
+
   :holding(joint, _) = room.hand else return false
   if not can_tie_to(room, spot) { return false }
   room.set_hand(:tying(joint, room.tangle.joint_at(spot)))
@@ -153,12 +179,31 @@ pub fn tie_to(edit room: Room, spot: Spot) -> Bool {
 
 // The end of the ribbon that's nearer the spot, leaving out one that a balloon is on.
 pub fn end_near(room: Room, spot: Spot) -> Spot {
+  require room.tangle.has(spot)
+  spec links = room.tangle.ribbons[spot.ribbon].links()
+  claim result.ribbon == spot.ribbon and (result.along == 0 or result.along == links)
+  claim if spot.ribbon < room.balloons.size {
+    result.along == links
+  } else {
+    (result.along - spot.along).abs() * 2 <= links
+  }
+
   (head, tail) = (Spot { ..spot, along: 0 }, room.tail_of(spot.ribbon))
   if room.is_neck(head) or spot.along * 2 >= tail.along { tail } else { head }
 }
 
 // Returns false if the end has no room for another.
 pub fn hang_badge(edit room: Room, near: Spot, name: Str, stock: Stock) -> Bool {
+  require room.tangle.has(near)
+  spec end = old room.tangle.joint_at(end_near(old room, near))
+  claim never panics
+  claim result == (old room.badges.count(badge => badge.joint == end) < 3)
+  claim if result {
+    room.badges == old room.badges + [Badge { name, stock, joint: end }]
+  } else {
+    identical(room, old room)
+  }
+
   joint = room.tangle.joint_at(end_near(room, near))
   if room.badges.count(badge => badge.joint == joint) >= most_on_an_end { return false }
   room.hang(Badge { name, stock, joint })

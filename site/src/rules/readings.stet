@@ -28,6 +28,10 @@ pub fn links_aloft(room: Room, ribbon: Int) -> Int {
 
 // The balloons whose ribbons are in one bunch with this ribbon.
 pub fn balloons_with(room: Room, ribbon: Int) -> List<Int> {
+  require 0 <= ribbon < room.tangle.ribbons.size
+  claim never panics
+  claim every number in result { 0 <= number < room.balloons.size }
+
   room.tangle.bunch_of(ribbon).filter(number => number < room.balloons.size)
 }
 

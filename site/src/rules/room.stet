@@ -5,7 +5,7 @@ import ./badge { Badge }
 import ./balloon { Balloon, Look, helium_for }
 import ./joint { Joint }
 import ./loads { link_length, link_weight }
-import ./tangle { Spot, Tangle }
+import ./tangle { Spot, Tangle, is_rerouted }
 import ./vector { Vector }
 
 pub const ceiling = 400.0
@@ -114,6 +114,16 @@ pub fn Room.set_hand(edit self, hand: Hand) {
 // Makes a knot of two joints, at the place of the one that's kept, and leaves the hand empty.
 pub fn Room.knot(edit self, moved: Int, kept: Int) {
   require is_allowed(:tying(moved, kept), @tangle, @balloons.size)
+  claim every i, ribbon in @tangle.ribbons {
+    is_rerouted(ribbon, old @tangle.ribbons[i], moved, kept)
+  }
+
+  // The badges of both joints end up on the knot.
+  claim @badges == old @badges.map(badge => if badge.joint == moved {
+    Badge { ..badge, joint: kept }
+  } else {
+    badge
+  })
 
   @hand = :empty
   @tangle.tie(moved, kept)

@@ -184,6 +184,10 @@ fn Ribbon.rerouted(self, from: Int, to: Int) -> Ribbon {
 
 // The ribbons that are tied to this one, directly or through others, and itself, in order.
 pub fn Tangle.bunch_of(self, first: Int) -> List<Int> {
+  require 0 <= first < @ribbons.size
+  claim never panics
+  claim result.has(first) and every number in result { 0 <= number < @ribbons.size }
+
   var bunch: List<Int> = [first], next = 0
   while next < bunch.size {
     joints = Set.of(@ribbons[bunch[next]].joints)
