@@ -4,6 +4,8 @@ import ./joint { Joint }
 import ./tangle { Ribbon }
 import ./vector { Vector }
 
+part proofs/loads
+
 // A meter of ribbon weighs a gram, so a balloon hovers a meter up for each gram of its lift.
 pub const link_length = 10.0
 pub const link_weight = 0.1
@@ -30,10 +32,62 @@ pub proof fn a_link_weighs_what_hangs(a: F64, b: F64) {
   spec weight = weight_on_end(a, b) + weight_on_end(b, a)
   claim if a + b >= 10.0 { (weight - 0.1).abs() <= 1e-9 }
   claim if b == 0.0 and a <= 10.0 { (weight - a * 0.01).abs() <= 1e-9 }
+  claim if a + b <= 10.0 { (weight - (a + b) * 0.01).abs() <= 1e-9 }
+}
+
+// The numbers of the joints at a link's two ends.
+pub spec data Link { head: Int, tail: Int }
+
+spec fn links_along(ribbon: Ribbon) -> [Link] {
+  range_list(0, ribbon.joints.size - 1)
+    .map(along => Link { head: ribbon.joints[along], tail: ribbon.joints[along + 1] })
+}
+
+pub spec fn links_of(ribbons: [Ribbon]) -> [Link] { ribbons.flat_map(links_along) }
+
+// A spec has to cover numbers that aren't any joint's, though no ribbon in a room has one.
+pub spec fn joint_numbered(number: Int, joints: [Joint]) -> Joint {
+  joints.get(number) else Joint { position: Vector {} }
+}
+
+pub spec fn height(joint: Int, joints: [Joint]) -> F64 { joint_numbered(joint, joints).position.y }
+
+// A joint bears its own end of each link that ends at it, and nothing of any other link.
+pub spec fn weight_at(joint: Int, joints: [Joint], links: [Link]) -> F64 {
+  Link { head, tail } = links.last() else return 0.0
+  others = weight_at(joint, joints, links[..links.size - 1])
+  if joint != head and joint != tail { return others }
+  others
+    + weight_on_end(height(joint, joints), height(if joint == head { tail } else { head }, joints))
+}
+
+// Proofs can add up whole numbers exactly.
+spec fn micrograms(grams: F64) -> Int {
+  opaque
+
+  claim if 0.0 <= grams <= 1e5 { (F64(result) - grams * 1e6).abs() <= 0.501 }
+  claim 0 <= result <= 100_000_000_000
+
+  (grams * 1e6).round().to_int_clamped(0, 100_000_000_000)
+}
+
+// A centimeter of ribbon weighs 0.01 g, and a link hangs as far as it must to reach both its ends.
+spec fn hanging_grams(link: Link, joints: [Joint]) -> F64 {
+  0.01 * min(10.0, height(link.head, joints) + height(link.tail, joints))
+}
+
+// These limits are far beyond any room, which is 400 cm high and has 281 links at most.
+spec fn is_room_sized(joints: [Joint], links: [Link]) -> Bool {
+  links.size <= 10_000 and every joint in joints { 0.0 <= joint.position.y <= 1e4 }
 }
 
 // The weight of ribbon that hangs from each joint.
 pub fn weights(joints: [Joint], ribbons: [Ribbon]) -> List<F64> {
+  spec links = links_of(ribbons)
+  proved require every ribbon in ribbons {
+    every joint in ribbon.joints { 0 <= joint < joints.size }
+  }
+
   claim result.size == joints.size
 
   // Only ribbon that's off the floor weighs on anything.
@@ -41,9 +95,35 @@ pub fn weights(joints: [Joint], ribbons: [Ribbon]) -> List<F64> {
     if joints[i].position.y <= 0.0 { result[i] == 0.0 }
   }
 
+  claim every i in 0..joints.size { identical(result[i], weight_at(i, joints, links)) }
+
+  // Between them the joints bear all the ribbon that hangs, and no more, to 3 micrograms a link.
+  claim if is_room_sized(joints, links) {
+    (result.sum(micrograms) - links.sum(link => micrograms(hanging_grams(link, joints)))).abs()
+      <= 3 * links.size
+  } by {
+    prove every link in links {
+      link.head != link.tail and 0 <= link.head < joints.size and 0 <= link.tail < joints.size
+    }
+
+    the_joints_bear_what_hangs(joints, links)
+    prove result.map(micrograms) == micrograms_borne(joints, links)
+  }
+
   var grams = List.filled(joints.size, 0.0)
-  for ribbon in ribbons {
+  for number, ribbon in ribbons {
+    invariant every i in 0..joints.size {
+      identical(grams[i], weight_at(i, joints, links_of(ribbons[..number])))
+    }
+
     for along in 0..ribbon.links() {
+      invariant every i in 0..joints.size {
+        identical(
+          grams[i],
+          weight_at(i, joints, links_of(ribbons[..number]) + links_along(ribbon)[..along]),
+        )
+      }
+
       (a, b) = (ribbon.joints[along], ribbon.joints[along + 1])
       grams[a] += weight_on_end(joints[a].position.y, joints[b].position.y)
       grams[b] += weight_on_end(joints[b].position.y, joints[a].position.y)
@@ -51,6 +131,23 @@ pub fn weights(joints: [Joint], ribbons: [Ribbon]) -> List<F64> {
   }
 
   grams
+}
+
+spec fn lies_on_floor(link: Link, joints: [Joint]) -> Bool {
+  height(link.head, joints) <= 0.0 and height(link.tail, joints) <= 0.0
+}
+
+// A joint in the air would bear just the same if every link that lies on the floor were taken away.
+pub proof fn lying_links_weigh_on_nothing(joint: Int, joints: [Joint], links: [Link]) {
+  require height(joint, joints) > 0.0
+  claim identical(
+    weight_at(joint, joints, links),
+    weight_at(joint, joints, links.filter(link => not lies_on_floor(link, joints))),
+  )
+
+  if links.size > 0 {
+    lying_links_weigh_on_nothing(joint, joints, links[..links.size - 1])
+  }
 }
 
 spec fn is_slack(a: Joint, b: Joint) -> Bool { a.position.distance_to(b.position) <= 10.0 }
