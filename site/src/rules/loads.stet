@@ -166,6 +166,67 @@ pub fn tension(a: Joint, b: Joint) -> F64 {
   max(0.0, grams_per_stretch * (length - link_length) + stretch_damping * parting_speed)
 }
 
+// The pull of a link on its first end.
+spec fn pull_of(a: Joint, b: Joint) -> Vector {
+  (b.position - a.position).with_length(tension(a, b))
+}
+
+spec fn is_within_reach(joint: Joint) -> Bool {
+  joint.position.x.abs() <= 1e4
+    and joint.position.y.abs() <= 1e4
+    and joint.velocity.x.abs() <= 1e4
+    and joint.velocity.y.abs() <= 1e4
+}
+
+// A taut link pulls straight toward its other end, with 24 g for each centimeter that it's
+// stretched, and 0.02 g for each centimeter a second at which its ends are parting.
+pub proof fn a_taut_link_pulls(a: Joint, b: Joint) {
+  require is_within_reach(a), is_within_reach(b), not is_slack(a, b)
+
+  spec span = b.position - a.position
+  spec length = span.length()
+  spec parting =
+    ((b.velocity.x - a.velocity.x) * span.x + (b.velocity.y - a.velocity.y) * span.y) / length
+  spec grams = max(0.0, 24.0 * (length - 10.0) + 0.02 * parting)
+  claim (tension(a, b) - grams).abs() <= 1e-6
+  claim (pull_of(a, b).x - grams * span.x / length).abs() <= 1e-5
+  claim (pull_of(a, b).y - grams * span.y / length).abs() <= 1e-5
+
+  // So one that's held stretched always pulls.
+  claim if a.velocity == Vector {} and b.velocity == Vector {} { tension(a, b) > 0.0 }
+}
+
+// A joint is pulled by each taut link that ends at it, and by no other. A link's two ends get the
+// same pull, in opposite directions.
+pub spec fn pull_at(joint: Int, joints: [Joint], links: [Link]) -> Vector {
+  Link { head, tail } = links.last() else return Vector {}
+  others = pull_at(joint, joints, links[..links.size - 1])
+  (a, b) = (joint_numbered(head, joints), joint_numbered(tail, joints))
+  if is_slack(a, b) or not (tension(a, b) > 0.0) { return others }
+  if joint == head {
+    others + pull_of(a, b)
+  } else if joint == tail {
+    others - pull_of(a, b)
+  } else {
+    others
+  }
+}
+
+pub spec fn is_taut_at(joint: Int, link: Link, joints: [Joint]) -> Bool {
+  (link.head == joint or link.tail == joint)
+    and not is_slack(joint_numbered(link.head, joints), joint_numbered(link.tail, joints))
+}
+
+// A knot would be pulled just the same if its slack links were taken away, with all that's on them.
+pub proof fn only_taut_links_pull(joint: Int, joints: [Joint], links: [Link]) {
+  claim identical(
+    pull_at(joint, joints, links),
+    pull_at(joint, joints, links.filter(link => is_taut_at(joint, link, joints))),
+  )
+
+  if links.size > 0 { only_taut_links_pull(joint, joints, links[..links.size - 1]) }
+}
+
 // Whether every link that ends at this joint is slack.
 spec fn hangs_loose(joint: Int, joints: [Joint], ribbons: [Ribbon]) -> Bool {
   every ribbon in ribbons {
@@ -187,9 +248,22 @@ pub fn pulls(joints: [Joint], ribbons: [Ribbon]) -> List<Vector> {
     if hangs_loose(i, joints, ribbons) { result[i] == Vector {} }
   }
 
+  claim every i in 0..joints.size { identical(result[i], pull_at(i, joints, links_of(ribbons))) }
+
   var forces = List.filled(joints.size, Vector {})
-  for ribbon in ribbons {
+  for number, ribbon in ribbons {
+    invariant every i in 0..joints.size {
+      identical(forces[i], pull_at(i, joints, links_of(ribbons[..number])))
+    }
+
     for along in 0..ribbon.links() {
+      invariant every i in 0..joints.size {
+        identical(
+          forces[i],
+          pull_at(i, joints, links_of(ribbons[..number]) + links_along(ribbon)[..along]),
+        )
+      }
+
       (a, b) = (ribbon.joints[along], ribbon.joints[along + 1])
       grams = tension(joints[a], joints[b])
       if grams > 0.0 {

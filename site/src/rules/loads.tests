@@ -28,3 +28,17 @@ test "a taut link whose ends are rushing together doesn't push them apart" {
   rushing = Joint { position: Vector { x: 10.1 }, velocity: Vector { x: -900.0 } }
   expect tension(at(0.0, 0.0), rushing) == 0.0
 }
+
+// Joint 1 is the knot. Its link to joint 0 is 0.5 cm too long, and the one to joint 2 is 6 by 8 cm
+// and a tenth more, so that's 1 cm too long. The link to joint 4 is slack.
+test "a knot is pulled by its taut links, and not by its slack one" {
+  var tangle = Tangle()
+  for _ in 0..3 { tangle.add(1) }
+  for moved in [3, 5] { tangle.tie(moved, 1) }
+  knot = at(0.0, 50.0)
+  joints = [at(0.0, 60.5), knot, at(6.6, 41.2), knot, at(each(-9.9, 3.0), 50.0), knot]
+  forces = pulls(joints, tangle.ribbons)
+  expect forces[1].distance_to(Vector { x: 14.4, y: 12.0 - 19.2 }) < 1e-9
+  expect forces[2].distance_to(Vector { x: -14.4, y: 19.2 }) < 1e-9
+  expect forces[0] == Vector { y: -12.0 } and forces[4] == Vector {}
+}
