@@ -20,11 +20,30 @@ pub fn Joint.is_on_floor(self) -> Bool { @position.y <= 0.0 }
 
 // Changes the velocity by one step of a force, and of the air going by.
 pub fn Joint.push(edit self, force: Vector, wind: Vector, bulk: Bulk) {
+  claim identical(@position, old @position)
+
+  // In air that keeps pace with it, a force of its own inertia speeds it up as gravity would.
+  claim if wind == old @velocity
+      and wind.y.abs() <= 1e4
+      and force.y.abs() <= 1e4
+      and 0.1 <= bulk.inertia <= 1e4
+      and 0.0 <= bulk.drag <= 1e4 {
+    (@velocity.y - wind.y - force.y / bulk.inertia * 981.0 / 480.0).abs() <= 1e-6
+  }
+
   @velocity += (force * gravity + (wind - @velocity) * bulk.drag) * (step / bulk.inertia)
 }
 
 // Moves on by one step, but no nearer than `margin` to the floor, the ceiling or a wall.
 pub fn Joint.move(edit self, room_size: Vector, margin: F64 = 0.0, bounce: F64 = 0.0) {
+  spec height = old @position.y + old @velocity.y * step
+  claim if margin <= height <= room_size.y - margin {
+    @position.y == height and identical(@velocity.y, old @velocity.y)
+  }
+
+  claim if height < margin <= room_size.y - margin { @position.y == margin }
+  claim if margin <= room_size.y - margin < height { @position.y == room_size.y - margin }
+
   @position += @velocity * step
   if not (margin <= @position.x <= room_size.x - margin) {
     @position.x = @position.x.clamp(margin, room_size.x - margin)

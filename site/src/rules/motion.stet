@@ -1,9 +1,10 @@
 // How the room moves on by itself. Nothing here decides how high a balloon hovers, or what share of
 // a load it takes. Those come out of the forces in loads.stet.
+import ./badge { Badge }
 import ./balloon { Balloon, neck_bulk, neck_weight }
 import ./joint { Bulk, Joint, step }
-import ./loads
-import ./room { Room, mirror_ball_radius }
+import ./loads { Link, links_of }
+import ./room { Hand, Room, mirror_ball_radius }
 import ./vector { Vector }
 
 // Each link adds this to the joint at either end of it.
@@ -20,6 +21,11 @@ const knotting_reach = 4.0
 data Burden { bulk: Bulk, wind: Vector, grams: F64 = 0.0 }
 
 pub fn advance(edit room: Room, seconds: F64) {
+  // Only a step moves anything.
+  claim if take_step never called { is_unmoved(room, old room) }
+  claim room.tangle.links_brought == old room.tangle.links_brought
+  claim never panics
+
   pass_time(edit room, seconds)
   burdens = burdens_in(room)
   room.spare_seconds += seconds
@@ -32,6 +38,14 @@ pub fn advance(edit room: Room, seconds: F64) {
   if room.balloons.any(balloon => hits_mirror_ball(room, balloon)) {
     room.seconds_since_sparkle = 0.0
   }
+}
+
+spec fn is_unmoved(room: Room, before: Room) -> Bool {
+  identical(room.joints, before.joints)
+    and room.balloons.size == before.balloons.size
+    and every number, balloon in room.balloons {
+      identical(balloon.body, before.balloons[number].body)
+    }
 }
 
 fn pass_time(edit room: Room, seconds: F64) {
@@ -57,7 +71,26 @@ fn hits_mirror_ball(room: Room, balloon: Balloon) -> Bool {
   balloon.seconds_since_bat < 2.5 and balloon.body.position.distance_to(room.mirror_ball()) < reach
 }
 
+// What weighs on a joint apart from ribbon: its rubber if it's a neck, and its badges.
+spec fn grams_on(joint: Int, is_neck: Bool, badges: [Badge]) -> F64 {
+  badge = badges.last() else return if is_neck { 0.5 } else { 0.0 }
+  others = grams_on(joint, is_neck, badges[..badges.size - 1])
+  if badge.joint == joint { others + badge.stock.grams } else { others }
+}
+
+spec fn is_neck(joint: Int, room: Room) -> Bool {
+  any number in 0..room.balloons.size { room.neck_of(number) == joint }
+}
+
+spec fn are_burdens_of(room: Room, burdens: [Burden]) -> Bool {
+  burdens.size == room.joints.size and every i, burden in burdens {
+    identical(burden.grams, grams_on(i, is_neck(i, room), room.badges))
+  }
+}
+
 fn burdens_in(room: Room) -> List<Burden> {
+  claim are_burdens_of(room, result)
+
   var link_counts = List.filled(room.joints.size, 0.0)
   for ribbon in room.tangle.ribbons {
     for along in 0..ribbon.links() {
@@ -75,11 +108,22 @@ fn burdens_in(room: Room) -> List<Burden> {
   }
 
   for number in 0..room.balloons.size {
+    invariant every i, burden in burdens {
+      identical(
+        burden.grams,
+        grams_on(i, any earlier in 0..number { room.neck_of(earlier) == i }, []),
+      )
+    }
+
     burdens[room.neck_of(number)].bulk += neck_bulk
     burdens[room.neck_of(number)].grams += neck_weight
   }
 
-  for badge in room.badges {
+  for number, badge in room.badges {
+    invariant every i, burden in burdens {
+      identical(burden.grams, grams_on(i, is_neck(i, room), room.badges[..number]))
+    }
+
     burdens[badge.joint].bulk += badge.bulk()
     burdens[badge.joint].grams += badge.stock.grams
   }
@@ -87,21 +131,182 @@ fn burdens_in(room: Room) -> List<Burden> {
   burdens
 }
 
+// All that ribbon does to a joint: its taut links pull it, and what hangs of them all weighs on it.
+spec fn ribbon_force(joint: Int, joints: [Joint], links: [Link]) -> Vector {
+  pull = loads.pull_at(joint, joints, links)
+  Vector { x: pull.x, y: pull.y - loads.weight_at(joint, joints, links) }
+}
+
+// Whatever else in the room is moved, the ribbons do the same to a joint, so long as its taut links
+// stay as they are, and its slack ones stay slack and hang as far.
+pub proof fn a_load_passes_only_through_taut_links(
+  joint: Int,
+  joints: [Joint],
+  moved: [Joint],
+  links: [Link],
+) {
+  require every link in links {
+    if link.head == joint or link.tail == joint {
+      every end in [link.head, link.tail] {
+        identical(loads.joint_numbered(end, joints), loads.joint_numbered(end, moved))
+          or (not loads.is_taut_at(joint, link, joints)
+            and not loads.is_taut_at(joint, link, moved)
+            and identical(loads.height(end, joints), loads.height(end, moved)))
+      }
+    }
+  }
+
+  claim identical(ribbon_force(joint, joints, links), ribbon_force(joint, moved, links))
+}
+
+// A joint after a step of some force, and of its own burden.
+spec fn stepped(joint: Joint, force: Vector, burden: Burden, room_size: Vector) -> Joint {
+  var after = joint
+  after.push(force - Vector { y: burden.grams }, burden.wind, burden.bulk)
+  after.move(room_size)
+  after
+}
+
+// A balloon's body after a step in which nothing touches it but its own neck.
+spec fn floated_alone(balloon: Balloon, neck: Joint, wind: Vector, room_size: Vector) -> Joint {
+  var after = balloon
+  after.float(Vector {} - balloon.pull_on_neck(neck), wind, room_size)
+  after.body
+}
+
+spec fn rises_as(body: Joint, other: Joint) -> Bool {
+  identical(body.position.y, other.position.y) and identical(body.velocity.y, other.velocity.y)
+}
+
+// Whether two rooms have the same walls, and the same things tied together, wherever those are.
+spec fn is_tied_alike(room: Room, other: Room) -> Bool {
+  identical(
+    (room.width, room.tangle, room.badges, room.hand),
+    (other.width, other.tangle, other.badges, other.hand),
+  ) and room.balloons.size == other.balloons.size
+}
+
+spec fn is_in_hand(joint: Int, hand: Hand) -> Bool {
+  match hand {
+    :empty => false
+    :holding(held, _) => joint == held
+    :tying(held, target) => joint == held or joint == target
+  }
+}
+
 fn take_step(edit room: Room, burdens: [Burden]) {
+  proved require are_burdens_of(room, burdens)
+  spec before = old room
+  spec links = links_of(before.tangle.ribbons)
+  claim is_tied_alike(room, before)
+
+  // A joint that isn't in hand feels its own links and its own burden, and nothing else.
+  claim every i, joint in before.joints {
+    if not is_neck(i, before) and not is_in_hand(i, before.hand) {
+      identical(
+        room.joints[i],
+        stepped(joint, ribbon_force(i, before.joints, links), burdens[i], before.size()),
+      )
+    }
+  }
+
+  // A neck feels its own balloon too.
+  claim every number, balloon in before.balloons {
+    i = before.neck_of(number)
+    force = ribbon_force(i, before.joints, links) + balloon.pull_on_neck(before.joints[i])
+    identical(room.joints[i], stepped(before.joints[i], force, burdens[i], before.size()))
+  }
+
+  // A balloon rises or sinks just as it would with nothing in the room but its own neck.
+  claim every number, balloon in before.balloons {
+    i = before.neck_of(number)
+    alone = floated_alone(balloon, before.joints[i], burdens[i].wind, before.size())
+    rises_as(room.balloons[number].body, alone)
+  }
+
+  var forces = ribbon_forces(room)
+  float_balloons(edit room, edit forces, burdens)
+  move_joints(edit room, forces, burdens)
+}
+
+fn ribbon_forces(room: Room) -> List<Vector> {
+  claim result.size == room.joints.size
+  claim every i, force in result {
+    identical(force, ribbon_force(i, room.joints, links_of(room.tangle.ribbons)))
+  }
+
   weights = loads.weights(room.joints, room.tangle.ribbons)
   var forces = loads.pulls(room.joints, room.tangle.ribbons)
   for i, edit force in forces { force.y -= weights[i] }
+  forces
+}
+
+// Moves each balloon's body, and adds its pull to the force on its neck.
+fn float_balloons(edit room: Room, edit forces: List<Vector>, burdens: [Burden]) {
+  require forces.size == room.joints.size, burdens.size == room.joints.size
+  spec before = old room
+  claim is_tied_alike(room, before) and identical(room.joints, before.joints)
+  claim forces.size == old forces.size
+  claim every i, force in forces { is_neck(i, before) or identical(force, old forces[i]) }
+  claim every number, balloon in before.balloons {
+    i = before.neck_of(number)
+    identical(forces[i], old forces[i] + balloon.pull_on_neck(before.joints[i]))
+  }
+
+  claim every number, balloon in before.balloons {
+    i = before.neck_of(number)
+    rises_as(
+      room.balloons[number].body,
+      floated_alone(balloon, before.joints[i], burdens[i].wind, before.size()),
+    )
+  }
 
   jostles = jostles_in(room)
   size = room.size()
   for i, edit balloon in room.edit_balloons() {
+    invariant every number in 0..i {
+      at = before.neck_of(number)
+      rises_as(
+        room.balloons[number].body,
+        floated_alone(before.balloons[number], before.joints[at], burdens[at].wind, size),
+      )
+    }
+
+    invariant every number in 0..before.balloons.size {
+      at = before.neck_of(number)
+      identical(
+        forces[at],
+        if number < i {
+          old forces[at] + before.balloons[number].pull_on_neck(before.joints[at])
+        } else {
+          old forces[at]
+        },
+      )
+    }
+
     neck = room.tangle.ribbons[i].head()
     balloon.carrying += (-forces[neck].y - balloon.carrying) * step * 5.0
     pull = balloon.pull_on_neck(room.joints[neck])
     forces[neck] += pull
     balloon.float(jostles[i] - pull, burdens[neck].wind, size)
+    prove identical(jostles[i].y, 0.0)
+    prove rises_as(
+      balloon.body,
+      floated_alone(before.balloons[i], before.joints[neck], burdens[neck].wind, size),
+    )
+  }
+}
+
+fn move_joints(edit room: Room, forces: [Vector], burdens: [Burden]) {
+  require forces.size == room.joints.size, burdens.size == room.joints.size
+  spec before = old room
+  claim is_tied_alike(room, before) and identical(room.balloons, before.balloons)
+  claim every i, joint in before.joints {
+    is_in_hand(i, before.hand)
+      or identical(room.joints[i], stepped(joint, forces[i], burdens[i], before.size()))
   }
 
+  size = room.size()
   for i, edit joint in room.edit_joints() {
     joint.push(forces[i] - Vector { y: burdens[i].grams }, burdens[i].wind, burdens[i].bulk)
   }
@@ -129,6 +334,8 @@ fn carry(edit joint: Joint, goal: Vector) {
 }
 
 fn jostles_in(room: Room) -> List<Vector> {
+  claim result.size == room.balloons.size and every push in result { identical(push.y, 0.0) }
+
   var pushes = List.filled(room.balloons.size, Vector {})
   for i, balloon in room.balloons {
     for j in 0..i {
