@@ -5,7 +5,10 @@ import ./balloon { Balloon, neck_bulk, neck_weight }
 import ./joint { Bulk, Joint, step }
 import ./loads { Link, links_of }
 import ./room { Hand, Room, mirror_ball_radius }
+import ./tangle { is_rerouted }
 import ./vector { Vector }
+
+part proofs/motion
 
 // Each link adds this to the joint at either end of it.
 const half_link = Bulk { inertia: 0.13, drag: 0.26 }
@@ -59,6 +62,19 @@ fn pass_time(edit room: Room, seconds: F64) {
 }
 
 fn finish_knot(edit room: Room) {
+  // A knot is made as soon as its two joints have met, and at no other time.
+  claim if old room.hand is :tying(joint, target)
+      and old room.joints[joint].position.distance_to(old room.joints[target].position) < 4.0 {
+    room.hand == :empty
+      and is_unmoved(room, old room)
+      and room.tangle.ribbons.size == old room.tangle.ribbons.size
+      and every i, ribbon in room.tangle.ribbons {
+        is_rerouted(ribbon, old room.tangle.ribbons[i], joint, target)
+      }
+  } else {
+    identical(room, old room)
+  }
+
   :tying(joint, target) = room.hand else return
   if room.joints[joint].position.distance_to(room.joints[target].position) < knotting_reach {
     room.knot(joint, target)
@@ -142,21 +158,21 @@ spec fn ribbon_force(joint: Int, joints: [Joint], links: [Link]) -> Vector {
 pub proof fn a_load_passes_only_through_taut_links(
   joint: Int,
   joints: [Joint],
-  moved: [Joint],
+  others: [Joint],
   links: [Link],
 ) {
   require every link in links {
     if link.head == joint or link.tail == joint {
       every end in [link.head, link.tail] {
-        identical(loads.joint_numbered(end, joints), loads.joint_numbered(end, moved))
+        identical(loads.joint_numbered(end, joints), loads.joint_numbered(end, others))
           or (not loads.is_taut_at(joint, link, joints)
-            and not loads.is_taut_at(joint, link, moved)
-            and identical(loads.height(end, joints), loads.height(end, moved)))
+            and not loads.is_taut_at(joint, link, others)
+            and identical(loads.height(end, joints), loads.height(end, others)))
       }
     }
   }
 
-  claim identical(ribbon_force(joint, joints, links), ribbon_force(joint, moved, links))
+  claim identical(ribbon_force(joint, joints, links), ribbon_force(joint, others, links))
 }
 
 // A joint after a step of some force, and of its own burden.
@@ -194,6 +210,32 @@ spec fn is_in_hand(joint: Int, hand: Hand) -> Bool {
   }
 }
 
+// Where a step leaves a joint that the hand is taking to a goal.
+spec fn carried(place: Vector, goal: Vector, room_size: Vector) -> Vector {
+  var joint = Joint { position: place }
+  carry(edit joint, goal)
+  joint.move(room_size)
+  joint.position
+}
+
+spec fn is_inside(place: Vector, room_size: Vector) -> Bool {
+  0.0 <= place.x <= room_size.x <= 1600.0 and 0.0 <= place.y <= room_size.y <= 400.0
+}
+
+// Whether a gap has lost at least a two-thousandth of its width and of its height.
+spec fn is_narrower(gap: Vector, earlier: Vector) -> Bool {
+  gap.x.abs() <= earlier.x.abs() * 0.9995 + 1e-9 and gap.y.abs() <= earlier.y.abs() * 0.9995 + 1e-9
+}
+
+spec fn is_knot_nearer(room: Room, before: Room) -> Bool {
+  :tying(joint, target) = before.hand else return true
+  (place, goal) = (before.joints[joint].position, before.joints[target].position)
+  if not is_inside(place, before.size()) or not is_inside(goal, before.size()) { return true }
+  room.joints.size == before.joints.size
+    and room.joints[target].position == goal
+    and is_narrower(goal - room.joints[joint].position, goal - place)
+}
+
 fn take_step(edit room: Room, burdens: [Burden]) {
   proved require are_burdens_of(room, burdens)
   spec before = old room
@@ -224,9 +266,18 @@ fn take_step(edit room: Room, burdens: [Burden]) {
     rises_as(room.balloons[number].body, alone)
   }
 
+  // However it's loaded, a knot that's on its way draws nearer.
+  claim is_knot_nearer(room, before)
+
   var forces = ribbon_forces(room)
   float_balloons(edit room, edit forces, burdens)
   move_joints(edit room, forces, burdens)
+  proof if before.hand is :tying(joint, target) {
+    (place, goal) = (before.joints[joint].position, before.joints[target].position)
+    if is_inside(place, before.size()) and is_inside(goal, before.size()) {
+      carrying_narrows_the_gap(place, goal, before.size())
+    }
+  }
 }
 
 fn ribbon_forces(room: Room) -> List<Vector> {
@@ -306,13 +357,33 @@ fn move_joints(edit room: Room, forces: [Vector], burdens: [Burden]) {
       or identical(room.joints[i], stepped(joint, forces[i], burdens[i], before.size()))
   }
 
+  claim if before.hand is :tying(joint, target) {
+    every i in [joint, target] {
+      identical(
+        room.joints[i].position,
+        carried(before.joints[i].position, before.joints[target].position, before.size()),
+      )
+    }
+  }
+
   size = room.size()
   for i, edit joint in room.edit_joints() {
     joint.push(forces[i] - Vector { y: burdens[i].grams }, burdens[i].wind, burdens[i].bulk)
   }
 
+  prove every i, joint in room.joints { identical(joint.position, before.joints[i].position) }
   move_hand(edit room)
+  spec steered = room.joints
   for edit joint in room.edit_joints() { joint.move(size) }
+  prove every i, joint in steered { identical(room.joints[i], moved(joint, size)) }
+  prove if before.hand is :tying(joint, target) {
+    every i in [joint, target] {
+      identical(
+        moved(steered[i], size).position,
+        carried(before.joints[i].position, before.joints[target].position, size),
+      )
+    }
+  }
 }
 
 // The hand is far stronger than anything that it holds, so it simply sets the joint's velocity.
