@@ -43,13 +43,11 @@ pub fn change_for_undo<T>(apply: fn(edit Room) -> T, did_change: fn(T) -> Bool) 
   outcome
 }
 
-// The window and the vents stay as they are now, and whatever was in hand is dropped.
+// Returns false if there's nothing to undo.
 pub fn go_back() -> Bool {
   (width, air) = (@room.width, @room.air)
   if not @history.undo(edit @room) { return false }
-  @room.resize(width)
-  @room.air = air
-  play.let_go(edit @room)
+  play.resume(edit @room, width, air)
   true
 }
 

@@ -1,6 +1,7 @@
 // Plays at random in the room that the page starts with, and checks what should always be so.
+import random
 import ./badge { Stock }
-import ./helpers { let_pass }
+import ./helpers { let_pass, room_with }
 import ./loads
 import ./play
 import ./room { ceiling }
@@ -17,6 +18,10 @@ type Move =
   | badge(Pick, Stock)
   | resize(width: u8)
   | doze
+  | tap(balloon: u8, x: i8, y: i8)
+  | let_go
+  | start_over
+  | undo
 
 fn spot_of(room: Room, pick: Pick) -> Spot {
   ribbon = Int(pick.ribbon) % room.tangle.ribbons.size
@@ -25,7 +30,9 @@ fn spot_of(room: Room, pick: Pick) -> Spot {
   if room.is_neck(spot) { tail } else { spot }
 }
 
-fn make(edit room: Room, move: Move) {
+// As on the page, `earlier` gets the room from before each move that can be undone.
+fn make(edit room: Room, edit earlier: List<Room>, move: Move) {
+  if move is :snip(_) | :badge(_, _) | :doze | :start_over { earlier.push(room) }
   match move {
     :bat(balloon, x, y) =>
       play.bat(edit room, Int(balloon) % room.balloons.size, Vector { x: F64(x), y: F64(y) })
@@ -36,11 +43,24 @@ fn make(edit room: Room, move: Move) {
     }
     :tie(from, to) => {
       _ = play.take_hold(edit room, spot_of(room, from))
+      earlier.push(room)
       _ = play.tie_to(edit room, spot_of(room, to))
     }
     :badge(pick, stock) => _ = play.hang_badge(edit room, spot_of(room, pick), "Mo", stock)
     :resize(width) => room.resize(300.0 + F64(width) * 5.0)
     :doze => room.clock.doze()
+    :tap(balloon, x, y) => {
+      number = Int(balloon) % room.balloons.size
+      from = room.balloons[number].body.position + Vector { x: F64(x), y: F64(y) }
+      play.tap(edit room, number, from)
+    }
+    :let_go => play.let_go(edit room)
+    :start_over => room = room_of_width(400.0)
+    :undo => {
+      var saved = earlier.pop() else return
+      play.resume(edit saved, room.width, room.air)
+      room = saved
+    }
   }
 }
 
@@ -60,17 +80,26 @@ test "no play loses a link, strands a badge, leaves a knot unfinished or tears a
   moves: List<Move>,
 ) {
   set_time_limit(120s)
-  var room = room_of_width(400.0)
+  var room = room_of_width(400.0), earlier = List<Room>()
   necks = List.filled_by(room.balloons.size, number => room.neck_of(number))
   for move in moves {
-    make(edit room, move)
+    make(edit room, edit earlier, move)
     motion.advance(edit room, 0.1)
+    expect_in_one_piece(room, necks)
   }
 
   play.let_go(edit room)
   let_pass(edit room, 4)
   expect room.hand == :empty and longest_link(room) < loads.link_length * 1.25
-  expect room.tangle.ribbons.sum(ribbon => ribbon.links()) == 22 + 11 + 32 + 10 + 30 + 35 + 18 + 26
+  expect_in_one_piece(room, necks)
+}
+
+fn expect_in_one_piece(room: Room, necks: [Int]) {
+  // The pieces of each balloon's ribbon add up to what it came with.
+  for number, links in [22, 11, 32, 10, 30, 35, 18, 26] {
+    expect room.tangle.ribbons.filter(it => it.origin == number).sum(it => it.links()) == links
+  }
+
   expect room.joints.size == room.tangle.joint_count
   expect room.joints.all(
     it => 0.0 <= it.position.x <= room.width and 0.0 <= it.position.y <= ceiling
@@ -80,6 +109,29 @@ test "no play loses a link, strands a badge, leaves a knot unfinished or tears a
     expect room.neck_of(number) == necks[number]
     expect not room.tangle.is_knot(necks[number])
   }
+}
+
+// Generated lists seldom tie two ribbons twice, or undo a snip while a knot is on its way. Here the
+// moves crowd onto the last few links of three ribbons, and most of them are knots.
+test "knots that are crowded together are all finished, through snips and undos" (seed: u32) {
+  set_time_limit(120s)
+  var room = room_with([(2.6, 6), (1.4, 9), (0.5, 12)]), earlier = List<Room>()
+  var dice = random.new(seed)
+  for _ in 0..12 {
+    from = Pick { ribbon: u8(dice.below(4)), along: u8(dice.below(6)) }
+    to = Pick { ribbon: u8(dice.below(4)), along: u8(dice.below(6)) }
+    make(edit room, edit earlier, :tie(from, to))
+    motion.advance(edit room, 0.02)
+    meanwhile: List<Move> = [:let_go, :snip(from), :snip(to), :badge(from, :brass), :undo]
+    for _ in 0..dice.below(3) { make(edit room, edit earlier, meanwhile[dice.below(5)]) }
+    play.let_go(edit room)
+    let_pass(edit room, 1)
+    expect room.hand == :empty
+  }
+
+  let_pass(edit room, 3)
+  expect longest_link(room) < loads.link_length * 1.25
+  expect room.tangle.ribbons.sum(ribbon => ribbon.links()) == 6 + 9 + 12
 }
 
 test "the heaviest knot that can be made, flung about, comes to rest in one piece" {
@@ -112,7 +164,7 @@ test "the heaviest knot that can be made, flung about, comes to rest in one piec
 
 // Pearl's tail is one link from the first knot, so it's swung about by what's brought toward it.
 test "a second knot between two ribbons is finished, though each drags the other" {
-  var room = room_of_width(400.0)
+  var room = room_of_width(400.0), earlier = List<Room>()
   moves: List<Move> = [
     :doze,
     :tie(Pick { ribbon: 0, along: 1 }, Pick { ribbon: 1, along: 5 }),
@@ -122,7 +174,7 @@ test "a second knot between two ribbons is finished, though each drags the other
   ]
 
   for move in moves {
-    make(edit room, move)
+    make(edit room, edit earlier, move)
     motion.advance(edit room, 0.1)
   }
 

@@ -1,4 +1,5 @@
 // What the last guest can do to the room.
+import ./air { Air }
 import ./badge { Badge, Stock, most_on_an_end }
 import ./readings { posture_of }
 import ./room { Room }
@@ -208,4 +209,24 @@ pub fn hang_badge(edit room: Room, near: Spot, name: Str, stock: Stock) -> Bool 
   if room.badges.count(badge => badge.joint == joint) >= most_on_an_end { return false }
   room.hang(Badge { name, stock, joint })
   true
+}
+
+// Carries on in a room that Undo has brought back. The walls and the vents stay as they are now,
+// and whatever was in hand is dropped.
+pub fn resume(edit room: Room, width: F64, air: Air) {
+  spec saved = old room
+  claim identical((room.width, room.air), (width, air))
+  claim identical((room.tangle, room.badges, room.clock), (saved.tangle, saved.badges, saved.clock))
+  claim if saved.hand is :tying(_, _) { room.hand == saved.hand } else { room.hand == :empty }
+
+  // Everything is as high as it was, and no balloon has leaked.
+  claim every i, joint in saved.joints { identical(room.joints[i].position.y, joint.position.y) }
+  claim room.balloons.size == saved.balloons.size and every i, balloon in saved.balloons {
+    identical(room.balloons[i].body.position.y, balloon.body.position.y)
+      and identical(room.balloons[i].helium, balloon.helium)
+  }
+
+  room.resize(width)
+  room.air = air
+  let_go(edit room)
 }

@@ -53,3 +53,26 @@ test "a ribbon can't be tied to itself, or to a knot that it's already in" {
   tangle.tie(4, 7)
   expect not tangle.can_tie(1, 7) and tangle.can_tie(1, 6)
 }
+
+// The model gives each ribbon a label, and merges the labels of any two that share a joint.
+test "a bunch is the ribbons that a chain of knots joins, and no others" (ties: List<(u8, u8)>) {
+  var tangle = Tangle()
+  for _ in 0..6 { tangle.add(2) }
+  for (first, second) in ties {
+    (moved, kept) = (Int(first) % 18, Int(second) % 18)
+    if tangle.can_tie(moved, kept) { tangle.tie(moved, kept) }
+  }
+
+  var labels: List<Int> = [0, 1, 2, 3, 4, 5]
+  for a, ribbon in tangle.ribbons {
+    for b, other in tangle.ribbons {
+      if ribbon.joints.any(joint => other.joints.has(joint)) {
+        labels = labels.map(label => if label == labels[a] { labels[b] } else { label })
+      }
+    }
+  }
+
+  for ribbon in 0..6 {
+    expect tangle.bunch_of(ribbon) == [0, 1, 2, 3, 4, 5].filter(it => labels[it] == labels[ribbon])
+  }
+}
