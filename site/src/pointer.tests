@@ -1,6 +1,6 @@
-import test_tabs { css, wait }
+import test_tabs { BrowserTab, css, wait }
 import ./helpers {
-  ballroom, below, click_at, middle_of, open_still_room, place_drawn, point, status,
+  ballroom, below, click_at, heading, middle_of, open_still_room, place_drawn, point, status,
 }
 
 with test_tabs
@@ -144,4 +144,113 @@ test "a finger that has lifted leaves no mark behind" {
   expect tab.count(css(".target")) == 1
   tab.finger_up()
   expect tab.count(css(".target")) == 0
+}
+
+test "a finger reaches a ribbon from farther off than a mouse does" {
+  tab = open_still_room()
+  tab.click("Snip")
+  beside = below(tab, "Sky", 150.0) + Vector { x: 17.0 }
+  click_at(tab, beside)
+  expect tab.count(css(".ribbon")) == 12
+  tab.finger_down(ballroom, flipped(beside).x, flipped(beside).y)
+  tab.finger_up()
+  expect status(tab) == "Snipped 35 links into 10 and 25."
+}
+
+test "a ribbon that's led through other things bats none of them, and keeps the readout" {
+  tab = open_still_room()
+  cherry = middle_of(tab, "Cherry")
+  point(tab, below(tab, "Sky", 190.0))
+  tab.pointer_down()
+  for place in [below(tab, "Cherry", 100.0), cherry] {
+    point(tab, place)
+    expect heading(tab).starts_with("Sky ") and tab.count(css(".target")) == 0
+  }
+
+  tab.pointer_up()
+  wait(500ms)
+  expect middle_of(tab, "Cherry").distance_to(cherry) < 3.0
+}
+
+// Lemon's ribbon ends 155 cm up.
+test "the badge tool marks the end that the badge would hang from" {
+  tab = open_still_room()
+  tab.click("Badge")
+  point(tab, below(tab, "Lemon", 280.0))
+  expect place_drawn(tab, ".target").y.is_near(155.0, 3.0)
+}
+
+test "a ribbon in hand is offered other ribbons, and not its own length or its own badge" {
+  tab = open_still_room()
+  tab.click("Tie")
+  click_at(tab, below(tab, "Magenta", 100.0))
+  for own in [below(tab, "Magenta", 60.0), place_drawn(tab, ".stock-paper")] {
+    point(tab, own)
+    expect tab.count(css(".target")) == 0
+  }
+
+  point(tab, below(tab, "Sky", 100.0))
+  expect tab.count(css(".target")) == 1
+}
+
+test "a click that slips a little still leaves the ribbon in hand for tying" {
+  tab = open_still_room()
+  tab.click("Tie")
+  point(tab, below(tab, "Sky", 150.0))
+  tab.pointer_down()
+  point(tab, below(tab, "Sky", 142.0))
+  tab.pointer_up()
+  expect tab.count(css(".grip")) == 1 and status(tab).starts_with("You have Sky’s ribbon.")
+}
+
+// Swipes up through the right of Lime, which is clear of its ribbon, and returns how far it rose.
+fn swipe_up_through_lime(tab: BrowserTab, taking: Duration) -> F64 {
+  before = middle_of(tab, "Lime")
+  point(tab, before + Vector { x: 18.0, y: -45.0 })
+  tab.pointer_down()
+  wait(taking)
+  point(tab, before + Vector { x: 18.0, y: 15.0 })
+  tab.pointer_up()
+  wait(500ms)
+  middle_of(tab, "Lime").y - before.y
+}
+
+test "a swipe upward lifts a balloon, but not if it's slow or made with another tool" {
+  tab = open_still_room()
+  expect swipe_up_through_lime(tab, 1s).abs() < 2.0
+  tab.click("Snip")
+  expect swipe_up_through_lime(tab, 100ms).abs() < 2.0
+  tab.click("Bat")
+  expect swipe_up_through_lime(tab, 100ms) > 50.0
+}
+
+test "another finger can play after a touch has been interrupted" {
+  tab = open_still_room()
+  place = flipped(below(tab, "Sky", 150.0))
+  tab.finger_down(ballroom, 500.0, 200.0)
+  tab.cancel_touch()
+  tab.finger_down(ballroom, place.x, place.y, finger: 2)
+  expect tab.count(css(".grip")) == 1
+}
+
+test "the mark follows the pointer once that moves, and goes when the keys leave the room" {
+  tab = open_still_room()
+  tab.press_in(ballroom, "down")
+  expect place_drawn(tab, ".target").distance_to(below(tab, "Cherry", 100.0)) < 3.0
+  match each(0..2) {
+    0 => point(tab, below(tab, "Lime", 280.0))
+    else => tab.focus("Tie")
+  }
+
+  expect tab.count(css(".target")) == 0
+}
+
+test "a ribbon is dropped when the window loses the focus" {
+  tab = open_still_room()
+  point(tab, below(tab, "Sky", 150.0))
+  tab.pointer_down()
+  expect tab.count(css(".grip")) == 1
+  tab.hide()
+  tab.show()
+  expect tab.count(css(".grip")) == 0
 }
