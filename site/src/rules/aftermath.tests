@@ -125,7 +125,13 @@ test "knots that are crowded together are all finished, through snips and undos"
     meanwhile: List<Move> = [:let_go, :snip(from), :snip(to), :badge(from, :brass), :undo]
     for _ in 0..dice.below(3) { make(edit room, edit earlier, meanwhile[dice.below(5)]) }
     play.let_go(edit room)
-    let_pass(edit room, 1)
+
+    // The hand goes at 650 cm a second, and slows over the last stretch.
+    if room.hand is :tying(joint, target) {
+      gap = room.joints[joint].position.distance_to(room.joints[target].position)
+      motion.advance(edit room, gap / 650.0 + 0.1)
+    }
+
     expect room.hand == :empty
   }
 
