@@ -109,3 +109,87 @@ test "holding Enter down snips once" {
   tab.key_up("enter")
   expect tab.count(css(".ribbon")) == 13
 }
+
+test "each number chooses its tool, and shows that tool's hint in place of the last notice" {
+  tab = open_still_room()
+  for (key, tool) in [("2", tools.Tool.tie), ("3", :snip), ("4", :badge), ("1", :bat)] {
+    press_all(tab, "ctrl+z {key}")
+    expect tab.texts(css(".tools [aria-pressed=true]")) == [tool.label] and status(tab) == tool.hint
+  }
+}
+
+test "D dozes for an hour, and does nothing more while that lasts" {
+  tab = open_still_room()
+  press_all(tab, "d")
+  wait(2s)
+  expect tab.is_disabled("Doze an hour")
+  press_all(tab, "d")
+  wait(4s)
+  expect tab.texts(css("time")) == ["1:00 a.m."]
+  press_all(tab, "ctrl+z")
+  expect status(tab) == "Undone." and tab.is_disabled("Undo")
+}
+
+// Cherry has six balloons to its left.
+test "the arrows go by where the ribbons are, and round from one wall to the other" {
+  tab = open_still_room()
+  press_all(tab, "left left left left left left")
+  expect heading(tab).starts_with("Sage ")
+  press_all(tab, "left")
+  expect heading(tab).starts_with("Tangerine ")
+  press_all(tab, "right")
+  expect heading(tab).starts_with("Sage ")
+
+  // This offcut is the last ribbon by number, but it lies between Sage and Pearl.
+  press_all(tab, "3 end up up up up up up up up enter right")
+  expect heading(tab) == "Sage’s offcut"
+}
+
+test "the keys reach an offcut's head, and say that it has no balloon" {
+  tab = open_still_room()
+  press_all(tab, "3 end up up up up enter left")
+  expect heading(tab) == "Cherry’s offcut"
+  press_all(tab, "1 up up up up enter")
+  expect status(tab) == "An offcut has no balloon to bat."
+
+  // Its links lie evenly along the floor, so the cursor began all four of them from the tail.
+  head = place_drawn(tab, ".target")
+  press_all(tab, "down down down down")
+  tail = place_drawn(tab, ".target")
+  press_all(tab, "up")
+  expect (head.x - tail.x).is_near(4.0 * (place_drawn(tab, ".target").x - tail.x), 1.5)
+}
+
+test "a bat, a refused knot and a refused badge aren't steps to undo" {
+  tab = open_still_room()
+  press_all(tab, "enter 2 enter down enter")
+  expect status(tab) == "That would tie a ribbon to itself." and tab.is_disabled("Undo")
+  press_all(tab, "4 enter enter enter enter")
+  expect status(tab) == "That end has no room for another badge."
+  press_all(tab, "ctrl+z")
+  expect tab.count(css(".name-badge")) == 4
+}
+
+// Gold's ribbon ends at the bouquet's knot, which has Ines's badge on it.
+test "Undo puts back a badge that was taken off, and a knot that was undone" {
+  tab = open_still_room()
+  press_all(tab, "left left left left end 3 enter enter")
+  expect status(tab) == "Untied Gold’s ribbon." and tab.count(css(".bunch")) == 0
+  press_all(tab, "ctrl+z")
+  expect tab.count(css(".bunch")) == 1 and tab.texts(css(".name-badge")) == ["Otto"]
+  press_all(tab, "ctrl+z")
+  expect tab.texts(css(".name-badge")) == ["Ines", "Otto"] and tab.is_disabled("Undo")
+}
+
+test "Undo goes back over 50 steps, and no more" {
+  set_time_limit(120s)
+  tab = open_still_room()
+
+  // The first of these 51 steps takes a link off Cherry's ribbon, and the rest hang and take
+  // badges.
+  press_all(tab, "3 end enter")
+  for _ in 0..25 { press_all(tab, "4 enter 3 enter") }
+  for _ in 0..50 { press_all(tab, "ctrl+z") }
+  expect status(tab) == "Undone." and tab.is_disabled("Undo")
+  expect figures(tab)[3] == "16 of 29" and tab.count(css(".name-badge")) == 2
+}

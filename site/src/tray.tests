@@ -1,5 +1,5 @@
 import test_tabs { BrowserTab, css, wait }
-import ./helpers { click_at, middle_of, open_still_room, place_drawn, status }
+import ./helpers { ballroom, click_at, middle_of, open_still_room, place_drawn, status }
 
 with test_tabs
 
@@ -44,4 +44,18 @@ test "two badges on one end hang one below the other, and Undo takes back each i
   expect names(tab) == ["Ines", "Otto", "Aunt Bea"]
   tab.click("Undo")
   expect names(tab) == ["Ines", "Otto"] and tab.is_disabled("Undo")
+}
+
+test "a typed name uses up no guest, and the guests' names go round again" {
+  tab = open_still_room()
+  tab.click("Badge")
+  tab.type("Name on the badge", "Christabella Rose")
+  tab.press_in(ballroom, "enter")
+  for _ in 0..9 {
+    tab.press_in(ballroom, "right")
+    tab.press_in(ballroom, "enter")
+  }
+
+  expect names(tab)[2..].join(", ")
+    == "Christabella, Aunt Bea, Mo, Grandpa, Priya, The DJ, Tom, Yuki, Plus One, Aunt Bea"
 }
