@@ -19,3 +19,19 @@ test "a spent balloon is carried while it hangs from another, and not while it f
   let_pass(edit room, 20)
   expect posture_of(room, 1) == :carried and balloons_with(room, 1) == [0, 1]
 }
+
+test "a balloon is against the ceiling only within 3 cm of it" {
+  var room = room_with([(1.5, 40)])
+  touching = 400.0 - room.balloons[0].radius()
+  room.edit_balloons()[0].body.position.y = touching - 2.0
+  expect posture_of(room, 0) == :at_ceiling
+  room.edit_balloons()[0].body.position.y = touching - 4.0
+  expect posture_of(room, 0) == :hovering
+}
+
+test "a spent balloon that's tugged at on the floor isn't being carried" {
+  var room = room_with([(-0.8, 9)])
+  let_pass(edit room, 5)
+  room.edit_balloons()[0].carrying = -0.3
+  expect posture_of(room, 0) == :spent
+}

@@ -1,5 +1,7 @@
 import test_tabs { css, wait }
-import ../helpers { below, click_at, doze, figures, heading, middle_of, open_still_room, point }
+import ../helpers {
+  ballroom, below, click_at, doze, figures, heading, middle_of, open_still_room, point,
+}
 
 with test_tabs
 
@@ -52,4 +54,25 @@ test "the two pieces of a cut ribbon are read out with links that add up" {
   // A fresh start has no offcuts for the readout to describe.
   tab.click("Start over")
   expect heading(tab) == "Tangerine from Otto’s birthday, in midair"
+}
+
+// By two o'clock Lilac is 0.5 g short of holding itself up. Lemon bears that, and their ten links.
+test "a spent balloon that hangs from another is read out as carried, and has no share" {
+  set_time_limit(120s)
+  tab = open_still_room()
+  tab.click("Snip")
+  for name in ["Lemon", "Lilac"] {
+    point(tab, middle_of(tab, name))
+    tab.press_in(ballroom, "enter")
+  }
+
+  tab.click("Tie")
+  for name in ["Lemon", "Lilac"] { click_at(tab, middle_of(tab, name)) }
+  doze(tab, 2)
+  wait(8s)
+  point(tab, middle_of(tab, "Lilac"))
+  expect heading(tab) == "Lilac from the wedding, spent, and being carried"
+  expect tab.texts(css(".bunch")) == ["The bunch carries: Lilac −0.5 g, Lemon 1.5 g"]
+  widths = tab.bounding_boxes(css(".shares span")).map(part => part.width)
+  expect widths.last() is some(lemon) and lemon > 0.99 * widths.sum()
 }
