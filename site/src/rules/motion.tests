@@ -74,3 +74,11 @@ test "a balloon wanders with the vents, and stays in midair" {
 
   expect places.any(x => (x - 300.0).abs() > 50.0)
 }
+
+test "a balloon goes limp and stops leaking, 1.3 g short of holding itself up" {
+  var room = room_with([])
+  room.add_balloon(300.0, Arrival { look: :pearl, lift: 1.0, links: 10, leak: 9.0 })
+  room.clock.doze()
+  let_pass(edit room, 5)
+  expect room.balloons[0].lift().is_near(-1.3, 1e-9)
+}

@@ -160,3 +160,9 @@ test "a knot is still finished if either ribbon is cut while it's on its way" {
   let_pass(edit room, 2)
   expect room.hand == :empty and room.tangle.bunch_of(2) == [1 - cut, 2]
 }
+
+test "no swipe bats a balloon faster than 9 m a second" {
+  var room = room_with([(1.5, 20)])
+  bat(edit room, 0, Vector { x: 3000.0, y: -4000.0 })
+  expect room.balloons[0].body.velocity.distance_to(Vector { x: 540.0, y: -720.0 }) < 1e-9
+}
