@@ -1,5 +1,5 @@
-import test_tabs { BrowserTab, css, open_tab, wait }
-import ./helpers { click_at, middle_of, open_still_room, status }
+import test_tabs { BrowserTab, becomes_true, css, open_tab, wait }
+import ./helpers { below, click_at, heading, middle_of, open_still_room, status }
 import ./rules/vector { Vector }
 
 with test_tabs
@@ -44,4 +44,16 @@ test "pressing a feat gives its tip" {
   tab = open_tab("/")
   tab.click("Mix the two parties")
   expect status(tab) == "Tie a wedding balloon to a birthday one."
+}
+
+test "a feat is ticked off only once it has lasted its time, and two don't fill the card" {
+  tab = open_still_room()
+  tab.store(:local, "dance-card", json.encode(DanceCard { done: [:see_dawn] }))
+  tab.click("Snip")
+  click_at(tab, below(tab, "Cherry", 140.0))
+  expect becomes_true(10s, () => heading(tab).ends_with("against the ceiling"))
+  wait(1s)
+  expect score(tab) == ["1 of 8"]
+  expect becomes_true(5s, () => score(tab) == ["2 of 8"])
+  expect tab.count(css(".toast")) == 1 and tab.has_text(css(".toast"), "Done: Snip one free")
 }

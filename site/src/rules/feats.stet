@@ -44,8 +44,7 @@ fn is_going_on(feat: Feat, room: Room) -> Bool {
   is_unaided = room.hand == :empty
   match feat {
     :sparkle => room.seconds_since_sparkle < 1.0
-    :set_free =>
-      balloons.any(it => room.balloons[it].was_cut_loose and posture_of(room, it) == :at_ceiling)
+    :set_free => is_unaided and balloons.any(it => is_set_free(room, it))
     :weigh_down => is_unaided and balloons.any(it => is_weighed_down(room, it))
     :mingle => balloons.any(it => is_mingling(room, it))
     :hover_badge => is_unaided and room.badges.any(it => is_hovering(room, it))
@@ -53,6 +52,10 @@ fn is_going_on(feat: Feat, room: Room) -> Bool {
     :carry_spent => is_unaided and balloons.any(it => posture_of(room, it) == :carried)
     :see_dawn => room.clock.is_morning()
   }
+}
+
+fn is_set_free(room: Room, number: Int) -> Bool {
+  room.balloons[number].was_cut_loose and posture_of(room, number) == :at_ceiling
 }
 
 // It could lift its own ribbon, so only something more can be keeping it down.

@@ -1,8 +1,11 @@
 // Each feat is done here in the room that the page starts with, to show that it can be.
 import ./aftermath
-import ./helpers { let_pass, tie, tie_tails }
+import ./badge { Stock }
+import ./balloon { helium_for }
+import ./helpers { let_pass, room_with, tie, tie_tails }
 import ./motion
 import ./play
+import ./room { Arrival }
 import ./tangle { Spot }
 import ./vector { Vector }
 
@@ -107,4 +110,91 @@ test "a feat that's interrupted has to last its whole time again" {
   expect watcher.watch(room, 1.0) == [] and watcher.watch(midnight(), 0.1) == []
   expect watcher.watch(room, 1.0) == []
   expect watcher.watch(room, 1.0) == [:set_free]
+}
+
+// The rest of these set up a feat in a small room, and then take away one thing that it needs.
+
+// Pearl and Gold are tied at their tails, where a badge hangs.
+fn pair_with_badge(lifts: (F64, F64), links: (Int, Int), stock: Stock) -> Room {
+  var room = room_with([(lifts.0, links.0), (lifts.1, links.1)])
+  tail = room.tail_of(0)
+  expect play.hang_badge(edit room, tail, "Mo", stock)
+  tie_tails(edit room, 0, 1)
+  let_pass(edit room, 30)
+  room
+}
+
+fn a_room_where(feat: Feat) -> Room {
+  match feat {
+    :weigh_down | :hover_badge => pair_with_badge((2.0, 0.5), (10, 50), :paper)
+    :fly_brass => pair_with_badge((3.0, 3.0), (5, 5), :brass)
+    else => pair_with_badge((3.0, -0.5), (5, 5), :paper)
+  }
+}
+
+test "a feat of carrying doesn't count while the guest has hold of a ribbon" {
+  feat = each(Feat.weigh_down, :hover_badge, :fly_brass, :carry_spent)
+  var room = a_room_where(feat)
+  expect is_going_on(feat, room)
+  expect play.take_hold(edit room, Spot { ribbon: 0, along: 2 })
+  expect not is_going_on(feat, room)
+}
+
+test "a balloon that's lifted to the ceiling by hand hasn't been snipped free" {
+  var room = midnight()
+  shorten(edit room, cherry, 28)
+  expect play.take_hold(edit room, Spot { ribbon: cherry, along: 1 })
+  play.lead(edit room, Vector { x: 600.0, y: 340.0 })
+  expect earned(edit room, 6) == [] and posture_of(room, cherry) == :at_ceiling
+  play.let_go(edit room)
+  expect earned(edit room, 3) == []
+}
+
+test "untying frees a balloon as a cut does" {
+  var room = room_with([(2.0, 10), (0.5, 50)])
+  tie_tails(edit room, 0, 1)
+  expect not earned(edit room, 20).has(:set_free)
+  expect play.snip(edit room, Spot { ribbon: 0, along: 10 }) == :untied
+  expect earned(edit room, 15) == [:set_free]
+}
+
+test "only Pearl or Lemon is fetched, and only by a load that's more than its own ribbon" {
+  var room = room_with([(2.0, 10), (0.5, 50)])
+  tie_tails(edit room, 0, 1)
+  let_pass(edit room, 30)
+  expect is_going_on(:weigh_down, room)
+  match each(0..4) {
+    0 => room.edit_balloons()[0].look = :sky
+    1 => room.edit_balloons()[0].helium = helium_for(0.9)
+    2 => room.edit_balloons()[0].body.velocity.y = 13.0
+    else => expect play.snip(edit room, Spot { ribbon: 0, along: 10 }) == :untied
+  }
+
+  expect not is_going_on(:weigh_down, room)
+}
+
+test "a badge doesn't hover while it rises or falls, or if one of its balloons is at the ceiling" {
+  var room = a_room_where(:hover_badge)
+  joint = room.badges[0].joint
+  match each(0..4) {
+    0 => room.edit_joints()[joint].velocity.y = 16.0
+    1 => room.edit_joints()[joint].velocity.y = -16.0
+    2 => room.edit_joints()[joint].position.y = 19.0
+    else => room.edit_balloons()[1].body.position.y = 390.0
+  }
+
+  expect not is_going_on(:hover_badge, room)
+}
+
+test "a lighter badge doesn't count as brass" {
+  room = pair_with_badge((3.0, 3.0), (5, 5), each(Stock.paper, :card))
+  expect is_flying(room, room.badges[0]) and not is_going_on(:fly_brass, room)
+}
+
+test "a balloon that drifts into the mirror ball doesn't hit it" {
+  var room = room_with([])
+  room.add_balloon(400.0, Arrival { look: :gold, lift: 3.0, links: 5, height: 200.0 })
+  var touched = copy room
+  play.bat(edit touched, 0, Vector { y: 50.0 })
+  expect earned(edit room, 5) == [] and earned(edit touched, 5) == [:sparkle]
 }
