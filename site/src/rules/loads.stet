@@ -33,6 +33,9 @@ pub proof fn a_link_weighs_what_hangs(a: F64, b: F64) {
   claim if a + b >= 10.0 { (weight - 0.1).abs() <= 1e-9 }
   claim if b == 0.0 and a <= 10.0 { (weight - a * 0.01).abs() <= 1e-9 }
   claim if a + b <= 10.0 { (weight - (a + b) * 0.01).abs() <= 1e-9 }
+
+  // Its ends share that in proportion to their heights.
+  claim (weight_on_end(a, b) * b - weight_on_end(b, a) * a).abs() <= 1e-9
 }
 
 // The numbers of the joints at a link's two ends.

@@ -5,7 +5,14 @@ pub Vector is vector
 
 pub fn Vector.dot(self, other: Vector) -> F64 { @x * other.x + @y * other.y }
 
-pub fn Vector.length(self) -> F64 { @dot(self).sqrt() }
+pub fn Vector.length(self) -> F64 {
+  // The claims on slack and taut links go by this.
+  claim if @x.abs() <= 1e5 and @y.abs() <= 1e5 {
+    result >= 0.0 and (result * result - (@x * @x + @y * @y)).abs() <= 1e-4
+  }
+
+  @dot(self).sqrt()
+}
 
 pub fn Vector.distance_to(self, other: Vector) -> F64 { (other - self).length() }
 
