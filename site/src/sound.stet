@@ -31,10 +31,16 @@ pub fn chime() {
   }
 }
 
-fn tone(pitch: F64, to: F64 = 440.0, seconds: F64 = 0.1, volume: F64 = 0.1, after: F64 = 0.0) {
-  if not @is_on { return }
+fn speakers() -> AudioContext? {
   if @audio is none and window.supports("AudioContext") { @audio = AudioContext() }
-  context = @audio else return
+  @audio
+}
+
+fn tone(pitch: F64, to: F64 = 440.0, seconds: F64 = 0.1, volume: F64 = 0.1, after: F64 = 0.0) {
+  claim if not old @is_on { speakers never called }
+
+  if not @is_on { return }
+  context = speakers() else return
   start = context.current_time + after
   voice = OscillatorNode(context)
   voice.frequency.set_value_at_time(pitch, start)
