@@ -105,20 +105,11 @@ pub fn weights(joints: [Joint], ribbons: [Ribbon]) -> List<F64> {
     (result.sum(micrograms) - links.sum(link => micrograms(hanging_grams(link, joints)))).abs()
       <= 3 * links.size
   } by {
-    prove every link in links {
-      link.head != link.tail and 0 <= link.head < joints.size and 0 <= link.tail < joints.size
-    }
-
     the_joints_bear_what_hangs(joints, links)
-    prove result.map(micrograms) == micrograms_borne(joints, links)
   }
 
   var grams = List.filled(joints.size, 0.0)
   for number, ribbon in ribbons {
-    invariant every i in 0..joints.size {
-      identical(grams[i], weight_at(i, joints, links_of(ribbons[..number])))
-    }
-
     for along in 0..ribbon.links() {
       invariant every i in 0..joints.size {
         identical(

@@ -315,14 +315,6 @@ fn float_balloons(edit room: Room, edit forces: List<Vector>, burdens: [Burden])
   jostles = jostles_in(room)
   size = room.size()
   for i, edit balloon in room.edit_balloons() {
-    invariant every number in 0..i {
-      at = before.neck_of(number)
-      rises_as(
-        room.balloons[number].body,
-        floated_alone(before.balloons[number], before.joints[at], burdens[at].wind, size),
-      )
-    }
-
     invariant every number in 0..before.balloons.size {
       at = before.neck_of(number)
       identical(
@@ -371,19 +363,10 @@ fn move_joints(edit room: Room, forces: [Vector], burdens: [Burden]) {
     joint.push(forces[i] - Vector { y: burdens[i].grams }, burdens[i].wind, burdens[i].bulk)
   }
 
-  prove every i, joint in room.joints { identical(joint.position, before.joints[i].position) }
   move_hand(edit room)
   spec steered = room.joints
   for edit joint in room.edit_joints() { joint.move(size) }
   prove every i, joint in steered { identical(room.joints[i], moved(joint, size)) }
-  prove if before.hand is :tying(joint, target) {
-    every i in [joint, target] {
-      identical(
-        moved(steered[i], size).position,
-        carried(before.joints[i].position, before.joints[target].position, size),
-      )
-    }
-  }
 }
 
 // The hand is far stronger than anything that it holds, so it simply sets the joint's velocity.

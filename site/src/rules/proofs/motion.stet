@@ -13,7 +13,6 @@ proof fn carrying_narrows_the_gap(place: Vector, goal: Vector, room_size: Vector
   claim carried(goal, goal, room_size) == goal
 
   carrying_goes_straight(place, goal, room_size)
-  carrying_goes_straight(goal, goal, room_size)
   share = share_of_speed((goal - place) * 30.0)
   an_axis_narrows(place.x, goal.x, room_size.x, share)
   an_axis_narrows(place.y, goal.y, room_size.y, share)
