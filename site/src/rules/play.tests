@@ -152,6 +152,15 @@ test "a snip at an end that's a link from a knot leaves the knot on the longer p
   expect room.tangle.bunch_of(0) == [0, 1] and room.tangle.bunch_of(2) == [2]
 }
 
+// The offcut has 30 links, and is knotted to the first ribbon one link from its head.
+test "a snip at an offcut's head that's a link from a knot leaves the knot on the longer piece" {
+  var room = room_with([(2.0, 10), (0.5, 40)])
+  expect snip(edit room, Spot { ribbon: 1, along: 10 }) == :cut(10, 30)
+  tie(edit room, Spot { ribbon: 2, along: 1 }, Spot { ribbon: 0, along: 10 })
+  expect snip(edit room, Spot { ribbon: 2, along: 0 }) is :cut(_, _)
+  expect room.tangle.bunch_of(0).map(ribbon => room.tangle.ribbons[ribbon].links()) == [10, 29]
+}
+
 test "a knot is still finished if either ribbon is cut while it's on its way" {
   var room = room_with([(2.0, 25), (1.0, 20)])
   expect take_hold(edit room, room.tail_of(0)) and tie_to(edit room, room.tail_of(1))
