@@ -44,6 +44,14 @@ pub fn snip(edit room: Room, spot: Spot) -> Snip {
   claim room.tangle.links_brought == old room.tangle.links_brought
   claim if result is :cut(kept, offcut) { kept >= 1 and offcut >= 1 and kept + offcut == links }
 
+  // Nothing comes apart except at the point that was picked, so no other knot drops its load.
+  claim every ribbon in before.tangle.ribbons {
+    every along in 0..ribbon.links() {
+      (a, b) = (ribbon.joints[along], ribbon.joints[along + 1])
+      a == picked or b == picked or share_a_ribbon(room, a, b)
+    }
+  }
+
   // It cuts whenever there's nothing else to do and there are two links to part.
   claim match result {
     :badge_taken(_) => has_badge
@@ -100,6 +108,10 @@ pub fn snip(edit room: Room, spot: Spot) -> Snip {
   note_cut_loose(edit room, spot.ribbon)
   ribbons = room.tangle.ribbons
   :cut(ribbons[spot.ribbon].links(), ribbons[ribbons.size - 1].links())
+}
+
+spec fn share_a_ribbon(room: Room, a: Int, b: Int) -> Bool {
+  any ribbon in room.tangle.ribbons { ribbon.joints.has(a) and ribbon.joints.has(b) }
 }
 
 // Whether the room's ribbons are as they were, except that one has been parted at a spot. Its two
