@@ -30,7 +30,7 @@ pub type Snip = cut(kept: Int, offcut: Int) | untied | badge_taken(name: Text) |
 // The scissors take off a badge if there's one at the spot, or else unpick a knot. Failing those,
 // they cut as near the spot as they can.
 pub fn snip(edit room: Room, spot: Spot) -> Snip {
-  require room.tangle.has(spot)
+  require room.tangle.has(spot), not room.is_neck(spot)
   spec before = old room
   spec whole = before.tangle.ribbons[spot.ribbon]
   spec links = whole.links()
@@ -62,10 +62,24 @@ pub fn snip(edit room: Room, spot: Spot) -> Snip {
 
   // The cut is where it was picked, or one link in from an end, and leaves the pieces reported.
   claim if result is :cut(kept, offcut) {
-    kept == (if spot.along == 0 { 1 } else if spot.along == links { links - 1 } else { spot.along })
-      and is_cut(room, before, Spot { ..spot, along: kept })
-      and room.tangle.ribbons[spot.ribbon].links() == kept
+    room.tangle.ribbons[spot.ribbon].links() == kept
       and room.tangle.ribbons[before.tangle.ribbons.size].links() == offcut
+  }
+
+  claim if result is :cut(_, _) {
+    (joints, new_end) = (whole.joints, before.joints.size)
+    if spot.along == 0 {
+      is_cut(room, before, Spot { ..spot, along: 1 }, joints[1..], [picked, new_end])
+    } else {
+      along = min(spot.along, links - 1)
+      is_cut(
+        room,
+        before,
+        Spot { ..spot, along },
+        joints[..along + 1],
+        [new_end] + joints[along + 1..],
+      )
+    }
   }
 
   // Untying frees the ribbon that was picked, and no other.
@@ -104,7 +118,12 @@ pub fn snip(edit room: Room, spot: Spot) -> Snip {
 
   whole = room.tangle.ribbons[spot.ribbon].links()
   if whole == 1 { return :too_short }
-  room.cut(Spot { ..spot, along: spot.along.clamp(1, whole - 1) })
+  if spot.along == 0 {
+    room.trim_head(spot.ribbon)
+  } else {
+    room.cut(Spot { ..spot, along: min(spot.along, whole - 1) })
+  }
+
   note_cut_loose(edit room, spot.ribbon)
   ribbons = room.tangle.ribbons
   :cut(ribbons[spot.ribbon].links(), ribbons[ribbons.size - 1].links())
@@ -114,14 +133,20 @@ spec fn share_a_ribbon(room: Room, a: Int, b: Int) -> Bool {
   any ribbon in room.tangle.ribbons { ribbon.joints.has(a) and ribbon.joints.has(b) }
 }
 
-// Whether the room's ribbons are as they were, except that one has been parted at a spot. Its two
-// pieces lie just where it lay, and the offcut is the last ribbon, headed by a joint of its own.
-spec fn is_cut(room: Room, before: Room, spot: Spot) -> Bool {
+// Whether the room's ribbons are as they were, except that one is now in two pieces that run
+// through these joints. The offcut is the last ribbon, and the last joint is a new one at the spot.
+spec fn is_cut(
+  room: Room,
+  before: Room,
+  spot: Spot,
+  kept_joints: [Int],
+  offcut_joints: [Int],
+) -> Bool {
   (ribbons, earlier) = (room.tangle.ribbons, before.tangle.ribbons)
   if not before.tangle.has(spot) or ribbons.size != earlier.size + 1 { return false }
   (whole, kept, offcut) = (earlier[spot.ribbon], ribbons[spot.ribbon], ribbons[earlier.size])
-  kept.joints == whole.joints[..spot.along + 1]
-    and offcut.joints == [before.joints.size] + whole.joints[spot.along + 1..]
+  kept.joints == kept_joints
+    and offcut.joints == offcut_joints
     and kept.origin == whole.origin
     and offcut.origin == whole.origin
     and identical(room.joints, before.joints + [before.joint_at(spot)])

@@ -157,7 +157,7 @@ test "a snip at an offcut's head that's a link from a knot leaves the knot on th
   var room = room_with([(2.0, 10), (0.5, 40)])
   expect snip(edit room, Spot { ribbon: 1, along: 10 }) == :cut(10, 30)
   tie(edit room, Spot { ribbon: 2, along: 1 }, Spot { ribbon: 0, along: 10 })
-  expect snip(edit room, Spot { ribbon: 2, along: 0 }) is :cut(_, _)
+  expect snip(edit room, Spot { ribbon: 2, along: 0 }) == :cut(29, 1)
   expect room.tangle.bunch_of(0).map(ribbon => room.tangle.ribbons[ribbon].links()) == [10, 29]
 }
 

@@ -150,6 +150,14 @@ pub fn Room.cut(edit self, spot: Spot) {
   _ = @tangle.cut(spot)
 }
 
+// Cuts the first link off a ribbon that no balloon is on.
+pub fn Room.trim_head(edit self, ribbon: Int) {
+  require @balloons.size <= ribbon < @tangle.ribbons.size, @tangle.ribbons[ribbon].links() >= 2
+
+  @joints.push(@joint_at(Spot { ribbon, along: 1 }))
+  @tangle.trim_head(ribbon)
+}
+
 pub fn Room.hang(edit self, take badge: Badge) {
   require @tangle.has_end_at(badge.joint), can_grip(badge.joint, @tangle, @balloons.size)
 

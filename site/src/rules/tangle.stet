@@ -133,6 +133,17 @@ pub fn Tangle.cut(edit self, spot: Spot) -> Bool {
   true
 }
 
+// Cuts off a ribbon's first link, which becomes the last ribbon and ends in a new joint. Unlike a
+// cut at that place, this leaves a knot there on the rest of the ribbon.
+pub fn Tangle.trim_head(edit self, ribbon: Int) {
+  require 0 <= ribbon < @ribbons.size, @ribbons[ribbon].links() >= 2
+
+  Ribbon { joints, origin } = copy @ribbons[ribbon]
+  @ribbons[ribbon] = Ribbon { joints: joints[1..], origin }
+  @ribbons.push(Ribbon { joints: [joints[0], @joint_count], origin })
+  @joint_count += 1
+}
+
 // A ribbon can't be tied to itself, so no ribbon may run through both joints already.
 pub fn Tangle.can_tie(self, joint: Int, other: Int) -> Bool {
   not @ribbons.any(ribbon => ribbon.joints.has(joint) and ribbon.joints.has(other))
