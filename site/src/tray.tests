@@ -59,3 +59,13 @@ test "a typed name uses up no guest, and the guests' names go round again" {
   expect names(tab)[2..].join(", ")
     == "Christabella, Aunt Bea, Mo, Grandpa, Priya, The DJ, Tom, Yuki, Plus One, Aunt Bea"
 }
+
+test "the scissors take off Otto's badge when it's picked, and leave a newer one beside it" {
+  tab = open_still_room()
+  tab.click("Badge")
+  tab.type("Name on the badge", "Zoë")
+  click_at(tab, middle_of(tab, "Magenta"))
+  tab.click("Snip")
+  click_at(tab, place_drawn(tab, ".stock-paper"))
+  expect status(tab) == "Took off the badge that says “Otto”." and names(tab) == ["Ines", "Zoë"]
+}
