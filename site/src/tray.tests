@@ -69,3 +69,22 @@ test "the scissors take off Otto's badge when it's picked, and leave a newer one
   click_at(tab, place_drawn(tab, ".stock-paper"))
   expect status(tab) == "Took off the badge that says “Otto”." and names(tab) == ["Ines", "Zoë"]
 }
+
+// Sky's end lies on the floor, where badges make a row, and Lemon's hangs, where they make a
+// column.
+test "whichever badge is picked is the one that comes off, and Undo puts it back" {
+  set_time_limit(120s)
+  tab = open_still_room()
+  tab.click("Badge")
+  tab.click("Paper 0.4 g")
+  balloon = each("Sky", "Lemon")
+  for _ in 0..3 { click_at(tab, middle_of(tab, balloon)) }
+  tab.click("Snip")
+  all = names(tab)
+  for picked in all {
+    tab.click(css(".name-badge", text: picked))
+    expect names(tab) == all.filter(name => name != picked)
+    tab.click("Undo")
+    expect names(tab) == all
+  }
+}
