@@ -21,11 +21,11 @@ pub fn balloon_at(room: Room, place: Vector) -> Int? {
   )
 }
 
-// The end of ribbon that holds the badge at this place.
-pub fn badge_at(room: Room, place: Vector) -> Spot? {
-  for number, badge in reverse room.badges {
+// Where badges overlap, this is the one that's drawn in front.
+pub fn badge_at(room: Room, place: Vector) -> Int? {
+  for number in reverse 0..room.badges.size {
     offset = place - picture.badge_place(room, number)
-    if offset.x.abs() <= 19.0 and offset.y.abs() <= 10.0 { return room.tangle.end_at(badge.joint) }
+    if offset.x.abs() <= 19.0 and offset.y.abs() <= 10.0 { return number }
   }
 
   none

@@ -54,7 +54,7 @@ test "a badge is picked anywhere on its face, and nowhere else" {
   tail = room.tail_of(0)
   expect play.hang_badge(edit room, tail, "Mo", :paper)
   (middle, side) = (picture.badge_place(room, 0), each(-1.0, 1.0))
-  expect badge_at(room, middle + Vector { x: 18.0, y: 9.0 } * side) == tail
+  expect badge_at(room, middle + Vector { x: 18.0, y: 9.0 } * side) == 0
   expect badge_at(room, middle + Vector { x: 20.0 } * side) is none
   expect badge_at(room, middle + Vector { y: 11.0 } * side) is none
 }

@@ -30,6 +30,13 @@ pub live balloon = if @latest is some(latest) {
   none
 }
 
+// Balloons are drawn in front of badges.
+live badge = if @balloon is none and @latest is some(latest) {
+  aim.badge_at(night.room, latest.place)
+} else {
+  none
+}
+
 pub live spot = spot_under_pointer()
 
 fn spot_under_pointer() -> Spot? {
@@ -42,7 +49,12 @@ fn spot_under_pointer() -> Spot? {
     return if tools.tool is :bat | :snip { none } else { room.tail_of(number) }
   }
 
-  if aim.badge_at(room, place) is some(end) and is_usable(end) { return end }
+  // A badge stands for the end that it hangs from.
+  if @badge is some(number) {
+    end = room.tangle.end_at(room.badges[number].joint) else panic("a badge is always on an end")
+    if is_usable(end) { return end }
+  }
+
   near = try aim.spot_near(room, place, reach, is_usable)
   if tools.tool == :badge { play.end_near(room, near) } else { near }
 }
@@ -79,6 +91,8 @@ pub fn down(event: PointerEvent) {
 
   if tools.tool == :tie and tools.is_holding {
     finish_tie()
+  } else if tools.tool == :snip and @badge is some(number) {
+    tools.snip_badge(number)
   } else if @spot is some(spot) {
     tools.use_on(spot)
   } else if @balloon is some(number) {

@@ -77,10 +77,18 @@ fn snip(spot: Spot) {
   say(match outcome {
     :cut(kept, offcut) => "Snipped {kept + offcut} links into {kept} and {offcut}."
     :untied => "Untied {night.room.ribbon_name(spot.ribbon)}."
-    :badge_taken(name) => "Took off the badge that says “{name}”."
+    :badge_taken(name) => took_off(name)
     :too_short => "That’s a single link, which is too short to cut."
   })
 }
+
+pub fn snip_badge(number: Int) {
+  badge = night.change_for_undo(room => room.take_off_badge(number), _ => true)
+  sound.snip()
+  say(took_off(badge.name))
+}
+
+fn took_off(name: Str) -> Text { "Took off the badge that says “{name}”." }
 
 fn hang_badge(spot: Spot) {
   (name, stock) = (tray.next_name, tray.stock)
