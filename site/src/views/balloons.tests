@@ -1,5 +1,5 @@
 import test_tabs { BoundingBox, BrowserTab, css, wait }
-import ../helpers { below, click_at, open_still_room }
+import ../helpers { below, click_at, doze, heading, middle_of, open_still_room, place_drawn, point }
 import ../rules/helpers as rule_helpers
 import ../rules/vector { Vector }
 
@@ -41,4 +41,23 @@ test "a balloon is drawn leaning away from its neck, and smaller as it empties" 
   expect placement(room.balloons[0], neck) == "translate(330 180) rotate(45) scale(0.27)"
   room.edit_balloons()[0].helium = 1.5
   expect placement(room.balloons[0], neck).ends_with("scale(0.135)")
+}
+
+// After an hour Lilac is on the floor, where it's drawn 11 cm toward the back. Its radius is 19 cm.
+test "a balloon on the floor is pointed at, labeled and tapped where it's drawn" {
+  set_time_limit(120s)
+  tab = open_still_room()
+  doze(tab, 1)
+  wait(4s)
+  lilac = middle_of(tab, "Lilac")
+  point(tab, lilac + Vector { y: 14.0 })
+  expect heading(tab).starts_with("Lilac ")
+
+  tab.click("Show loads")
+  expect place_drawn(tab, ".load:nth-child(6 of .load)").distance_to(lilac) < 1.0
+
+  // A tap that's level with its middle sends it up as well as aside.
+  click_at(tab, lilac - Vector { x: 14.0 })
+  wait(300ms)
+  expect middle_of(tab, "Lilac").y > lilac.y + 30.0
 }
