@@ -12,12 +12,17 @@ pub fn open_still_room() -> BrowserTab {
   tab
 }
 
-// Where a shape is drawn, in the room's terms. Its transform begins "translate(X Y)".
+// Where a shape is drawn, in the room's terms.
 pub fn place_drawn(tab: BrowserTab, selector: Str) -> Vector {
   transform = tab.attribute(css(selector), "transform") else panic("it has no transform")
+  picture.flipped(translation(transform))
+}
+
+// The transform begins "translate(X Y)".
+pub fn translation(transform: Str) -> Vector {
   (inside, _) = (transform.strip_prefix("translate(") else "").cut(')')
   numbers = inside.words().list().filter_map(word => word.to_float())
-  picture.flipped(Vector { x: numbers[0], y: numbers[1] })
+  Vector { x: numbers[0], y: numbers[1] }
 }
 
 pub fn middle_of(tab: BrowserTab, name: Str) -> Vector {

@@ -1,5 +1,8 @@
 import test_tabs { BoundingBox, BrowserTab, css, wait }
-import ../helpers { below, click_at, doze, heading, middle_of, open_still_room, place_drawn, point }
+import ../aim
+import ../helpers {
+  below, click_at, doze, heading, middle_of, open_still_room, place_drawn, point, translation,
+}
 import ../rules/helpers as rule_helpers
 import ../rules/vector { Vector }
 
@@ -60,4 +63,19 @@ test "a balloon on the floor is pointed at, labeled and tapped where it's drawn"
   click_at(tab, lilac - Vector { x: 14.0 })
   wait(300ms)
   expect middle_of(tab, "Lilac").y > lilac.y + 30.0
+}
+
+test "however low a balloon is, a touch finds it inside its drawing, and not well outside" (
+  lift: u8,
+  depth: i8,
+  angle: u8,
+) {
+  var room = rule_helpers.room_with([(F64(lift) / 200.0 - 0.5, 20)])
+  room.edit_joints()[0].depth = F64(depth) / 9.0
+  middle = translation(placement(room.balloons[0], room.joints[0]))
+  rim = Vector { x: F64(angle).cos(), y: F64(angle).sin() } * room.balloons[0].radius()
+  (inside, outside) = (middle + rim * 0.95, middle + rim * 1.2)
+  expect aim.balloon_at(room, inside) == 0 and aim.balloon_at(room, outside) is none
+  expect aim.balloons_along(room, outside, inside) == [0]
+  expect aim.balloons_along(room, outside, middle + rim * 3.0) == []
 }
