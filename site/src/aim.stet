@@ -1,5 +1,5 @@
 // Finds what the pointer is on. It goes by where things are drawn, and places are the picture's.
-import ./picture { flipped, place_of }
+import ./picture { balloon_place, flipped, place_of }
 import ./rules/room { Room }
 import ./rules/tangle { Spot }
 import ./rules/vector { Vector }
@@ -16,9 +16,16 @@ pub fn place_in_picture(pixel: Vector, element_size: Vector, room_width: F64) ->
 
 // Where balloons overlap, this is the one that's drawn in front.
 pub fn balloon_at(room: Room, place: Vector) -> Int? {
-  room.balloons.find_last_where(
-    balloon => flipped(balloon.body.position).distance_to(place) <= balloon.radius() * 1.15
-  )
+  for number, balloon in reverse room.balloons {
+    if balloon_place(room, number).distance_to(place) <= balloon.radius() * 1.15 { return number }
+  }
+
+  none
+}
+
+// The place in the room that's as far from a balloon, and in the same direction, as this one looks.
+pub fn place_by_balloon(room: Room, number: Int, place: Vector) -> Vector {
+  room.balloons[number].body.position + flipped(place) - flipped(balloon_place(room, number))
 }
 
 // Where badges overlap, this is the one that's drawn in front.
@@ -35,7 +42,7 @@ pub fn badge_at(room: Room, place: Vector) -> Int? {
 pub fn balloons_along(room: Room, from: Vector, to: Vector) -> List<Int> {
   var touched = List<Int>()
   for number, balloon in room.balloons {
-    middle = flipped(balloon.body.position)
+    middle = balloon_place(room, number)
     share = ((middle - from).dot(to - from) / max(1.0, (to - from).dot(to - from))).clamp(0.0, 1.0)
     if middle.distance_to(from + (to - from) * share) <= balloon.radius() { touched.push(number) }
   }

@@ -19,6 +19,12 @@ pub fn place_of(joint: Joint) -> Vector {
   flipped(joint.position) + Vector { y: joint.depth * groundedness(joint) }
 }
 
+// The middle of a balloon. It comes forward or back with its neck, so that it stays on its ribbon.
+pub fn balloon_place(room: Room, number: Int) -> Vector {
+  neck = room.joints[room.neck_of(number)]
+  flipped(room.balloons[number].body.position) + place_of(neck) - flipped(neck.position)
+}
+
 // The middle of a badge. Those on one end hang in a column, or lie in a row on the floor.
 pub fn badge_place(room: Room, number: Int) -> Vector {
   badge = room.badges[number]

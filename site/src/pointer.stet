@@ -97,7 +97,7 @@ pub fn down(event: PointerEvent) {
     tools.use_on(spot)
   } else if @balloon is some(number) {
     if tools.tool == :bat {
-      tools.tap(number, flipped(seen.place))
+      tools.tap(number, aim.place_by_balloon(night.room, number, seen.place))
     } else {
       tools.say("Mind the balloon! Snip its ribbon instead.")
     }

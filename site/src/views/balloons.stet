@@ -1,7 +1,6 @@
 // The balloons and their ribbons.
-import ../picture { coordinates, flipped, place_of }
-import ../rules/balloon { Balloon, Look }
-import ../rules/joint { Joint }
+import ../picture { coordinates }
+import ../rules/balloon { Look }
 import ../rules/room { Room }
 
 // A balloon is drawn with a radius of 100, and its neck at 136.
@@ -26,20 +25,16 @@ pub view Ribbons(room: Room) {
 
 pub view Balloons(room: Room) {
   for number, balloon in room.balloons key number {
-    <g
-      class="balloon"
-      data-name={balloon.look.label}
-      transform={placement(balloon, room.joints[room.neck_of(number)])}
-    >
+    <g class="balloon" data-name={balloon.look.label} transform={placement(room, number)}>
       <Skin look={balloon.look}/>
     </g>
   }
 }
 
-fn placement(balloon: Balloon, neck: Joint) -> Text {
-  // The balloon comes forward or back with its neck, so that it stays on its ribbon.
-  middle = flipped(balloon.body.position) + place_of(neck) - flipped(neck.position)
-  stem = balloon.body.position - neck.position
+fn placement(room: Room, number: Int) -> Text {
+  balloon = room.balloons[number]
+  middle = picture.balloon_place(room, number)
+  stem = balloon.body.position - room.joints[room.neck_of(number)].position
   tilt = stem.x.atan2(stem.y).to_degrees()
   "translate({coordinates(middle)}) rotate({tilt.round_to(1)}) scale({(balloon.radius() / 100.0).round_to(3)})"
 }

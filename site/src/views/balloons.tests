@@ -40,10 +40,10 @@ test "a cut is drawn as two pieces of one color, and the offcut falls to the flo
 test "a balloon is drawn leaning away from its neck, and smaller as it empties" {
   var room = rule_helpers.room_with([(3.0, 20)])
   room.edit_balloons()[0].body.position = Vector { x: 330.0, y: 230.0 }
-  neck = Joint { position: Vector { x: 300.0, y: 200.0 } }
-  expect placement(room.balloons[0], neck) == "translate(330 180) rotate(45) scale(0.27)"
+  room.edit_joints()[0].position = Vector { x: 300.0, y: 200.0 }
+  expect placement(room, 0) == "translate(330 180) rotate(45) scale(0.27)"
   room.edit_balloons()[0].helium = 1.5
-  expect placement(room.balloons[0], neck).ends_with("scale(0.135)")
+  expect placement(room, 0).ends_with("scale(0.135)")
 }
 
 // After an hour Lilac is on the floor, where it's drawn 11 cm toward the back. Its radius is 19 cm.
@@ -72,7 +72,7 @@ test "however low a balloon is, a touch finds it inside its drawing, and not wel
 ) {
   var room = rule_helpers.room_with([(F64(lift) / 200.0 - 0.5, 20)])
   room.edit_joints()[0].depth = F64(depth) / 9.0
-  middle = translation(placement(room.balloons[0], room.joints[0]))
+  middle = translation(placement(room, 0))
   rim = Vector { x: F64(angle).cos(), y: F64(angle).sin() } * room.balloons[0].radius()
   (inside, outside) = (middle + rim * 0.95, middle + rim * 1.2)
   expect aim.balloon_at(room, inside) == 0 and aim.balloon_at(room, outside) is none

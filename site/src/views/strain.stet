@@ -1,5 +1,5 @@
 // A view of the room that shows where the weight goes. Each link is drawn as thick as it's taut.
-import ../picture { coordinates, flipped, place_of }
+import ../picture { coordinates, place_of }
 import ../rules/loads
 import ../rules/readings { grams_text }
 import ../rules/room { Room }
@@ -42,7 +42,7 @@ pub view Links(room: Room) {
 
 pub view Labels(room: Room) {
   for number, balloon in room.balloons key number {
-    <g class="load" transform="translate({coordinates(flipped(balloon.body.position))})">
+    <g class="load" transform="translate({coordinates(picture.balloon_place(room, number))})">
       <rect x="-17" y="-8" width="34" height="16" rx="8"/>
       <text y="3.6">{grams_text(balloon.carrying)}</text>
     </g>
