@@ -18,3 +18,11 @@ test "a name in capitals fits on its badge" {
   tab.click("Badge")
   expect fits_on_a_badge(tab, "GRANDMA")
 }
+
+test "any name fits on its badge, however wide its letters and however many" {
+  set_time_limit(120s)
+  tab = open_still_room()
+  tab.click("Badge")
+  letter = each("W", "m", "i", "@", "Ж", "山", "🎈")
+  for count in [1, 3, 4, 6, 12] { expect fits_on_a_badge(tab, letter.repeat(count)) }
+}
