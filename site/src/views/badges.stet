@@ -1,4 +1,5 @@
 // The name badges that hang in the room, and the tray where the next one is written.
+import unicode
 import ../picture { coordinates, groundedness }
 import ../rules/badge { Stock }
 import ../rules/room { Room }
@@ -19,8 +20,25 @@ pub view Badges(room: Room) {
     >
       <rect class="face" x="-19" y="-10" width="38" height="20" rx="2.5"/>
       <path class="band" d="M-17-6.2H17"/>
-      <text y="6" font-size={min(10.5, 58.0 / F64(badge.name.char_count()))}>{badge.name}</text>
+      <Name name={badge.name}/>
     </g>
+  }
+}
+
+// Fonts differ, so the browser is told to fit a name to the width that's been guessed for it.
+view Name(name: Str) {
+  ems = name.chars.list().sum(ems_across)
+  size = min(10.5, 34.0 / ems)
+
+  <text y="6" font-size={size} textLength={ems * size} lengthAdjust="spacingAndGlyphs">{name}</text>
+}
+
+fn ems_across(letter: Char) -> F64 {
+  match letter {
+    'f' | 'i' | 'j' | 'l' | 'r' | 't' | 'I' | ' ' | '.' | '-' => 0.33
+    'm' | 'w' | 'M' | 'W' => 0.85
+    _ if unicode.is_upper(letter) => 0.7
+    else => 0.52 * F64(unicode.char_width(letter))
   }
 }
 
