@@ -1,5 +1,5 @@
 // Finds what the pointer is on. It goes by where things are drawn, and places are the picture's.
-import ./picture { balloon_place, flipped, place_of }
+import ./picture { balloon_place, flipped, half_badge, place_of }
 import ./rules/room { Room }
 import ./rules/tangle { Spot }
 import ./rules/vector { Vector }
@@ -32,7 +32,7 @@ pub fn place_by_balloon(room: Room, number: Int, place: Vector) -> Vector {
 pub fn badge_at(room: Room, place: Vector) -> Int? {
   for number in reverse 0..room.badges.size {
     offset = place - picture.badge_place(room, number)
-    if offset.x.abs() <= 19.0 and offset.y.abs() <= 10.0 { return number }
+    if offset.x.abs() <= half_badge.x and offset.y.abs() <= half_badge.y { return number }
   }
 
   none

@@ -25,14 +25,31 @@ pub fn balloon_place(room: Room, number: Int) -> Vector {
   flipped(room.balloons[number].body.position) + place_of(neck) - flipped(neck.position)
 }
 
+// From the middle of a badge to a corner of its face.
+pub const half_badge = Vector { x: 19.0, y: 10.0 }
+
 // The middle of a badge. Those on one end hang in a column, or lie in a row on the floor.
 pub fn badge_place(room: Room, number: Int) -> Vector {
   badge = room.badges[number]
   joint = room.joints[badge.joint]
   earlier = F64(room.badges[..number].count(other => other.joint == badge.joint))
-  hanging = Vector { y: 16.0 + earlier * 22.0 }
-  lying = Vector { x: earlier * 36.0, y: 9.0 }
-  place_of(joint) + hanging + (lying - hanging) * groundedness(joint)
+  later = F64(room.badges[number + 1..].count(other => other.joint == badge.joint))
+  (lying, hanging) = (groundedness(joint), 1.0 - groundedness(joint))
+  spacing = Vector { x: 36.0 * lying, y: 22.0 * hanging }
+  first = place_of(joint) + Vector { y: 9.0 * lying + 16.0 * hanging }
+
+  // A line of them that would run out of the picture is moved back into it.
+  last = badge_in_sight(room, first + spacing * (earlier + later))
+  start = badge_in_sight(room, last - spacing * (earlier + later))
+  badge_in_sight(room, start + spacing * earlier)
+}
+
+// The nearest place at which all of a badge shows.
+fn badge_in_sight(room: Room, middle: Vector) -> Vector {
+  Vector {
+    x: middle.x.clamp(half_badge.x, room.width - half_badge.x),
+    y: middle.y.clamp(half_badge.y, height - half_badge.y),
+  }
 }
 
 pub fn coordinates(place: Vector) -> Text { "{place.x.round_to(1)} {place.y.round_to(1)}" }
