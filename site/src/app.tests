@@ -77,6 +77,19 @@ test "when the window narrows, every balloon stays in the room" {
   expect boxes.size == 12 and boxes.all(box => 0.0 < box.x + box.width / 2.0 < 500.0)
 }
 
+test "turning a phone on its side and back leaves the balloons where they were" {
+  tab = open_blank_tab()
+  tab.resize(390, 800)
+  tab.visit("/")
+  tab.set_frame_rate(10)
+  tab.click("Vents")
+  wait(2s)
+  before = middle_of(tab, "Magenta")
+  tab.resize(800, 390)
+  tab.resize(390, 800)
+  expect middle_of(tab, "Magenta").x.is_near(before.x, 5.0)
+}
+
 test "the sound stays off once it's been switched off" {
   tab = open_tab("/")
   expect tab.attribute("Sound", "aria-pressed") == "true"
