@@ -201,15 +201,34 @@ fn lay_out_ribbon(edit joints: List<Joint>, head: Vector, links: Int, room_width
 
 fn meander(count: F64) -> F64 { 5.0 * (count * 0.9).sin() + 9.0 * (count * 0.17).sin() }
 
-// Moves the walls. A wider room gains floor at both sides, and a narrower one squeezes everything
-// together, so neither stretches a ribbon.
+// Moves the walls, evenly on both sides. A room gains and loses empty floor first, and only then is
+// everything squeezed together, so no ribbon is stretched.
 pub fn Room.resize(edit self, width: F64) {
-  scale = min(1.0, width / @width)
-  shift = max(0.0, width - @width) / 2.0
-  for edit joint in @joints { joint.position.x = joint.position.x * scale + shift }
+  (middle, scale) = (@width / 2.0, @squeeze_for(width))
+  for edit joint in @joints {
+    joint.position.x = (joint.position.x - middle) * scale + width / 2.0
+  }
+
   for edit balloon in @balloons {
-    balloon.body.position.x = balloon.body.position.x * scale + shift
+    balloon.body.position.x = (balloon.body.position.x - middle) * scale + width / 2.0
   }
 
   @width = width
+}
+
+// The scale at which every ribbon and balloon fits between walls that are this far apart.
+fn Room.squeeze_for(self, width: F64) -> F64 {
+  var scale = 1.0
+  for ribbon in @tangle.ribbons {
+    for joint in ribbon.joints {
+      scale = min(scale, width / 2.0 / (@joints[joint].position.x - @width / 2.0).abs())
+    }
+  }
+
+  for balloon in @balloons {
+    space = width / 2.0 - balloon.radius()
+    scale = min(scale, space / (balloon.body.position.x - @width / 2.0).abs())
+  }
+
+  scale
 }
