@@ -28,6 +28,19 @@ fn earned(edit room: Room, seconds: Int) -> List<Feat> {
   Feat.all.filter(feat => seen.has(feat))
 }
 
+// Bats the first balloon straight up or down for ten seconds, once in so many tenths of a second.
+// The feats are looked for five times a second, as they are on the page.
+fn earned_by_batting(edit room: Room, speed: F64, tenths: Int) -> List<Feat> {
+  var watcher = Watcher(), seen = List<Feat>()
+  for tenth in 0..100 {
+    if tenth % tenths == 0 { play.bat(edit room, 0, Vector { y: speed }) }
+    motion.advance(edit room, 0.1)
+    if tenth % 2 == 1 { seen.extend(watcher.watch(room, 0.2)) }
+  }
+
+  Feat.all.filter(feat => seen.has(feat))
+}
+
 fn shorten(edit room: Room, ribbon: Int, links: Int) {
   expect play.snip(edit room, Spot { ribbon, along: links }) is :cut(_, _)
 }
@@ -197,4 +210,33 @@ test "a balloon that drifts into the mirror ball doesn't hit it" {
   var touched = copy room
   play.bat(edit touched, 0, Vector { y: 50.0 })
   expect earned(edit room, 5) == [] and earned(edit touched, 5) == [:sparkle]
+}
+
+// Lemon has 0.3 g to spare with a card badge, and Pearl 0.1 g with two paper ones.
+test "a balloon that's pulled down and drifts back up is neither fetched nor hovering its badge" {
+  var room = midnight()
+  room.air.is_moving = false
+  balloon = each(lemon, pearl)
+  tail = room.tail_of(balloon)
+  stocks: List<Stock> = if balloon == lemon { [:card] } else { [:paper, :paper] }
+  for stock in stocks { expect play.hang_badge(edit room, tail, "Mo", stock) }
+  expect play.take_hold(edit room, tail)
+  play.lead(edit room, Vector { ..room.joint_at(tail).position, y: 60.0 })
+  let_pass(edit room, 4)
+  play.let_go(edit room)
+  expect earned(edit room, 8) == [] and room.balloons[balloon].body.velocity.y > 0.0
+}
+
+test "one balloon doesn't fly the brass by being batted" {
+  var room = room_with([(3.3, 3)])
+  expect play.hang_badge(edit room, Spot { ribbon: 0, along: 3 }, "Mo", :brass)
+  let_pass(edit room, 10)
+  expect not earned_by_batting(edit room, 200.0, 4).has(:fly_brass)
+}
+
+test "a balloon that's snipped on the floor and then hoisted by another hasn't been snipped free" {
+  var room = midnight()
+  shorten(edit room, cherry, 20)
+  tie(edit room, Spot { ribbon: cherry, along: 6 }, Spot { ribbon: lemon, along: 2 })
+  expect earned(edit room, 20) == [] and posture_of(room, cherry) == :at_ceiling
 }
