@@ -1,4 +1,5 @@
 // Each feat is done here in the room that the page starts with, to show that it can be.
+import random
 import ./aftermath
 import ./badge { Stock }
 import ./balloon { helium_for }
@@ -239,4 +240,39 @@ test "a balloon that's snipped on the floor and then hoisted by another hasn't b
   shorten(edit room, cherry, 20)
   tie(edit room, Spot { ribbon: cherry, along: 6 }, Spot { ribbon: lemon, along: 2 })
   expect earned(edit room, 20) == [] and posture_of(room, cherry) == :at_ceiling
+}
+
+// By the weights alone: with no tail below its badge, and too little lift for brass, the most that
+// a lone balloon can be is weighed down.
+test "however it's helped, a lone balloon earns only what its lift and its load allow" (seed: u32) {
+  set_time_limit(120s)
+  var dice = random.new(seed)
+  (lift, links) = (F64(dice.below(44)) / 10.0 - 1.05, 2 + dice.below(24))
+  var room = room_with([(lift, links)]), load = F64(links) * 0.1
+  tail = room.tail_of(0)
+  for _ in 0..dice.below(3) {
+    stock = Stock.all[dice.below(3)]
+    expect play.hang_badge(edit room, tail, "Mo", stock)
+    load += stock.grams
+  }
+
+  var seen = earned_by_batting(edit room, dice.float() * 800.0 - 400.0, 1 + dice.below(8))
+  expect play.take_hold(edit room, tail)
+  play.lead(edit room, Vector { x: 300.0, y: dice.float() * 200.0 })
+  let_pass(edit room, 4)
+  play.let_go(edit room)
+  seen.extend(earned(edit room, 6))
+  expect seen.all(feat => feat == :sparkle or (feat == :weigh_down and load > lift))
+}
+
+test "no snip of ribbon that lies on the floor frees a balloon, whatever lifts it afterward" (
+  seed: u32,
+) {
+  set_time_limit(120s)
+  var dice = random.new(seed)
+  hanging = 3 + dice.below(10)
+  var room = room_with([(F64(hanging) * 0.1, 20), (3.3, 4)])
+  shorten(edit room, 0, hanging + 1 + dice.below(5))
+  tie(edit room, Spot { ribbon: 0, along: 1 + dice.below(hanging) }, Spot { ribbon: 1, along: 1 })
+  expect not earned(edit room, 10).has(:set_free)
 }
