@@ -49,7 +49,7 @@ pub data Balloon {
   carrying: F64 = 0.0,
   seconds_since_bat: F64 = F64.infinity(),
 
-  // Whether its ribbon has been cut or untied while it was hovering.
+  // Whether its ribbon has been cut or untied above the floor while it was hovering.
   was_cut_loose: Bool = false,
 }
 

@@ -9,7 +9,7 @@ import ./room { Room }
 pub table Feat | label: Str              | tip: Str                                   | seconds: F64 {
   sparkle      | "Hit the mirror ball"   | "Bat a balloon into it, from underneath."  | 0.0
   set_free     | "Snip one free"         | "Cut a hovering balloon’s ribbon above the floor, and let it reach the ceiling." | 1.5
-  weigh_down   | "Fetch Pearl or Lemon"  | "Weigh one of them down from the ceiling, with a badge or more ribbon." | 3.0
+  weigh_down   | "Fetch Pearl or Lemon"  | "Weigh one down from the ceiling until its load reaches the floor, with a badge or more ribbon." | 3.0
   mingle       | "Mix the two parties"   | "Tie a wedding balloon to a birthday one." | 0.0
   hover_badge  | "Hover a badge"         | "Keep one of your own in midair, clear of the ceiling. It needs a tail that trails on the floor." | 4.0
   fly_brass    | "Fly a brass badge"     | "No one balloon can. Tie several together, on short ribbons." | 3.0
@@ -41,17 +41,39 @@ pub fn Watcher.watch(edit self, room: Room, seconds: F64) -> List<Feat> {
 
 fn is_going_on(feat: Feat, room: Room) -> Bool {
   balloons = List.filled_by(room.balloons.size, number => number)
-  is_unaided = room.hand == :empty
   match feat {
     :sparkle => room.seconds_since_sparkle < 1.0
-    :set_free => is_unaided and balloons.any(it => is_set_free(room, it))
-    :weigh_down => is_unaided and balloons.any(it => is_weighed_down(room, it))
+    :set_free => balloons.any(it => is_set_free(room, it) and is_unaided(room, it))
+    :weigh_down => balloons.any(it => is_weighed_down(room, it) and is_unaided(room, it))
     :mingle => balloons.any(it => is_mingling(room, it))
-    :hover_badge => is_unaided and room.badges.any(it => is_hovering(room, it))
-    :fly_brass => is_unaided and room.badges.any(it => it.stock == :brass and is_flying(room, it))
-    :carry_spent => is_unaided and balloons.any(it => posture_of(room, it) == :carried)
+    :hover_badge => room.badges.any(it => is_hovering(room, it))
+    :fly_brass => room.badges.any(it => it.stock == :brass and is_flying(room, it))
+    :carry_spent => balloons.any(it => posture_of(room, it) == :carried and is_unaided(room, it))
     :see_dawn => room.clock.is_morning()
   }
+}
+
+// Nothing is in hand, and no balloon in this ribbon's bunch has just been batted.
+fn is_unaided(room: Room, ribbon: Int) -> Bool {
+  require 0 <= ribbon < room.tangle.ribbons.size
+  claim never panics
+
+  room.hand == :empty
+    and balloons_with(room, ribbon).all(number => room.balloons[number].seconds_since_bat > 1.0)
+}
+
+// A bunch that's clear of the floor can't settle, so it's on its way up or down, however slowly.
+fn reaches_floor(room: Room, ribbon: Int) -> Bool {
+  require 0 <= ribbon < room.tangle.ribbons.size
+  claim never panics
+
+  for number in room.tangle.bunch_of(ribbon) {
+    for joint in room.tangle.ribbons[number].joints {
+      if room.joints[joint].seems_on_floor() { return true }
+    }
+  }
+
+  false
 }
 
 fn is_set_free(room: Room, number: Int) -> Bool {
@@ -67,6 +89,7 @@ fn is_weighed_down(room: Room, number: Int) -> Bool {
     and posture_of(room, number) == :hovering
     and balloon.body.velocity.y < 12.0
     and (room.tangle.bunch_of(number).size > 1 or room.badges.any(it => ribbon.ends_at(it.joint)))
+    and reaches_floor(room, number)
 }
 
 fn is_mingling(room: Room, number: Int) -> Bool {
@@ -77,18 +100,29 @@ fn is_mingling(room: Room, number: Int) -> Bool {
     and balloons_with(room, number).any(other => room.balloons[other].look.party == :birthday)
 }
 
+// A ribbon that this badge hangs from.
+fn ribbon_of(room: Room, badge: Badge) -> Int {
+  proved require room.badges.has(badge)
+  claim never panics
+
+  (room.tangle.end_at(badge.joint) else panic("a badge is always on an end")).ribbon
+}
+
 fn is_flying(room: Room, badge: Badge) -> Bool {
+  proved require room.badges.has(badge)
+
   joint = room.joints[badge.joint]
-  joint.position.y > 20.0 and joint.velocity.y > -15.0
+  joint.position.y > 20.0 and joint.velocity.y > -15.0 and is_unaided(room, ribbon_of(room, badge))
 }
 
 fn is_hovering(room: Room, badge: Badge) -> Bool {
   proved require room.badges.has(badge)
   claim never panics
 
-  end = room.tangle.end_at(badge.joint) else panic("a badge is always on an end")
+  ribbon = ribbon_of(room, badge)
   not badge.was_left_behind
     and is_flying(room, badge)
     and room.joints[badge.joint].velocity.y < 15.0
-    and balloons_with(room, end.ribbon).all(number => posture_of(room, number) != :at_ceiling)
+    and reaches_floor(room, ribbon)
+    and balloons_with(room, ribbon).all(number => posture_of(room, number) != :at_ceiling)
 }

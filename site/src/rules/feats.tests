@@ -276,3 +276,10 @@ test "no snip of ribbon that lies on the floor frees a balloon, whatever lifts i
   tie(edit room, Spot { ribbon: 0, along: 1 + dice.below(hanging) }, Spot { ribbon: 1, along: 1 })
   expect not earned(edit room, 10).has(:set_free)
 }
+
+test "batting a balloon of another bunch doesn't interrupt a feat" {
+  var room = midnight()
+  shorten(edit room, cherry, 8)
+  let_pass(edit room, 15)
+  expect earned_by_batting(edit room, -100.0, 5) == [:set_free]
+}

@@ -18,6 +18,9 @@ pub Bulk is vector
 
 pub fn Joint.is_on_floor(self) -> Bool { @position.y <= 0.0 }
 
+// Ribbon that's being towed along the floor is pulled a hair above it.
+pub fn Joint.seems_on_floor(self) -> Bool { @position.y < 1.0 }
+
 // Changes the velocity by one step of a force, and of the air going by.
 pub fn Joint.push(edit self, force: Vector, wind: Vector, bulk: Bulk) {
   claim identical(@position, old @position)

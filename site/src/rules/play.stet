@@ -112,7 +112,7 @@ pub fn snip(edit room: Room, spot: Spot) -> Snip {
 
   if room.tangle.is_knot(joint) {
     room.untie(spot)
-    note_cut_loose(edit room, spot.ribbon)
+    note_cut_loose(edit room, spot.ribbon, joint)
     return :untied
   }
 
@@ -124,7 +124,7 @@ pub fn snip(edit room: Room, spot: Spot) -> Snip {
     room.cut(Spot { ..spot, along: min(spot.along, whole - 1) })
   }
 
-  note_cut_loose(edit room, spot.ribbon)
+  note_cut_loose(edit room, spot.ribbon, joint)
   ribbons = room.tangle.ribbons
   :cut(ribbons[spot.ribbon].links(), ribbons[ribbons.size - 1].links())
 }
@@ -153,7 +153,8 @@ spec fn is_cut(
     and every other, ribbon in earlier { other == spot.ribbon or ribbons[other] == ribbon }
 }
 
-fn note_cut_loose(edit room: Room, ribbon: Int) {
+fn note_cut_loose(edit room: Room, ribbon: Int, snipped_joint: Int) {
+  if room.joints[snipped_joint].seems_on_floor() { return }
   if ribbon < room.balloons.size and posture_of(room, ribbon) == :hovering {
     room.edit_balloons()[ribbon].was_cut_loose = true
   }
