@@ -1,5 +1,8 @@
 import ./balloon { helium_for }
 import ./helpers { let_pass, room_with, tie_tails }
+import ./motion
+import ./play
+import ./vector { Vector }
 
 expect [1.26, -0.04, -0.5, 12.0].map(grams_text) == ["1.3 g", "0.0 g", "−0.5 g", "12.0 g"]
 
@@ -34,4 +37,12 @@ test "a spent balloon that's tugged at on the floor isn't being carried" {
   let_pass(edit room, 5)
   room.edit_balloons()[0].carrying = -0.3
   expect posture_of(room, 0) == :spent
+}
+
+test "a spent balloon that's batted down, with its ribbon streaming above it, isn't being carried" {
+  var room = room_with([(2.5, 20)])
+  room.edit_balloons()[0].helium = helium_for(-1.0)
+  play.bat(edit room, 0, Vector { y: -560.0 })
+  motion.advance(edit room, 0.4)
+  expect height_of(room, 0) > 50.0 and posture_of(room, 0) == :spent
 }
