@@ -46,3 +46,20 @@ test "a spent balloon that's batted down, with its ribbon streaming above it, is
   motion.advance(edit room, 0.4)
   expect height_of(room, 0) > 50.0 and posture_of(room, 0) == :spent
 }
+
+test "a spent balloon on its own is carried only by hand, however it's batted" (
+  bats: List<(i8, i8)>,
+) {
+  var room = room_with([(2.5, 12)])
+  room.edit_balloons()[0].helium = helium_for(-1.0)
+  for (x, y) in bats {
+    play.bat(edit room, 0, Vector { x: F64(x), y: F64(y) } * 6.0)
+    motion.advance(edit room, 0.3)
+    expect posture_of(room, 0) != :carried
+  }
+
+  expect play.take_hold(edit room, room.tail_of(0))
+  play.lead(edit room, Vector { x: 400.0, y: 300.0 })
+  let_pass(edit room, 5)
+  expect posture_of(room, 0) == :carried
+}
