@@ -12,7 +12,16 @@ pub fn posture_of(room: Room, number: Int) -> Posture {
   middle = balloon.body.position.y
   if middle >= ceiling - balloon.radius() - 3.0 { return :at_ceiling }
   if balloon.lift() > 0.0 { return :hovering }
-  if middle > balloon.stem() + 10.0 and balloon.carrying < 0.0 { :carried } else { :spent }
+  is_hanging = middle > balloon.stem() + 10.0 and balloon.carrying < 0.0
+  if is_hanging and is_tied_or_held(room, number) { :carried } else { :spent }
+}
+
+// Otherwise an upward pull is only the drag of the ribbon itself.
+fn is_tied_or_held(room: Room, ribbon: Int) -> Bool {
+  room.tangle.ribbons[ribbon].joints.any(
+    joint => room.tangle.is_knot(joint)
+      or (room.hand is :holding(held, _) | :tying(held, _) and held == joint)
+  )
 }
 
 // How many of a ribbon's links are off the floor, to the nearest one. It's found by weighing them.

@@ -17,6 +17,7 @@ test "a spent balloon is carried while it hangs from another, and not while it f
   var room = room_with([(2.6, 5), (1.4, 10), (1.5, 20)])
   tie_tails(edit room, 0, 1)
   for number in [1, 2] { room.edit_balloons()[number].helium = helium_for(-0.5) }
+  expect play.take_hold(edit room, room.tail_of(2))
   let_pass(edit room, 1)
   expect height_of(room, 2) > 50.0 and posture_of(room, 2) == :spent
   let_pass(edit room, 20)
@@ -35,6 +36,7 @@ test "a balloon is against the ceiling only within 3 cm of it" {
 test "a spent balloon that's tugged at on the floor isn't being carried" {
   var room = room_with([(-0.8, 9)])
   let_pass(edit room, 5)
+  expect play.take_hold(edit room, room.tail_of(0))
   room.edit_balloons()[0].carrying = -0.3
   expect posture_of(room, 0) == :spent
 }
