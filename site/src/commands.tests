@@ -193,3 +193,23 @@ test "Undo goes back over 50 steps, and no more" {
   expect status(tab) == "Undone." and tab.is_disabled("Undo")
   expect figures(tab)[3] == "16 of 29" and tab.count(css(".name-badge")) == 2
 }
+
+test "the keys bat a balloon sideways" {
+  tab = open_still_room()
+  before = middle_of(tab, "Cherry")
+  press_all(tab, "shift+left")
+  wait(1s)
+  expect middle_of(tab, "Cherry").x < before.x - 50.0
+}
+
+// Lemon's ribbon ends 155 cm up, and its middle is 218 cm above that.
+test "the keys pull a balloon down by its ribbon, and let it go" {
+  tab = open_still_room()
+  press_all(tab, "right right right end space")
+  for _ in 0..6 { press_all(tab, "shift+down") }
+  wait(4s)
+  expect middle_of(tab, "Lemon").y.is_near(35.0 + 218.0, 4.0)
+  press_all(tab, "space")
+  wait(4s)
+  expect middle_of(tab, "Lemon").y > 350.0
+}
