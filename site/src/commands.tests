@@ -1,7 +1,9 @@
 import test_tabs { BrowserTab, css, role, wait }
 import ./helpers {
-  ballroom, doze, figures, heading, middle_of, open_still_room, place_drawn, status,
+  ballroom, below, click_at, doze, figures, heading, middle_of, open_still_room, place_drawn, point,
+  status,
 }
+import ./rules/vector { Vector }
 
 with test_tabs
 
@@ -212,4 +214,41 @@ test "the keys pull a balloon down by its ribbon, and let it go" {
   press_all(tab, "space")
   wait(4s)
   expect middle_of(tab, "Lemon").y > 350.0
+}
+
+const arrows: List<(Text, Vector)> = [
+  ("left", Vector { x: -1.0 }),
+  ("right", Vector { x: 1.0 }),
+  ("up", Vector { y: 1.0 }),
+  ("down", Vector { y: -1.0 }),
+]
+
+// The cursor starts on Cherry's ribbon, 110 cm up. A tap is on the far side of its 24 cm radius.
+test "whichever way the pointer can bat a balloon or lead its ribbon, the keys do the same" {
+  set_time_limit(120s)
+  tab = open_still_room()
+  (arrow, way) = arrows[each(0..4)]
+  is_leading = each(false, true)
+  tab.click("Start over")
+  if is_leading {
+    press_all(tab, "space shift+{arrow} shift+{arrow} shift+{arrow}")
+  } else {
+    press_all(tab, "shift+{arrow}")
+  }
+
+  wait(1s)
+  by_keys = middle_of(tab, "Cherry")
+  tab.click("Start over")
+  start = middle_of(tab, "Cherry")
+  if is_leading {
+    point(tab, below(tab, "Cherry", 110.0))
+    tab.pointer_down()
+    point(tab, below(tab, "Cherry", 110.0) + way * 60.0)
+  } else {
+    click_at(tab, start - way * 23.0)
+  }
+
+  wait(1s)
+  by_pointer = middle_of(tab, "Cherry")
+  expect (by_pointer - start).dot(way) > 10.0 and by_keys.distance_to(by_pointer) < 5.0
 }
