@@ -2,11 +2,11 @@
 import widgets/shortcuts { Command }
 import ./cursor
 import ./night
-import ./rules/tangle { Spot }
+import ./rules/vector { Vector }
 import ./tools { Tool }
 
 pub type Shortcut = choose(Tool) | undo | doze | vents | loads | help | let_go
-pub type Move = across(Int) | along(Int) | use_tool
+pub type Move = across(Int) | along(Int) | use_tool | hold | push(Vector)
 
 pub const everywhere: List<Command<Shortcut>> = [
   Command { id: :choose(:bat), label: "Bat", keys: "1" },
@@ -28,7 +28,15 @@ pub const in_the_room: List<Command<Move>> = [
   Command { id: :along(1), label: "Down the ribbon", keys: "down" },
   Command { id: :along(1000), label: "To its end", keys: "end" },
   Command { id: :use_tool, label: "Use the tool there", keys: "enter" },
+  Command { id: :hold, label: "Take hold, or let go", keys: "space" },
+  Command { id: :push(Vector { x: -1.0 }), label: "Bat or lead left", keys: "shift+left" },
+  Command { id: :push(Vector { x: 1.0 }), label: "Bat or lead right", keys: "shift+right" },
+  Command { id: :push(Vector { y: 1.0 }), label: "Bat or lead up", keys: "shift+up" },
+  Command { id: :push(Vector { y: -1.0 }), label: "Bat or lead down", keys: "shift+down" },
 ]
+
+// How many centimeters one press leads a ribbon.
+const stride = 20.0
 
 var page_listener = shortcuts.Listener()
 var room_listener = shortcuts.Listener()
@@ -65,17 +73,34 @@ pub fn press_in_room(event: KeyEvent) {
     :across(steps) => cursor.step_across(steps)
     :along(links) => cursor.slide(links)
     :use_tool => if not event.repeat { use_tool() }
+    :hold => if not event.repeat { switch_hold() }
+    :push(way) => if tools.is_holding {
+      tools.lead_by(way * stride)
+    } else if not event.repeat {
+      bat(way)
+    }
   }
 }
 
-// The keys can't drag, so here the bat taps the balloon whose ribbon the cursor is on.
 fn use_tool() {
-  spot = cursor.spot
-  if tools.tool != :bat {
-    tools.use_on(spot)
-  } else if spot.ribbon < night.room.balloons.size {
-    tools.tap(spot.ribbon, night.room.joint_at(Spot { ..spot, along: 0 }).position)
+  if tools.tool == :bat { bat(Vector { y: 1.0 }) } else { tools.use_on(cursor.spot) }
+}
+
+// Taps the balloon whose ribbon the cursor is on, from the side that sends it this way.
+fn bat(way: Vector) {
+  if night.room.balloons.get(cursor.spot.ribbon) is some(balloon) {
+    tools.tap(cursor.spot.ribbon, balloon.body.position - way * balloon.radius())
   } else {
     tools.say("An offcut has no balloon to bat.")
+  }
+}
+
+// As with the pointer, only the bat and the tie tool can have a ribbon in hand.
+fn switch_hold() {
+  if tools.is_holding {
+    tools.let_go()
+  } else {
+    if tools.tool != :tie { tools.choose(:bat) }
+    tools.use_on(cursor.spot)
   }
 }

@@ -1,6 +1,6 @@
 import test_tabs { BrowserTab, css, role, wait }
 import ./helpers {
-  ballroom, below, click_at, doze, figures, heading, middle_of, open_still_room, place_drawn, point,
+  ballroom, click_at, doze, figures, heading, middle_of, open_still_room, place_drawn, point,
   status,
 }
 import ./rules/vector { Vector }
@@ -223,7 +223,7 @@ const arrows: List<(Text, Vector)> = [
   ("down", Vector { y: -1.0 }),
 ]
 
-// The cursor starts on Cherry's ribbon, 110 cm up. A tap is on the far side of its 24 cm radius.
+// The cursor starts on Cherry's ribbon. A tap is on the far side of its 24 cm radius.
 test "whichever way the pointer can bat a balloon or lead its ribbon, the keys do the same" {
   set_time_limit(120s)
   tab = open_still_room()
@@ -241,9 +241,11 @@ test "whichever way the pointer can bat a balloon or lead its ribbon, the keys d
   tab.click("Start over")
   start = middle_of(tab, "Cherry")
   if is_leading {
-    point(tab, below(tab, "Cherry", 110.0))
+    press_all(tab, "down up")
+    grip = place_drawn(tab, ".target")
+    point(tab, grip)
     tab.pointer_down()
-    point(tab, below(tab, "Cherry", 110.0) + way * 60.0)
+    point(tab, grip + way * 60.0)
   } else {
     click_at(tab, start - way * 23.0)
   }
@@ -251,4 +253,12 @@ test "whichever way the pointer can bat a balloon or lead its ribbon, the keys d
   wait(1s)
   by_pointer = middle_of(tab, "Cherry")
   expect (by_pointer - start).dot(way) > 10.0 and by_keys.distance_to(by_pointer) < 5.0
+}
+
+test "a ribbon that the keys have led into the floor comes straight back up" {
+  tab = open_still_room()
+  press_all(tab, "3 end space shift+down shift+down shift+down shift+up shift+up")
+  wait(1s)
+  expect tab.texts(css(".tools [aria-pressed=true]")) == ["Bat"]
+  expect place_drawn(tab, ".grip").y.is_near(40.0, 1.0)
 }

@@ -56,6 +56,8 @@ fn take_hold(spot: Spot) {
 
 pub fn lead(to: Vector) { night.change(room => play.lead(edit room, to)) }
 
+pub fn lead_by(distance: Vector) { night.change(room => play.lead_by(edit room, distance)) }
+
 pub fn let_go() {
   if @is_holding { @notice = none }
   night.change(room => play.let_go(edit room))

@@ -180,6 +180,13 @@ pub fn lead(edit room: Room, to: Vector) {
   if room.hand is :holding(joint, _) { room.set_hand(:holding(joint, to)) }
 }
 
+// Leads on from where the hand was heading, and stops at the walls, the floor and the ceiling.
+pub fn lead_by(edit room: Room, distance: Vector) {
+  :holding(_, goal) = room.hand else return
+  (to, size) = (goal + distance, room.size())
+  lead(edit room, Vector { x: to.x.clamp(0.0, size.x), y: to.y.clamp(0.0, size.y) })
+}
+
 // A knot that has been begun is still finished.
 pub fn let_go(edit room: Room) {
   if room.hand is :holding(_, _) { room.set_hand(:empty) }

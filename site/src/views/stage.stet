@@ -32,7 +32,7 @@ pub view Stage() {
       viewBox={@view_box}
       role="application"
       tabindex="0"
-      aria-label="The ballroom. The arrow keys choose a place on a ribbon, and Enter uses the tool."
+      aria-label="The ballroom. The arrow keys choose a place on a ribbon, and Enter uses the tool. Space takes hold, and Shift with an arrow bats or leads."
       class="with-{tools.tool.name}"
       class.on-target={
         pointer.spot is not none or (pointer.balloon is not none and tools.tool == :bat)
