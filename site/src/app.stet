@@ -3,12 +3,16 @@ import widgets/floating
 import widgets/toasts
 import widgets/tooltips
 import ./commands
+import ./sound
 import ./views/feat_list { FeatList }
 import ./views/help { Help }
 import ./views/readout { Readout }
 import ./views/stage { Stage }
 import ./views/toolbox { Toolbox }
 import ./views/top_bar { TopBar }
+
+// Every sound goes through the function that heeds the switch.
+claim never uses sound.speakers except [sound.tone]
 
 view Page() {
   <main on.keydown={commands.press(event)}>

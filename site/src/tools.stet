@@ -35,6 +35,8 @@ pub fn choose(chosen: Tool) {
 }
 
 pub fn tap(balloon: Int, from: Vector) {
+  claim sound.bop called
+
   sound.bop(night.room.balloons[balloon].radius())
   night.change(room => play.tap(edit room, balloon, from))
 }
@@ -64,6 +66,8 @@ pub fn let_go() {
 }
 
 pub fn tie_to(spot: Spot) {
+  claim (sound.squeak called) == (play.tie_to returned true)
+
   if night.change_for_undo(room => play.tie_to(edit room, spot), it => it) {
     sound.squeak()
     say("Tied to {night.room.ribbon_name(spot.ribbon)}.")
@@ -74,6 +78,8 @@ pub fn tie_to(spot: Spot) {
 }
 
 fn snip(spot: Spot) {
+  claim (sound.snip called) == (play.snip never returned :too_short)
+
   outcome = night.change_for_undo(room => play.snip(edit room, spot), it => it != :too_short)
   if outcome != :too_short { sound.snip() }
   say(match outcome {
@@ -85,6 +91,8 @@ fn snip(spot: Spot) {
 }
 
 pub fn snip_badge(number: Int) {
+  claim sound.snip called
+
   badge = night.change_for_undo(room => room.take_off_badge(number), _ => true)
   sound.snip()
   say(took_off(badge.name))
@@ -93,6 +101,8 @@ pub fn snip_badge(number: Int) {
 fn took_off(name: Str) -> Text { "Took off the badge that says “{name}”." }
 
 fn hang_badge(spot: Spot) {
+  claim (sound.clink called) == (play.hang_badge returned true)
+
   (name, stock) = (tray.next_name, tray.stock)
   is_hung = night.change_for_undo(room => play.hang_badge(edit room, spot, name, stock), it => it)
   if is_hung {
