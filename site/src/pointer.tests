@@ -254,3 +254,14 @@ test "a ribbon is dropped when the window loses the focus" {
   tab.show()
   expect tab.count(css(".grip")) == 0
 }
+
+test "a ribbon that's dragged out of the room stays in hand at its edge, until it's let go" {
+  tab = open_still_room()
+  point(tab, below(tab, "Sky", 150.0))
+  tab.pointer_down()
+  point(tab, Vector { x: 500.0, y: -100.0 })
+  wait(1s)
+  expect place_drawn(tab, ".grip").distance_to(Vector { x: 500.0 }) < 15.0
+  tab.pointer_up()
+  expect tab.count(css(".grip")) == 0 and tab.count(css(".target")) == 0
+}
