@@ -106,6 +106,18 @@ test "Pearl and Lemon fly the brass between them, on short ribbons" {
   expect earned(edit room, 10) == [:mingle, :fly_brass]
 }
 
+// They lift 5.8 g at most, and their ribbons and the brass weigh 6 g.
+test "Lemon and Sky on ten links each don't fly the brass, though it sinks slowly" {
+  var room = midnight()
+  room.air.is_moving = false
+  for ribbon in [lemon, sky] { shorten(edit room, ribbon, 10) }
+  let_pass(edit room, 10)
+  tie_tails(edit room, lemon, sky)
+  expect play.hang_badge(edit room, Spot { ribbon: lemon, along: 10 }, "Mo", :brass)
+  expect not earned(edit room, 60).has(:fly_brass)
+  expect room.joint_at(room.tail_of(lemon)).seems_on_floor()
+}
+
 test "Lemon carries Lilac once that's spent" {
   var room = midnight()
   room.clock.doze()
