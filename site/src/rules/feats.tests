@@ -295,3 +295,56 @@ test "batting a balloon of another bunch doesn't interrupt a feat" {
   let_pass(edit room, 15)
   expect earned_by_batting(edit room, -100.0, 5) == [:set_free]
 }
+
+// Two to four balloons are tied at random, with a load on the first one's end, and sometimes a tail
+// below that. They lift within half a gram of all that's on them, and never exactly that.
+fn a_close_thing(edit dice: random.Rng, feat: Feat) -> Room {
+  links = List.filled_by(2 + dice.below(3), _ => 3 + dice.below(10))
+  stock = if feat == :fly_brass { Stock.brass } else { Stock.card }
+  lift = F64(links.sum()) * 0.1 + stock.grams + F64(dice.below(10)) * 0.1 - 0.45
+  tail = dice.below(2) * (2 + dice.below(25))
+  var balloons = links.map(count => (lift / F64(links.size), count))
+  if feat == :carry_spent { balloons.push((-0.9, 3)) }
+  balloons[0].1 += tail
+  var room = room_with(balloons)
+  end = Spot { ribbon: 0, along: links[0] }
+  if tail > 0 { shorten(edit room, 0, end.along) }
+  if feat != :carry_spent { expect play.hang_badge(edit room, end, "Mo", stock) }
+  for ribbon in 1..room.tangle.ribbons.size {
+    earlier = dice.below(min(ribbon, links.size))
+    (from, along) = (room.tail_of(ribbon), links[earlier] - dice.below(3))
+    tie(edit room, from, if ribbon < links.size { Spot { ribbon: earlier, along } } else { end })
+  }
+
+  room
+}
+
+// Holds the end of the first ribbon at some height until its bunch has settled, and lets it go.
+fn drop_from(edit room: Room, height: F64) {
+  expect play.take_hold(edit room, room.tail_of(0))
+  play.lead(edit room, Vector { x: 400.0, y: height })
+  let_pass(edit room, 10)
+  play.let_go(edit room)
+}
+
+// The motion is the judge here. A bunch can keep its load up if it takes it off the floor unaided.
+test "a load that's let go in midair earns its feat just if its bunch could have lifted it" (
+  seed: u32,
+) {
+  set_time_limit(120s)
+  var dice = random.new(seed)
+  feat = each(Feat.fly_brass, :hover_badge, :carry_spent)
+  var room = a_close_thing(edit dice, feat)
+  var judged = copy room
+  drop_from(edit judged, 0.0)
+  let_pass(edit judged, 40)
+  load = if feat == :carry_spent { judged.balloons.size - 1 } else { 0 }
+  place = if feat == :carry_spent { Spot { ribbon: load, along: 0 } } else { room.tail_of(0) }
+  height = judged.joint_at(place).position.y
+
+  room.air.is_moving = dice.below(2) == 0
+  drop_from(edit room, 150.0)
+  seen = earned(edit room, 15)
+  if height < 18.0 { expect not seen.has(feat) }
+  if height > 60.0 and feat != :hover_badge { expect seen.has(feat) }
+}
