@@ -2,8 +2,9 @@
 import json { Json }
 import ./badge { Badge }
 import ./loads { link_weight }
-import ./readings { balloons_with, posture_of }
+import ./readings { balloons_with, clearance_of, height_of, posture_of }
 import ./room { Room }
+import ./strength { can_keep_up }
 
 // A feat has to last for its `seconds`, so that passing through it by chance doesn't count.
 pub table Feat | label: Str              | tip: Str                                   | seconds: F64 {
@@ -18,6 +19,9 @@ pub table Feat | label: Str              | tip: Str                             
 }
 
 pub Feat is Json
+
+// In centimeters.
+const lowest_flight = 20.0
 
 // For how many seconds each feat has been going on.
 pub type Watcher { streaks: Map<Feat, F64> = Map() }
@@ -48,7 +52,7 @@ fn is_going_on(feat: Feat, room: Room) -> Bool {
     :mingle => balloons.any(it => is_mingling(room, it))
     :hover_badge => room.badges.any(it => is_hovering(room, it))
     :fly_brass => room.badges.any(it => it.stock == :brass and is_flying(room, it))
-    :carry_spent => balloons.any(it => posture_of(room, it) == :carried and is_unaided(room, it))
+    :carry_spent => balloons.any(it => is_carried(room, it) and is_unaided(room, it))
     :see_dawn => room.clock.is_morning()
   }
 }
@@ -92,6 +96,11 @@ fn is_weighed_down(room: Room, number: Int) -> Bool {
     and reaches_floor(room, number)
 }
 
+fn is_carried(room: Room, number: Int) -> Bool {
+  lowest = height_of(room, number) - clearance_of(room.balloons[number])
+  posture_of(room, number) == :carried and can_keep_up(room, room.neck_of(number), lowest)
+}
+
 fn is_mingling(room: Room, number: Int) -> Bool {
   require 0 <= number < room.balloons.size
   claim never panics
@@ -112,7 +121,10 @@ fn is_flying(room: Room, badge: Badge) -> Bool {
   proved require room.badges.has(badge)
 
   joint = room.joints[badge.joint]
-  joint.position.y > 20.0 and joint.velocity.y > -15.0 and is_unaided(room, ribbon_of(room, badge))
+  joint.position.y > lowest_flight
+    and joint.velocity.y > -15.0
+    and is_unaided(room, ribbon_of(room, badge))
+    and can_keep_up(room, badge.joint, lowest_flight)
 }
 
 fn is_hovering(room: Room, badge: Badge) -> Bool {

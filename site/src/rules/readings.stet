@@ -1,4 +1,5 @@
 // Measurements of the room, for the guest to read.
+import ./balloon { Balloon }
 import ./loads { link_weight, weight_on_end }
 import ./room { Room, ceiling }
 
@@ -7,12 +8,15 @@ pub type Posture = hovering | at_ceiling | carried | spent
 // The height of a balloon's neck, which is how much ribbon hangs if that reaches the floor.
 pub fn height_of(room: Room, balloon: Int) -> F64 { room.joints[room.neck_of(balloon)].position.y }
 
+// How far a balloon could sink, and still be well clear of the floor.
+pub fn clearance_of(balloon: Balloon) -> F64 { balloon.body.position.y - balloon.stem() - 10.0 }
+
 pub fn posture_of(room: Room, number: Int) -> Posture {
   balloon = room.balloons[number]
   middle = balloon.body.position.y
   if middle >= ceiling - balloon.radius() - 3.0 { return :at_ceiling }
   if balloon.lift() > 0.0 { return :hovering }
-  is_hanging = middle > balloon.stem() + 10.0 and balloon.carrying < 0.0
+  is_hanging = clearance_of(balloon) > 0.0 and balloon.carrying < 0.0
   if is_hanging and is_tied_or_held(room, number) { :carried } else { :spent }
 }
 
