@@ -3,7 +3,7 @@ import random
 import ./aftermath
 import ./badge { Stock }
 import ./balloon { helium_for }
-import ./helpers { let_pass, room_with, tie, tie_tails }
+import ./helpers { let_pass, neck_height, room_with, tie, tie_tails }
 import ./motion
 import ./play
 import ./room { Arrival }
@@ -79,6 +79,24 @@ test "Lemon is weighed down by brass, which then isn't flying, and not by paper"
   expect earned(edit room, 10) == []
   expect play.hang_badge(edit room, Spot { ribbon: lemon, along: 1 }, "Mo", :brass)
   expect earned(edit room, 10) == [:weigh_down]
+}
+
+// Cherry's neck is 1.6 m up and Sky's 2.5 m, so the knot is six links down one and seven the other.
+test "Lemon isn't fetched by a load that leaves it near the ceiling" {
+  var room = midnight()
+  room.air.is_moving = false
+  tie(edit room, Spot { ribbon: cherry, along: 6 }, Spot { ribbon: sky, along: 7 })
+  tie(edit room, Spot { ribbon: lemon, along: 18 }, Spot { ribbon: sky, along: 7 })
+  expect play.hang_badge(edit room, Spot { ribbon: lemon, along: 18 }, "Mo", :card)
+  expect not earned(edit room, 20).has(:weigh_down)
+  expect posture_of(room, lemon) == :hovering and reaches_floor(room, lemon)
+}
+
+test "brass alone brings Lemon's neck down to 1.8 m, which fetches it" {
+  var room = midnight()
+  room.air.is_moving = false
+  expect play.hang_badge(edit room, Spot { ribbon: lemon, along: 18 }, "Mo", :brass)
+  expect earned(edit room, 20) == [:weigh_down] and neck_height(room, lemon).is_near(180.0, 3.0)
 }
 
 test "the parties mix only when there's a balloon of each in a bunch" {
