@@ -44,6 +44,13 @@ pub fn Watcher.watch(edit self, room: Room, seconds: F64) -> List<Feat> {
 }
 
 fn is_going_on(feat: Feat, room: Room) -> Bool {
+  // A balloon that's been fetched has its top at least 50 cm below the ceiling, which is 4 m up.
+  claim if feat == :weigh_down and result {
+    any balloon in room.balloons {
+      balloon.look is :pearl | :lemon and balloon.body.position.y + balloon.radius() <= 350.0
+    }
+  }
+
   balloons = List.filled_by(room.balloons.size, number => number)
   match feat {
     :sparkle => room.seconds_since_sparkle < 1.0

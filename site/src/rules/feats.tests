@@ -366,3 +366,11 @@ test "a load that's let go in midair earns its feat just if its bunch could have
   if height < 18.0 { expect not seen.has(feat) }
   if height > 60.0 and feat != :hover_badge { expect seen.has(feat) }
 }
+
+// Pearl's top is 66 cm above its neck. It's moored by the brass, and by nothing else.
+test "a balloon that's moored at any height is fetched just if it's 50 cm below the ceiling" {
+  links = each(20..=33)
+  var room = room_with([(3.4, links)])
+  expect play.hang_badge(edit room, room.tail_of(0), "Mo", :brass)
+  expect earned(edit room, 15).has(:weigh_down) == (links * 10 + 66 <= 350)
+}
