@@ -3,14 +3,14 @@ import json { Json }
 import ./badge { Badge }
 import ./loads { link_weight }
 import ./readings { balloons_with, clearance_of, height_of, posture_of }
-import ./room { Room }
+import ./room { Room, ceiling }
 import ./strength { can_keep_up }
 
 // A feat has to last for its `seconds`, so that passing through it by chance doesn't count.
 pub table Feat | label: Str              | tip: Str                                   | seconds: F64 {
   sparkle      | "Hit the mirror ball"   | "Bat a balloon into it, from underneath."  | 0.0
   set_free     | "Snip one free"         | "Cut a hovering balloon’s ribbon above the floor, and let it reach the ceiling." | 1.5
-  weigh_down   | "Fetch Pearl or Lemon"  | "Weigh one down from the ceiling until its load reaches the floor, with a badge or more ribbon." | 3.0
+  weigh_down   | "Fetch Pearl or Lemon"  | "Weigh one down with a badge or more ribbon, until its load reaches the floor and its top is at least 50 cm below the ceiling." | 3.0
   mingle       | "Mix the two parties"   | "Tie a wedding balloon to a birthday one." | 0.0
   hover_badge  | "Hover a badge"         | "Keep one of your own in midair, clear of the ceiling. It needs a tail that trails on the floor." | 4.0
   fly_brass    | "Fly a brass badge"     | "No one balloon can. Tie several together, on short ribbons." | 3.0
@@ -22,6 +22,7 @@ pub Feat is Json
 
 // In centimeters.
 const lowest_flight = 20.0
+const shortest_fetch = 50.0
 
 // For how many seconds each feat has been going on.
 pub type Watcher { streaks: Map<Feat, F64> = Map() }
@@ -98,6 +99,7 @@ fn is_weighed_down(room: Room, number: Int) -> Bool {
   balloon.look is :pearl | :lemon
     and balloon.lift() > F64(ribbon.links()) * link_weight
     and posture_of(room, number) == :hovering
+    and balloon.body.position.y + balloon.radius() <= ceiling - shortest_fetch
     and balloon.body.velocity.y < 12.0
     and (room.tangle.bunch_of(number).size > 1 or room.badges.any(it => ribbon.ends_at(it.joint)))
     and reaches_floor(room, number)
