@@ -4,6 +4,7 @@ import widgets/toasts
 import widgets/tooltips
 import ./commands
 import ./sound
+import ./speakers { Speakers, WebAudio }
 import ./views/feat_list { FeatList }
 import ./views/help { Help }
 import ./views/readout { Readout }
@@ -11,8 +12,11 @@ import ./views/stage { Stage }
 import ./views/toolbox { Toolbox }
 import ./views/top_bar { TopBar }
 
+with Speakers = WebAudio {}
+
 // Every sound goes through the function that heeds the switch.
-claim never uses sound.speakers except [sound.tone]
+claim never uses Speakers.start except [sound.play]
+claim never uses speakers.audio_context except [Speakers]
 
 view Page() {
   <main on.keydown={commands.press(event)}>

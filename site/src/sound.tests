@@ -1,0 +1,46 @@
+import test_tabs { BrowserTab, wait }
+import ./helpers { below, click_at, middle_of, open_still_room }
+import ./rules/vector { Vector }
+
+// A browser holds back the tones that it's given until it allows sound, and then plays them all.
+type FakeSpeakers { is_allowed: Bool = true, held: List<Tone> = [], heard: List<Tone> = [] }
+
+FakeSpeakers is Speakers {
+  fn start(edit self, tone: Tone) {
+    @held.push(tone)
+    if @is_allowed { @heard.append(replace(edit @held, [])) }
+  }
+}
+
+with test_tabs, Speakers = FakeSpeakers {}
+
+// The sounds that these tones make up, each known by the length of its first one.
+fn sounds(tones: [Tone]) -> List<Text> {
+  tones.filter(tone => tone.after == 0.0).map(tone => name_of(tone.seconds))
+}
+
+fn name_of(seconds: F64) -> Text {
+  for (length, name) in [
+    (0.16, "bop"), (0.03, "snip"), (0.12, "squeak"), (0.3, "clink"), (0.9, "chime"),
+  ] {
+    if seconds == length { return name }
+  }
+
+  panic("no sound is that long")
+}
+
+fn use(tab: BrowserTab, tool: Str, places: [Vector]) {
+  tab.click(tool)
+  for place in places { click_at(tab, place) }
+}
+
+test "a bat, a snip, a tie and a badge are each heard, unless the sound is off" {
+  tab = open_still_room()
+  is_wanted = each(true, false)
+  if not is_wanted { tab.click("Sound") }
+  use(tab, "Bat", [middle_of(tab, "Sage")])
+  use(tab, "Snip", [below(tab, "Lemon", 200.0)])
+  use(tab, "Tie", [middle_of(tab, "Cherry"), middle_of(tab, "Lime")])
+  use(tab, "Badge", [middle_of(tab, "Sky")])
+  expect sounds(Speakers.heard).join(" ") == if is_wanted { "bop snip squeak clink" } else { "" }
+}
