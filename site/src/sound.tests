@@ -1,5 +1,6 @@
 import test_tabs { BrowserTab, wait }
-import ./helpers { below, click_at, middle_of, open_still_room }
+import ./helpers { ballroom, below, click_at, middle_of, open_still_room }
+import ./picture { flipped }
 import ./rules/vector { Vector }
 
 // A browser holds back the tones that it's given until it allows sound, and then plays them all.
@@ -43,4 +44,21 @@ test "a bat, a snip, a tie and a badge are each heard, unless the sound is off" 
   use(tab, "Tie", [middle_of(tab, "Cherry"), middle_of(tab, "Lime")])
   use(tab, "Badge", [middle_of(tab, "Sky")])
   expect sounds(Speakers.heard).join(" ") == if is_wanted { "bop snip squeak clink" } else { "" }
+}
+
+fn touch(tab: BrowserTab, place: Vector) {
+  tab.finger_down(ballroom, flipped(place).x, flipped(place).y)
+  tab.finger_up()
+}
+
+// Cherry is batted away from the mirror ball, which would earn a chime.
+test "a bat that's a visit's first touch isn't heard with the snip after it" {
+  Speakers.is_allowed = false
+  tab = open_still_room()
+  touch(tab, middle_of(tab, "Cherry") - Vector { x: 20.0 })
+  Speakers.is_allowed = true
+  wait(3s)
+  tab.click("Snip")
+  touch(tab, below(tab, "Sky", 150.0))
+  expect sounds(Speakers.heard) == ["snip"]
 }
