@@ -62,3 +62,19 @@ test "a bat that's a visit's first touch isn't heard with the snip after it" {
   touch(tab, below(tab, "Sky", 150.0))
   expect sounds(Speakers.heard) == ["snip"]
 }
+
+test "no sound from before the browser allows any is heard later, however soon the next comes" {
+  Speakers.is_allowed = false
+  tab = open_still_room()
+  match each(0..4) {
+    0 => for name in ["Sage", "Lime"] { touch(tab, middle_of(tab, name)) }
+    1 => use(tab, "Snip", [below(tab, "Lemon", 200.0)])
+    2 => use(tab, "Badge", [middle_of(tab, "Cherry")])
+    else => use(tab, "Tie", [middle_of(tab, "Lilac"), middle_of(tab, "Cherry")])
+  }
+
+  wait(each(100ms, 2s))
+  Speakers.is_allowed = true
+  use(tab, "Badge", [middle_of(tab, "Sky")])
+  expect sounds(Speakers.heard) == ["clink"] and Speakers.held.is_empty()
+}
