@@ -14,8 +14,9 @@ import ./views/top_bar { TopBar }
 
 with Speakers = WebAudio {}
 
-// Every sound goes through the function that heeds the switch.
-claim never uses Speakers.start except [sound.play]
+// Every sound goes through the functions that wait for the speakers and heed the switch.
+claim never uses sound.start except [sound.play]
+claim never uses Speakers.start except [sound.start]
 claim never uses speakers.audio_context except [Speakers]
 
 view Page() {

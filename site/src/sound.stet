@@ -37,7 +37,20 @@ pub fn chime() {
   play(tones)
 }
 
-fn play(tones: [Tone]) {
+// A sound that's waiting for the speakers gives way to a newer one, or it would be heard with that.
+action play(tones: List<Tone>) {
+  restart if running
+
+  // No tone is left with the browser, to be heard late.
+  claim before start(_) {
+    Speakers.are_awake returned true or Speakers.wake returned :awake
+  }
+
+  if not @is_on { return }
+  if Speakers.are_awake() or await Speakers.wake() == :awake { start(tones) }
+}
+
+fn start(tones: [Tone]) {
   claim if not old @is_on { Speakers.start never called }
 
   if not @is_on { return }

@@ -11,6 +11,12 @@ FakeSpeakers is Speakers {
     @held.push(tone)
     if @is_allowed { @heard.append(replace(edit @held, [])) }
   }
+
+  fn are_awake(self) -> Bool { @is_allowed and not @heard.is_empty() }
+
+  fn wake(self) -> Speakers.wake {
+    if @is_allowed { :awake } else { :timed_out }
+  }
 }
 
 with test_tabs, Speakers = FakeSpeakers {}

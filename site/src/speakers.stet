@@ -5,10 +5,15 @@ import browser
 pub data Tone { pitch: F64, to: F64, seconds: F64, volume: F64, after: F64 = 0.0 }
 
 pub port Speakers {
+  // A tone that's started while they're asleep is held back until they wake.
   start(tone: Tone)
+  are_awake() -> Bool
+
+  // They can't be woken until the guest has clicked, pressed a key or lifted a finger.
+  wake() within 1s -> awake | refused
 }
 
-// A browser allows sound only after a click or a key press, so this is made for the first tone.
+// This is made for the first sound, since a browser warns about one that's made as the page opens.
 var audio: AudioContext? = none
 
 fn audio_context() -> AudioContext? {
@@ -33,5 +38,15 @@ pub WebAudio is Speakers {
     loudness.connect(context.destination)
     voice.start(start)
     voice.stop(end)
+  }
+
+  fn are_awake(self) -> Bool {
+    speakers.audio is some(context) and context.state == :running
+  }
+
+  fn wake(self) -> Speakers.wake {
+    context = audio_context() else return :refused
+    await context.resume() catch _ { return :refused }
+    :awake
   }
 }
