@@ -30,6 +30,8 @@ task watch_for_feats {
 }
 
 fn tick_off(feat: Feat) {
+  claim sound.chime called
+
   @saved.change(card => if not card.done.has(feat) { card.done.push(feat) })
   sound.chime()
   toasts.show("Done: {feat.label}", kind: :success)

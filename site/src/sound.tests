@@ -1,5 +1,5 @@
-import test_tabs { BrowserTab, wait }
-import ./helpers { ballroom, below, click_at, middle_of, open_still_room }
+import test_tabs { BrowserTab, css, wait }
+import ./helpers { ballroom, below, click_at, middle_of, open_still_room, point }
 import ./picture { flipped }
 import ./rules/vector { Vector }
 
@@ -50,6 +50,26 @@ test "a bat, a snip, a tie and a badge are each heard, unless the sound is off" 
   use(tab, "Tie", [middle_of(tab, "Cherry"), middle_of(tab, "Lime")])
   use(tab, "Badge", [middle_of(tab, "Sky")])
   expect sounds(Speakers.heard).join(" ") == if is_wanted { "bop snip squeak clink" } else { "" }
+}
+
+// The swipe goes through Cherry in three moves, and downward, away from the mirror ball.
+test "a swipe and a feat are each heard once, unless the sound is off" {
+  tab = open_still_room()
+  is_wanted = each(true, false)
+  if not is_wanted { tab.click("Sound") }
+  cherry = middle_of(tab, "Cherry")
+  point(tab, cherry + Vector { y: 60.0 })
+  tab.pointer_down()
+  for y in [15.0, 0.0, -15.0] { point(tab, cherry + Vector { y }) }
+  tab.pointer_up()
+  wait(500ms)
+  expect middle_of(tab, "Cherry").y < cherry.y - 30.0
+  expect sounds(Speakers.heard).join(" ") == if is_wanted { "bop" } else { "" }
+
+  use(tab, "Tie", [middle_of(tab, "Lilac"), middle_of(tab, "Lime")])
+  wait(3s)
+  expect tab.texts(css("li.done")) == ["Mix the two parties (done)"]
+  expect sounds(Speakers.heard).join(" ") == if is_wanted { "bop squeak chime" } else { "" }
 }
 
 fn touch(tab: BrowserTab, place: Vector) {

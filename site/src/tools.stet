@@ -43,6 +43,8 @@ pub fn tap(balloon: Int, from: Vector) {
 
 pub fn swipe(balloon: Int, velocity: Vector) {
   // One swipe touches a balloon several times, and is heard once.
+  claim (sound.bop called) == (old night.room.balloons[balloon].seconds_since_bat > 0.25)
+
   struck = night.room.balloons[balloon]
   if struck.seconds_since_bat > 0.25 { sound.bop(struck.radius()) }
   night.change(room => play.bat(edit room, balloon, velocity))
