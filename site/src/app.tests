@@ -61,6 +61,15 @@ test "a phone gets a narrower room with eight balloons, and nothing spills out" 
   expect not tab.overflows_horizontally(css("html"))
 }
 
+test "every button of the top bar is in sight on a phone that's 360 px wide" {
+  tab = open_blank_tab()
+  tab.resize(360, 740)
+  tab.visit("/")
+  boxes = tab.bounding_boxes(css("header button"))
+  expect boxes.size == 8 and boxes.all(box => 0.0 <= box.x and box.x + box.width <= 360.0)
+  expect boxes.all(box => box.y == boxes[0].y and box.width >= 32.0)
+}
+
 test "a phone on its side shows the tools without scrolling" {
   tab = open_blank_tab()
   tab.resize(800, 360)

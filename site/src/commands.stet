@@ -5,7 +5,7 @@ import ./night
 import ./rules/vector { Vector }
 import ./tools { Tool }
 
-pub type Shortcut = choose(Tool) | undo | doze | vents | loads | help | let_go
+pub type Shortcut = choose(Tool) | undo | redo | doze | vents | loads | help | let_go
 pub type Move = across(Int) | along(Int) | use_tool | hold | push(Vector)
 
 pub const everywhere: List<Command<Shortcut>> = [
@@ -15,6 +15,7 @@ pub const everywhere: List<Command<Shortcut>> = [
   Command { id: :choose(:badge), label: "Badge", keys: "4" },
   Command { id: :let_go, label: "Let go", keys: "escape" },
   Command { id: :undo, label: "Undo", keys: "mod+z" },
+  Command { id: :redo, label: "Redo", keys: "mod+shift+z" },
   Command { id: :doze, label: "Doze an hour", keys: "d" },
   Command { id: :vents, label: "Vents", keys: "v" },
   Command { id: :loads, label: "Show loads", keys: "l" },
@@ -59,6 +60,7 @@ pub fn press(event: KeyEvent) {
     :choose(tool) => tools.choose(tool)
     :let_go => tools.let_go()
     :undo => tools.undo()
+    :redo => tools.redo()
     :doze => night.doze()
     :vents => night.switch_vents()
     :loads => switch_loads()

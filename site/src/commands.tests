@@ -1,15 +1,11 @@
-import test_tabs { BrowserTab, css, role, wait }
+import test_tabs { css, role, wait }
 import ./helpers {
   ballroom, click_at, doze, figures, heading, middle_of, open_still_room, place_drawn, point,
-  status,
+  press_all, status,
 }
 import ./rules/vector { Vector }
 
 with test_tabs
-
-fn press_all(tab: BrowserTab, keys: Str) {
-  for key in keys.words() { tab.press_in(ballroom, key) }
-}
 
 test "the arrows go from ribbon to ribbon, and Enter bats that one's balloon" {
   tab = open_still_room()
@@ -88,6 +84,7 @@ test "the help opens and closes" {
   tab = open_still_room()
   tab.press("?")
   expect tab.has_text(role(:dialog), "Use the tool there")
+  expect tab.has_text(role(:dialog), "Redo")
   tab.click("Back to the ballroom")
   expect tab.count(role(:dialog)) == 0
 }

@@ -62,3 +62,9 @@ pub fn status(tab: BrowserTab) -> Text {
 pub fn heading(tab: BrowserTab) -> Text { tab.texts(css(".readout h2")).join("") }
 
 pub fn figures(tab: BrowserTab) -> List<Text> { tab.texts(css(".readout dd")) }
+
+pub fn names(tab: BrowserTab) -> List<Text> { tab.texts(css(".name-badge")) }
+
+pub fn press_all(tab: BrowserTab, keys: Str) {
+  for key in keys.words() { tab.press_in(ballroom, key) }
+}

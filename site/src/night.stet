@@ -13,6 +13,7 @@ pub var room = aftermath.room_of_width(960.0)
 var history = undo.History<Room>.new(max_steps: 50)
 
 pub live can_undo = @history.can_undo()
+pub live can_redo = @history.can_redo()
 
 // The room takes the shape of the space that the page has for it, within reason.
 fn fitting_width() -> F64 {
@@ -47,6 +48,14 @@ pub fn change_for_undo<T>(apply: fn(edit Room) -> T, did_change: fn(T) -> Bool) 
 pub fn go_back() -> Bool {
   (width, air) = (@room.width, @room.air)
   if not @history.undo(edit @room) { return false }
+  play.resume(edit @room, width, air)
+  true
+}
+
+// Returns false if there's nothing to redo.
+pub fn go_forward() -> Bool {
+  (width, air) = (@room.width, @room.air)
+  if not @history.redo(edit @room) { return false }
   play.resume(edit @room, width, air)
   true
 }

@@ -120,6 +120,10 @@ pub fn undo() {
   say(if night.go_back() { "Undone." } else { "There’s nothing to undo." })
 }
 
+pub fn redo() {
+  say(if night.go_forward() { "Redone." } else { "There’s nothing to redo." })
+}
+
 // Uses the tool on a place on a ribbon.
 pub fn use_on(spot: Spot) {
   match @tool {

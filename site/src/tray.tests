@@ -1,9 +1,7 @@
-import test_tabs { BrowserTab, css, wait }
-import ./helpers { ballroom, click_at, middle_of, open_still_room, place_drawn, status }
+import test_tabs { css, wait }
+import ./helpers { ballroom, click_at, middle_of, names, open_still_room, place_drawn, status }
 
 with test_tabs
-
-fn names(tab: BrowserTab) -> List<Text> { tab.texts(css(".name-badge")) }
 
 // Lemon's ribbon is 180 cm long, and its middle is 38 cm above that.
 test "a brass badge with a name of one's own moors a balloon, until it's snipped off" {

@@ -33,6 +33,9 @@ pub view TopBar() {
       <Control label="Undo" disabled={not night.can_undo} on.click={tools.undo()}>
         <Icon name={icons.undo_2}/>
       </Control>
+      <Control label="Redo" disabled={not night.can_redo} on.click={tools.redo()}>
+        <Icon name={icons.redo_2}/>
+      </Control>
       <Control label="Start over" on.click={night.start_over()}>
         <Icon name={icons.rotate_ccw}/>
       </Control>
