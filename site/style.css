@@ -52,3 +52,14 @@ main {
   .dock { grid-template: 9rem 8.75rem auto / minmax(0, 1fr); padding: 0.6rem 0.75rem 1.5rem }
   main { grid-template-rows: auto max(12rem, 100svh - 17rem) auto }
 }
+
+/* On a phone that's on its side the tools stand beside the room, which gets all the height. */
+@media (min-width: 540px) and (max-width: 1020px) and (max-height: 535px) and (min-aspect-ratio: 3 / 2) {
+  main { grid-template: 2.6rem max(12rem, 100svh - 2.6rem) auto / 12rem calc(50% - 12rem) 50% }
+  main > header { grid-column: 1 / -1 }
+  main > .stage { grid-area: 2 / 2 / auto / -1 }
+  .dock { display: contents }
+  .dock > * { padding: 0.6rem 0.75rem }
+  .dock > .readout { grid-column: 1 / 3; height: 10.5rem }
+  .dock > :last-child { grid-column: 3 }
+}

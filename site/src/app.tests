@@ -1,5 +1,7 @@
 import test_tabs { becomes_true, css, open_blank_tab, open_tab, wait }
-import ./helpers { doze, heading, middle_of, open_still_room }
+import ./helpers {
+  are_in_sight, are_in_the_room, ballroom, doze, heading, middle_of, open_still_room,
+}
 
 with test_tabs
 
@@ -76,6 +78,29 @@ test "a phone on its side shows the tools without scrolling" {
   tab.visit("/")
   boxes = tab.bounding_boxes(css("[aria-label=Tools] button"))
   expect boxes.size == 4 and boxes.all(box => box.y + box.height <= 360.0)
+}
+
+test "at 844 by 390 the room is over 300 px high, and Redo fits a doze's room into it" {
+  tab = open_still_room()
+  doze(tab, 1)
+  tab.click("Undo")
+  expect tab.texts(css("time")) == ["12:00 a.m."]
+  tab.resize(844, 390)
+  tab.click("Redo")
+  expect tab.texts(css("time")) == ["1:00 a.m."]
+  expect are_in_the_room(tab, ".balloon, .ribbon, .name-badge")
+
+  // The badge tool has the most to show.
+  room = tab.bounding_box(ballroom)
+  tab.click("Badge")
+  expect room.height >= 300.0 and tab.bounding_box(ballroom) == room
+  expect are_in_sight(
+    tab,
+    "#room, header button, [aria-label=Tools] :is(button, input, p)",
+    844.0,
+    390.0,
+  )
+  expect not tab.overflows_horizontally(css("html, [aria-label=Tools]"))
 }
 
 test "when the window narrows, every balloon stays in the room" {

@@ -1,5 +1,5 @@
 // What the tests of the page have in common.
-import test_tabs { BrowserTab, css, open_tab, wait }
+import test_tabs { BoundingBox, BrowserTab, css, open_tab, wait }
 import ./picture
 import ./rules/vector { Vector }
 
@@ -67,4 +67,25 @@ pub fn names(tab: BrowserTab) -> List<Text> { tab.texts(css(".name-badge")) }
 
 pub fn press_all(tab: BrowserTab, keys: Str) {
   for key in keys.words() { tab.press_in(ballroom, key) }
+}
+
+// Whether the middle of each shape that matches is in the room.
+pub fn are_in_the_room(tab: BrowserTab, selector: Str) -> Bool {
+  walls = tab.bounding_box(ballroom)
+  tab.bounding_boxes(css(selector)).all(
+    box => is_inside(BoundingBox { x: box.x + box.width / 2.0, y: box.y + box.height / 2.0, width: 0.0, height: 0.0 }, walls)
+  )
+}
+
+// Whether all of each element that matches is in a window of this size.
+pub fn are_in_sight(tab: BrowserTab, selector: Str, width: F64, height: F64) -> Bool {
+  window = BoundingBox { x: 0.0, y: 0.0, width, height }
+  tab.bounding_boxes(css(selector)).all(box => is_inside(box, window))
+}
+
+fn is_inside(box: BoundingBox, outer: BoundingBox) -> Bool {
+  outer.x <= box.x
+    and box.x + box.width <= outer.x + outer.width
+    and outer.y <= box.y
+    and box.y + box.height <= outer.y + outer.height
 }

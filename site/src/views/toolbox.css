@@ -18,3 +18,9 @@ section { display: grid; grid-template-columns: minmax(0, 1fr); align-content: s
 
 p { min-height: 2.6em; margin: 0; color: var(--muted-foreground); line-height: 1.3 }
 .notice { color: var(--candle) }
+
+/* Here the tools are beside the room. */
+@media (min-width: 540px) and (max-width: 1020px) and (max-height: 535px) and (min-aspect-ratio: 3 / 2) {
+  section { overflow-y: auto }
+  .tools { grid-auto-flow: row; grid-template-columns: 1fr 1fr }
+}

@@ -12,3 +12,10 @@ time { color: var(--muted-foreground); font-variant-numeric: tabular-nums }
   h1 { font-size: 1.25rem }
   .controls { gap: 0; width: 100%; justify-content: space-between }
 }
+
+/* A phone that's on its side has no height to spare for a second row. */
+@media (min-width: 540px) and (max-width: 1020px) and (max-height: 535px) and (min-aspect-ratio: 3 / 2) {
+  header { flex-wrap: nowrap; gap: 0.6rem; padding: 0 0.75rem; white-space: nowrap }
+  h1 { font-size: 1.15rem; line-height: 1 }
+  .controls { gap: 0; width: auto }
+}
