@@ -5,7 +5,7 @@ import ./picture
 import ./rules/aftermath
 import ./rules/motion
 import ./rules/play
-import ./rules/room { Room }
+import ./rules/room { Room, narrowest, widest }
 
 pub var room = aftermath.room_of_width(960.0)
 
@@ -19,7 +19,7 @@ pub live can_redo = @history.can_redo()
 fn fitting_width() -> F64 {
   stage = page.rect(".stage") else return @room.width
   if stage.height <= 0.0 { return @room.width }
-  (picture.height * stage.width / stage.height).round().clamp(300.0, 1600.0)
+  (picture.height * stage.width / stage.height).round().clamp(narrowest, widest)
 }
 
 pub fn start_over() {

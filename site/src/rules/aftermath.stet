@@ -24,10 +24,21 @@ const leftovers: List<(F64, Arrival)> = [
 // A room that's narrower than this, as on a phone, does without four of the balloons.
 const spacious_width = 560.0
 
+fn leftovers_for(is_spacious: Bool) -> List<(F64, Arrival)> {
+  leftovers.filter(
+    ((_, arrival)) => is_spacious or arrival.look is not (:sage | :lilac | :lime | :tangerine)
+  )
+}
+
+// How these balloons started out, or none if they aren't the ones that a night begins with.
+pub fn arrivals_of(looks: [Look]) -> List<Arrival>? {
+  arrivals = leftovers_for(looks.size == leftovers.size).map(((_, arrival)) => arrival)
+  if arrivals.map(arrival => arrival.look) == looks { arrivals } else { none }
+}
+
 pub fn room_of_width(width: F64) -> Room {
   var room = Room(width)
-  for (across, arrival) in leftovers {
-    if width < spacious_width and arrival.look is :sage | :lilac | :lime | :tangerine { continue }
+  for (across, arrival) in leftovers_for(width >= spacious_width) {
     room.add_balloon(across * width, arrival)
   }
 

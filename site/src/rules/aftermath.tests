@@ -2,6 +2,7 @@
 import random
 import ./badge { Stock }
 import ./helpers { let_pass, room_with }
+import ./kept
 import ./loads
 import ./play
 import ./room { ceiling }
@@ -108,6 +109,56 @@ fn expect_in_one_piece(room: Room, necks: [Int]) {
   for number in 0..room.balloons.size {
     expect room.neck_of(number) == necks[number]
     expect not room.tangle.is_knot(necks[number])
+  }
+}
+
+// All that the guest could tell about a room. Each point is named by the first place on a ribbon
+// that it's at, since its number may change.
+fn description(room: Room) -> List<Text> {
+  var lines: List<Text> = ["{room.width} {room.clock.minutes} {room.clock.wakes_at}"]
+  for ribbon in room.tangle.ribbons {
+    lines.push("{ribbon.origin}: {ribbon.joints.map(joint => point_name(room, joint)).join(", ")}")
+  }
+
+  for it in room.balloons {
+    Vector { x, y } = it.body.position
+    lines.push("{it.look.label} {x} {y} {it.helium} {it.leak} {it.carrying} {it.was_cut_loose}")
+  }
+
+  for it in room.badges {
+    lines.push("{it.name} {it.stock.label} {it.was_left_behind} {point_name(room, it.joint)}")
+  }
+
+  if room.hand is :tying(joint, target) {
+    lines.push("{point_name(room, joint)} to {point_name(room, target)}")
+  }
+
+  lines
+}
+
+fn point_name(room: Room, number: Int) -> Text {
+  joint = room.joints[number]
+  for i, ribbon in room.tangle.ribbons {
+    along = ribbon.joints.find(number) else continue
+    return "{i}/{along} at {joint.position.x} {joint.position.y} {joint.depth}"
+  }
+
+  panic("it's on no ribbon")
+}
+
+// Every other move is made in the room that came back.
+test "a room that's kept after any play comes back the same, and can be played on" (
+  moves: List<Move>,
+  is_spacious: Bool,
+) {
+  set_time_limit(120s)
+  var room = room_of_width(if is_spacious { 900.0 } else { 400.0 }), earlier = List<Room>()
+  for i, move in moves {
+    make(edit room, edit earlier, move)
+    back = kept.room_in(kept.text_of(room)) else panic("it didn't come back")
+    expect description(back) == description(room) and back.hand is not :holding(_, _)
+    if i % 2 == 0 { room = back }
+    motion.advance(edit room, 0.1)
   }
 }
 

@@ -1,3 +1,4 @@
+import json { Json }
 import ./joint { Bulk, Joint }
 import ./vector { Vector }
 
@@ -21,12 +22,14 @@ pub table Look | label: Str  | party: Party | color: Literal {
   magenta      | "Magenta"   | :birthday    | "#e14bc0"
 }
 
+pub Look is Json
+
 // The rubber weighs 3 g. Some of that is in the neck, which is what keeps a balloon upright.
 const skin_weight = 2.5
 pub const neck_weight = 0.5
 
 // A balloon goes limp before it empties, and then leaks no more.
-const limp_helium = 1.7
+pub const limp_helium = 1.7
 
 pub const neck_bulk = Bulk { inertia: 1.2, drag: 5.0 }
 

@@ -7,9 +7,16 @@ const first_light = 240.0
 const waking_pace = 0.25
 const dozing_pace = 12.0
 
-pub type NightClock { minutes: F64 = 0.0, wakes_at: F64 = 0.0 }
+pub type NightClock { pub readonly minutes: F64 = 0.0, pub readonly wakes_at: F64 = 0.0 }
 
 pub fn NightClock.new() -> NightClock { NightClock {} }
+
+// Returns none unless it's a time of the night, with an hour's doze to go at most.
+pub fn NightClock.from_parts(minutes: F64, wakes_at: F64) -> NightClock? {
+  if not (0.0 <= minutes <= minutes_to_morning) { return none }
+  if not (0.0 <= wakes_at <= min(minutes + 60.0, minutes_to_morning)) { return none }
+  NightClock { minutes, wakes_at }
+}
 
 pub fn NightClock.is_dozing(self) -> Bool { @minutes < @wakes_at }
 

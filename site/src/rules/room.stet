@@ -9,6 +9,8 @@ import ./tangle { Spot, Tangle, is_rerouted }
 import ./vector { Vector }
 
 pub const ceiling = 400.0
+pub const narrowest = 300.0
+pub const widest = 1600.0
 pub const mirror_ball_radius = 18.0
 
 // The guest's hand has a joint, which it takes to a place, or to another joint to make a knot.
@@ -78,6 +80,25 @@ fn is_allowed(hand: Hand, tangle: Tangle, balloon_count: Int) -> Bool {
 }
 
 pub fn Room.new(width: F64) -> Room { Room { width } }
+
+// Returns none if these would break one of a room's claims.
+pub fn Room.from_parts(
+  width: F64,
+  tangle: Tangle,
+  joints: [Joint],
+  balloons: [Balloon],
+  badges: [Badge],
+  hand: Hand,
+) -> Room? {
+  (ribbons, count) = (tangle.ribbons, balloons.size)
+  is_sound = joints.size == tangle.joint_count
+    and count <= ribbons.size
+    and ribbons.all(ribbon => 0 <= ribbon.origin < count)
+    and ribbons[..count].all(ribbon => not tangle.is_knot(ribbon.head()))
+    and badges.all(badge => tangle.has_end_at(badge.joint) and can_grip(badge.joint, tangle, count))
+    and is_allowed(hand, tangle, count)
+  if is_sound { Room { width, tangle, joints, balloons, badges, hand } } else { none }
+}
 
 // Other modules can change a joint or a balloon through these, but can't add or remove one.
 pub fn Room.edit_joints(self) -> edit [Joint] { @joints }

@@ -11,6 +11,16 @@ pub type Ribbon { pub readonly joints: List<Int>, pub readonly origin: Int }
     every earlier in 0..later { @joints[earlier] != @joints[later] }
   }
 
+// Returns none unless these make a ribbon.
+pub fn Ribbon.from_parts(joints: [Int], origin: Int) -> Ribbon? {
+  if joints.size < 2 { return none }
+  for later, joint in joints {
+    if joints[..later].has(joint) { return none }
+  }
+
+  Ribbon { joints, origin }
+}
+
 pub fn Ribbon.links(self) -> Int { @joints.size - 1 }
 
 pub fn Ribbon.head(self) -> Int { @joints[0] }
@@ -35,6 +45,12 @@ pub type Tangle {
   }
 
 pub fn Tangle.new() -> Tangle { Tangle {} }
+
+// Returns none if a ribbon runs through a joint that doesn't exist.
+pub fn Tangle.from_parts(ribbons: [Ribbon], joint_count: Size) -> Tangle? {
+  if not ribbons.all(it => it.joints.all(joint => 0 <= joint < joint_count)) { return none }
+  Tangle { ribbons, joint_count, links_brought: ribbons.sum(ribbon => ribbon.links()) }
+}
 
 // Brings in a new ribbon, whose joints are numbered on from the last one.
 pub fn Tangle.add(edit self, links: Int) {

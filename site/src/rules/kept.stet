@@ -1,0 +1,150 @@
+// A room as a text, to be kept between visits. The text may have been damaged or written by hand,
+// so nothing in it is trusted. A room comes back at rest, with no ribbon held.
+import json { Json }
+import ./aftermath
+import ./badge { Badge, longest_name, most_on_an_end }
+import ./balloon { Balloon, Look, helium_for, limp_helium }
+import ./clock { NightClock }
+import ./joint { Joint }
+import ./room { Arrival, Hand, Room, ceiling, narrowest, widest }
+import ./tangle { Ribbon, Tangle }
+import ./vector { Vector }
+
+data KeptRoom {
+  width: F64,
+  minutes: F64,
+  wakes_at: F64,
+  joints: List<KeptJoint>,
+  ribbons: List<KeptRibbon>,
+  balloons: List<KeptBalloon>,
+  badges: List<Badge>,
+
+  // The two joints of a knot that's on its way.
+  tying: (Int, Int)?,
+}
+
+KeptRoom is Json { is_saved = true }
+
+data KeptJoint is Json { x: F64, y: F64, depth: F64 }
+data KeptRibbon is Json { joints: List<Int>, origin: Int }
+
+data KeptBalloon is Json {
+  look: Look,
+  body: KeptJoint,
+  helium: F64,
+  carrying: F64,
+  was_cut_loose: Bool,
+}
+
+pub fn text_of(room: Room) -> Text { json.encode(packed(room)) }
+
+// Returns none if the text can't be read, or isn't a room that the rules allow.
+pub fn room_in(text: Str) -> Room? { unpacked(try json.try_decode<KeptRoom>(text)) }
+
+fn packed(room: Room) -> KeptRoom {
+  // Each knot that's made leaves a joint unused. Numbering them afresh stops those from piling up.
+  used = room.tangle.ribbons.flat_map(ribbon => ribbon.joints)
+  KeptRoom {
+    width: room.width,
+    minutes: room.clock.minutes,
+    wakes_at: room.clock.wakes_at,
+    joints: used.map(joint => packed_joint(room.joints[joint])),
+    ribbons: room.tangle.ribbons.map(ribbon => KeptRibbon {
+      joints: ribbon.joints.map(it => number_in(used, it)),
+      origin: ribbon.origin,
+    }),
+    balloons: room.balloons.map(packed_balloon),
+    badges: room.badges.map(badge => Badge { ..badge, joint: number_in(used, badge.joint) }),
+    tying: if room.hand is :tying(joint, target) {
+      (number_in(used, joint), number_in(used, target))
+    } else {
+      none
+    },
+  }
+}
+
+fn number_in(used: [Int], joint: Int) -> Int {
+  used.find(joint) else panic("badges and the hand are only ever on ribbons")
+}
+
+fn packed_joint(joint: Joint) -> KeptJoint {
+  KeptJoint { x: joint.position.x, y: joint.position.y, depth: joint.depth }
+}
+
+fn packed_balloon(balloon: Balloon) -> KeptBalloon {
+  Balloon { look, body, helium, carrying, was_cut_loose, .. } = balloon
+  KeptBalloon { look, body: packed_joint(body), helium, carrying, was_cut_loose }
+}
+
+fn unpacked(kept: KeptRoom) -> Room? {
+  // These come first, so that the slower checks are never given more ribbon than a room has.
+  arrivals = try aftermath.arrivals_of(kept.balloons.map(balloon => balloon.look))
+  if not has_every_link(kept, arrivals) or not has_sound_figures(kept) { return none }
+
+  var ribbons = List<Ribbon>(), balloons = List<Balloon>()
+  for ribbon in kept.ribbons {
+    ribbons.push(try Ribbon.from_parts(ribbon.joints, ribbon.origin))
+  }
+
+  for number, balloon in kept.balloons {
+    balloons.push(try unpacked_balloon(balloon, arrivals[number]))
+  }
+
+  tangle = try Tangle.from_parts(ribbons, kept.joints.size)
+  if not kept.badges.all(badge => could_be_hung(badge, kept.badges, tangle)) { return none }
+
+  hand: Hand = if kept.tying is some((joint, target)) { :tying(joint, target) } else { :empty }
+  if hand is :tying(joint, target) and not [joint, target].all(it => is_on_a_ribbon(it, tangle)) {
+    return none
+  }
+
+  joints = kept.joints.map(unpacked_joint)
+  var room = try Room.from_parts(kept.width, tangle, joints, balloons, kept.badges, hand)
+  room.clock = try NightClock.from_parts(kept.minutes, kept.wakes_at)
+  room
+}
+
+// Each balloon is on its own ribbon, whose pieces add up to what it came with.
+fn has_every_link(kept: KeptRoom, arrivals: [Arrival]) -> Bool {
+  var links = List.filled(arrivals.size, 0)
+  for number, ribbon in kept.ribbons {
+    if ribbon.joints.size < 2 or not (0 <= ribbon.origin < arrivals.size) { return false }
+    if number < arrivals.size and ribbon.origin != number { return false }
+    links[ribbon.origin] += ribbon.joints.size - 1
+  }
+
+  links == arrivals.map(arrival => arrival.links)
+    and kept.joints.size == links.sum() + kept.ribbons.size
+}
+
+fn has_sound_figures(kept: KeptRoom) -> Bool {
+  narrowest <= kept.width <= widest
+    and kept.joints.all(joint => is_inside(joint, kept.width))
+    and kept.balloons.all(it => is_inside(it.body, kept.width) and it.carrying.is_finite())
+}
+
+// A change of window may round a joint to just beyond a wall.
+fn is_inside(joint: KeptJoint, width: F64) -> Bool {
+  -0.001 <= joint.x <= width + 0.001 and 0.0 <= joint.y <= ceiling and joint.depth.abs() <= 14.0
+}
+
+// A knot has the badges of all the ends that were tied there.
+fn could_be_hung(badge: Badge, badges: [Badge], tangle: Tangle) -> Bool {
+  ends = tangle.ribbons.count(ribbon => ribbon.ends_at(badge.joint))
+  1 <= badge.name.char_count() <= longest_name
+    and badges.count(other => other.joint == badge.joint) <= ends * most_on_an_end
+}
+
+fn is_on_a_ribbon(joint: Int, tangle: Tangle) -> Bool {
+  tangle.ribbons.any(ribbon => ribbon.joints.has(joint))
+}
+
+fn unpacked_joint(joint: KeptJoint) -> Joint {
+  Joint { position: Vector { x: joint.x, y: joint.y }, depth: joint.depth }
+}
+
+fn unpacked_balloon(balloon: KeptBalloon, arrival: Arrival) -> Balloon? {
+  KeptBalloon { look, body, helium, carrying, was_cut_loose } = balloon
+  if not (limp_helium <= helium <= helium_for(arrival.lift)) { return none }
+  Balloon { look, body: unpacked_joint(body), helium, leak: arrival.leak, carrying, was_cut_loose }
+}
