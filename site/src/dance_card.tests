@@ -21,7 +21,7 @@ test "a feat is ticked off once, and stays so after a fresh start and a reload" 
   tab.reload()
   expect score(tab) == ["1 of 8"] and tab.texts(css("li.done")) == ["Hit the mirror ball (done)"]
   hit_the_mirror_ball(tab)
-  expect tab.count(css(".spots")) == 1 and tab.count(css(".toast")) == 0
+  expect tab.count(css(".spots")) == 1 and tab.count(css(".toast"), showing: "Done") == 0
 }
 
 test "the last feat fills the card" {

@@ -73,7 +73,15 @@ pub fn press_all(tab: BrowserTab, keys: Str) {
 pub fn are_in_the_room(tab: BrowserTab, selector: Str) -> Bool {
   walls = tab.bounding_box(ballroom)
   tab.bounding_boxes(css(selector)).all(
-    box => is_inside(BoundingBox { x: box.x + box.width / 2.0, y: box.y + box.height / 2.0, width: 0.0, height: 0.0 }, walls)
+    box => is_inside(
+      BoundingBox {
+        x: box.x + box.width / 2.0,
+        y: box.y + box.height / 2.0,
+        width: 0.0,
+        height: 0.0,
+      },
+      walls,
+    )
   )
 }
 
@@ -88,4 +96,20 @@ fn is_inside(box: BoundingBox, outer: BoundingBox) -> Bool {
     and box.x + box.width <= outer.x + outer.width
     and outer.y <= box.y
     and box.y + box.height <= outer.y + outer.height
+}
+
+pub fn ribbons(tab: BrowserTab) -> Int { tab.count(css(".ribbon")) }
+
+pub fn time(tab: BrowserTab) -> Text { tab.texts(css("time")).join("") }
+
+pub fn snip_sky(tab: BrowserTab) {
+  tab.click("Snip")
+  click_at(tab, below(tab, "Sky", 150.0))
+  expect status(tab) == "Snipped 35 links into 10 and 25."
+}
+
+pub fn hang_on_sky(tab: BrowserTab, name: Str) {
+  tab.click("Badge")
+  tab.type("Name on the badge", name)
+  click_at(tab, middle_of(tab, "Sky"))
 }

@@ -1,6 +1,8 @@
-// The room that's on the screen, and the loop that keeps it moving.
+// The room that's on the screen, and the loops that keep it moving and keep it for the next visit.
 import page
 import extra/undo
+import widgets/toasts
+import ./cloakroom
 import ./picture
 import ./rules/aftermath
 import ./rules/motion
@@ -8,6 +10,9 @@ import ./rules/play
 import ./rules/room { Room, narrowest, widest }
 
 pub var room = aftermath.room_of_width(960.0)
+
+// Until the page has been measured, the room is only a stand-in.
+var is_open = false
 
 // The room as it was before each snip, knot, badge, doze and fresh start.
 var history = undo.History<Room>.new(max_steps: 50)
@@ -25,6 +30,7 @@ fn fitting_width() -> F64 {
 pub fn start_over() {
   @history.record(@room)
   go_to_midnight()
+  cloakroom.leave(@room)
 }
 
 fn go_to_midnight() {
@@ -34,13 +40,24 @@ fn go_to_midnight() {
 }
 
 // Makes a change that leaves no step to undo, such as batting a balloon.
-pub fn change<T>(apply: fn(edit Room) -> T) -> T { apply(edit @room) }
+pub fn change<T>(apply: fn(edit Room) -> T) -> T {
+  outcome = apply(edit @room)
+  cloakroom.leave(@room)
+  outcome
+}
+
+// Leads a ribbon or lets it go. That isn't play, since a passing pointer or a blur asks for it too.
+pub fn move_hand(apply: fn(edit Room)) { apply(edit @room) }
 
 // Makes a change that can be undone, unless `did_change` finds that it was refused.
 pub fn change_for_undo<T>(apply: fn(edit Room) -> T, did_change: fn(T) -> Bool) -> T {
   before = copy @room
   outcome = apply(edit @room)
-  if did_change(outcome) { @history.record(before) }
+  if did_change(outcome) {
+    @history.record(before)
+    cloakroom.leave(@room)
+  }
+
   outcome
 }
 
@@ -49,6 +66,7 @@ pub fn go_back() -> Bool {
   (width, air) = (@room.width, @room.air)
   if not @history.undo(edit @room) { return false }
   play.resume(edit @room, width, air)
+  cloakroom.leave(@room)
   true
 }
 
@@ -57,6 +75,7 @@ pub fn go_forward() -> Bool {
   (width, air) = (@room.width, @room.air)
   if not @history.redo(edit @room) { return false }
   play.resume(edit @room, width, air)
+  cloakroom.leave(@room)
   true
 }
 
@@ -66,14 +85,37 @@ pub fn doze() {
   if not @can_doze { return }
   @history.record(@room)
   @room.clock.doze()
+  cloakroom.leave(@room)
 }
 
 pub fn switch_vents() { @room.air.is_moving = not @room.air.is_moving }
 
+fn open_the_room() {
+  match cloakroom.collect() {
+    :room(kept) => {
+      air = @room.air
+      @room = kept
+      play.resume(edit @room, fitting_width(), air)
+      toasts.show("Welcome back. The night goes on.")
+    }
+    :ruined => {
+      go_to_midnight()
+      toasts.show(
+        "The last night couldn’t be brought back, so it’s midnight again.",
+        kind: :warning,
+        duration: 10s,
+      )
+    }
+    :nothing => go_to_midnight()
+  }
+
+  @is_open = true
+}
+
 task fit_the_window {
   await next_draw()
   if Window.matches_media("(prefers-reduced-motion: reduce)") { switch_vents() }
-  go_to_midnight()
+  open_the_room()
   loop {
     await Window.wait_for(["resize"])
     @room.resize(fitting_width())
@@ -88,5 +130,23 @@ task keep_moving {
     // A hidden tab gets no frames, so a long gap counts as a short one.
     motion.advance(edit @room, min(now - last_frame, 100.0) / 1000.0)
     last_frame = now
+  }
+}
+
+task keep_up_to_date {
+  run while @is_open
+
+  loop {
+    await sleep(1s)
+    if Window.is_visible() { cloakroom.refresh(@room) }
+  }
+}
+
+task keep_on_leaving {
+  run while @is_open
+
+  loop {
+    await Window.wait_for(["visibilitychange", "pagehide"])
+    cloakroom.refresh(@room)
   }
 }

@@ -1,23 +1,10 @@
-import test_tabs { BrowserTab, css, wait }
-import ./helpers { ballroom, below, click_at, middle_of, names, open_still_room, press_all, status }
+import test_tabs { css, wait }
+import ./helpers {
+  ballroom, below, click_at, hang_on_sky, middle_of, names, ribbons, snip_sky, time,
+  open_still_room, press_all, status,
+}
 
 with test_tabs
-
-fn ribbons(tab: BrowserTab) -> Int { tab.count(css(".ribbon")) }
-
-fn time(tab: BrowserTab) -> Text { tab.texts(css("time")).join("") }
-
-fn snip_sky(tab: BrowserTab) {
-  tab.click("Snip")
-  click_at(tab, below(tab, "Sky", 150.0))
-  expect status(tab) == "Snipped 35 links into 10 and 25."
-}
-
-fn hang_on_sky(tab: BrowserTab, name: Str) {
-  tab.click("Badge")
-  tab.type("Name on the badge", name)
-  click_at(tab, middle_of(tab, "Sky"))
-}
 
 test "Redo takes back each Undo in turn, through a bat, until there's a new snip" {
   tab = open_still_room()

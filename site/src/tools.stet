@@ -58,13 +58,13 @@ fn take_hold(spot: Spot) {
   }
 }
 
-pub fn lead(to: Vector) { night.change(room => play.lead(edit room, to)) }
+pub fn lead(to: Vector) { night.move_hand(room => play.lead(edit room, to)) }
 
-pub fn lead_by(distance: Vector) { night.change(room => play.lead_by(edit room, distance)) }
+pub fn lead_by(distance: Vector) { night.move_hand(room => play.lead_by(edit room, distance)) }
 
 pub fn let_go() {
   if @is_holding { @notice = none }
-  night.change(room => play.let_go(edit room))
+  night.move_hand(room => play.let_go(edit room))
 }
 
 pub fn tie_to(spot: Spot) {

@@ -1,6 +1,6 @@
 // The next badge to be hung.
 import unicode
-import ./rules/badge { Stock }
+import ./rules/badge { Stock, longest_name }
 
 // A badge that's left blank gets the next of these.
 const guests: List<Text> = [
@@ -13,7 +13,13 @@ var guests_used = 0
 
 pub live next_guest = guests[@guests_used % guests.size]
 live is_blank = unicode.trim(@name).is_empty()
-pub live next_name: Text = if @is_blank { @next_guest } else { unicode.trim(@name) }
+
+// Some phones' keyboards get past a field's limit.
+pub live next_name: Text = if @is_blank {
+  @next_guest
+} else {
+  unicode.trim(@name).first_chars(longest_name)
+}
 
 pub fn choose(chosen: Stock) { @stock = chosen }
 

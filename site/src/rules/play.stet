@@ -256,8 +256,8 @@ pub fn hang_badge(edit room: Room, near: Spot, name: Str, stock: Stock) -> Bool 
   true
 }
 
-// Carries on in a room that Undo or Redo has brought back. The walls and the vents stay as they are now,
-// and whatever was in hand is dropped.
+// Carries on in a room that Undo, Redo or a new visit has brought back. The walls and the vents
+// stay as they are now, and whatever was in hand is dropped.
 pub fn resume(edit room: Room, width: F64, air: Air) {
   spec saved = old room
   claim identical((room.width, room.air), (width, air))

@@ -1,7 +1,7 @@
 // The name badges that hang in the room, and the tray where the next one is written.
 import unicode
 import ../picture { coordinates, groundedness }
-import ../rules/badge { Stock }
+import ../rules/badge { Stock, longest_name }
 import ../rules/room { Room }
 import ../tray
 
@@ -47,7 +47,7 @@ pub view Tray() {
     <input
       aria-label="Name on the badge"
       placeholder={tray.next_guest}
-      maxlength="12"
+      maxlength={longest_name}
       autocomplete="off"
       value={tray.name}
       on.input={tray.write(value)}
