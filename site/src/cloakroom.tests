@@ -114,6 +114,32 @@ test "two tabs each play their own room, and the next visit gets the one that wa
   expect (ribbons(next), names(next).size) == if is_batted { (13, 2) } else { (12, 3) }
 }
 
+test "a tab that's only been opened doesn't displace the one that was played" {
+  set_time_limit(120s)
+  played = open_still_room()
+  snip_sky(played)
+  played.hide()
+  opened = reopen(360, 740)
+  wait(2s)
+  opened.hide()
+  played.show()
+  wait(8s)
+  left_at = time(played)
+  played.close()
+  opened.close()
+  expect left_at == "12:02 a.m." and time(reopen()) == left_at
+}
+
+// A browser has no lock on its storage, so another tab's refresh can land just after a snip.
+test "a snip that another tab writes over is put back" {
+  tab = open_still_room()
+  before = tab.stored(:local, "room")
+  snip_sky(tab)
+  tab.store(:local, "room", before)
+  tab.reload()
+  expect ribbons(tab) == 13
+}
+
 // The first ribbon is Sage's, which begins at point 0, and Otto's is the last badge.
 fn damaged(text: Str, how: Int) -> Text {
   match how {
@@ -158,7 +184,7 @@ test "the page opens and plays with rubbish under every key, or with no room to 
   set_time_limit(120s)
   tab = open_blank_tab()
   rubbish = each("", "null", `{"done":[7],"width":1e999}`)
-  for name in ["room", "dance-card", "sound"] { tab.store(:local, name, rubbish) }
+  for name in ["room", "last-played-in", "dance-card", "sound"] { tab.store(:local, name, rubbish) }
   tab.set_storage_full(rubbish == "null")
   tab.visit("/")
   tab.set_frame_rate(10)
