@@ -10,6 +10,8 @@ import ./room { Arrival, Hand, Room, ceiling, narrowest, widest }
 import ./tangle { Ribbon, Tangle }
 import ./vector { Vector }
 
+part proofs/kept
+
 data KeptRoom {
   width: F64,
   minutes: F64,
@@ -39,9 +41,64 @@ data KeptBalloon is Json {
 pub fn text_of(room: Room) -> Text { json.encode(packed(room)) }
 
 // Returns none if the text can't be read, or isn't a room that the rules allow.
-pub fn room_in(text: Str) -> Room? { unpacked(try json.try_decode<KeptRoom>(text)) }
+pub fn room_in(text: Str) -> Room? {
+  claim never panics
+
+  unpacked(try json.try_decode<KeptRoom>(text))
+}
+
+// A room that comes back from its text is the room that it was.
+pub proof fn a_room_comes_back_the_same(room: Room) {
+  claim if room_in(text_of(room)) is some(back) { is_same_room(back, room) }
+}
+
+spec fn is_same_room(back: Room, room: Room) -> Bool {
+  (ribbons, others) = (back.tangle.ribbons, room.tangle.ribbons)
+  identical((back.width, back.clock), (room.width, room.clock))
+    and ribbons.size == others.size
+    and (every i, ribbon in others {
+      ribbons[i].origin == ribbon.origin
+        and ribbons[i].links() == ribbon.links()
+        and every along, joint in ribbon.joints {
+          identical(back.joints[ribbons[i].joints[along]].position, room.joints[joint].position)
+            and is_same_point(back, ribbons[i].joints[along], room, joint)
+        }
+    })
+    and back.badges.size == room.badges.size
+    and (every i, badge in room.badges {
+      back.badges[i] == Badge { ..badge, joint: back.badges[i].joint }
+        and is_same_point(back, back.badges[i].joint, room, badge.joint)
+    })
+    and (if room.hand is :tying(joint, target) {
+      back.hand is :tying(back_joint, back_target)
+        and is_same_point(back, back_joint, room, joint)
+        and is_same_point(back, back_target, room, target)
+    } else {
+      back.hand == :empty
+    })
+    and back.balloons.size == room.balloons.size
+    and every i, balloon in room.balloons {
+      identical(
+        (back.balloons[i].look, back.balloons[i].helium, back.balloons[i].body.position),
+        (balloon.look, balloon.helium, balloon.body.position),
+      )
+    }
+}
+
+// Whether the same ribbons run through a joint of each room, at the same places along them.
+spec fn is_same_point(back: Room, back_joint: Int, room: Room, joint: Int) -> Bool {
+  every i, ribbon in room.tangle.ribbons {
+    every along, other in ribbon.joints {
+      (back.tangle.ribbons.get(i)?.joints.get(along) == back_joint) == (other == joint)
+    }
+  }
+}
 
 fn packed(room: Room) -> KeptRoom {
+  claim every back: Room {
+    if is_unpacked(back, result) { is_same_room(back, room) }
+  }
+
   // Each knot that's made leaves a joint unused. Numbering them afresh stops those from piling up.
   used = room.tangle.ribbons.flat_map(ribbon => ribbon.joints)
   KeptRoom {
@@ -77,23 +134,21 @@ fn packed_balloon(balloon: Balloon) -> KeptBalloon {
 }
 
 fn unpacked(kept: KeptRoom) -> Room? {
+  claim if result is some(room) { is_unpacked(room, kept) }
+
   // These come first, so that the slower checks are never given more ribbon than a room has.
   arrivals = try aftermath.arrivals_of(kept.balloons.map(balloon => balloon.look))
   if not has_every_link(kept, arrivals) or not has_sound_figures(kept) { return none }
 
-  var ribbons = List<Ribbon>(), balloons = List<Balloon>()
-  for ribbon in kept.ribbons {
-    ribbons.push(try Ribbon.from_parts(ribbon.joints, ribbon.origin))
-  }
-
+  var balloons = List<Balloon>()
   for number, balloon in kept.balloons {
     balloons.push(try unpacked_balloon(balloon, arrivals[number]))
   }
 
-  tangle = try Tangle.from_parts(ribbons, kept.joints.size)
+  tangle = try tangle_in(kept)
   if not kept.badges.all(badge => could_be_hung(badge, kept.badges, tangle)) { return none }
 
-  hand: Hand = if kept.tying is some((joint, target)) { :tying(joint, target) } else { :empty }
+  hand = hand_in(kept)
   if hand is :tying(joint, target) and not [joint, target].all(it => is_on_a_ribbon(it, tangle)) {
     return none
   }
@@ -104,17 +159,33 @@ fn unpacked(kept: KeptRoom) -> Room? {
   room
 }
 
+fn tangle_in(kept: KeptRoom) -> Tangle? {
+  claim if result is some(tangle) { are_unpacked(tangle.ribbons, kept.ribbons) }
+
+  var ribbons = List<Ribbon>()
+  for ribbon in kept.ribbons {
+    ribbons.push(try Ribbon.from_parts(ribbon.joints, ribbon.origin))
+  }
+
+  Tangle.from_parts(ribbons, kept.joints.size)
+}
+
+fn hand_in(kept: KeptRoom) -> Hand {
+  if kept.tying is some((joint, target)) { :tying(joint, target) } else { :empty }
+}
+
 // Each balloon is on its own ribbon, whose pieces add up to what it came with.
 fn has_every_link(kept: KeptRoom, arrivals: [Arrival]) -> Bool {
-  var links = List.filled(arrivals.size, 0)
+  var missing = arrivals.map(arrival => arrival.links)
   for number, ribbon in kept.ribbons {
     if ribbon.joints.size < 2 or not (0 <= ribbon.origin < arrivals.size) { return false }
     if number < arrivals.size and ribbon.origin != number { return false }
-    links[ribbon.origin] += ribbon.joints.size - 1
+    if ribbon.joints.size - 1 > missing[ribbon.origin] { return false }
+    missing[ribbon.origin] -= ribbon.joints.size - 1
   }
 
-  links == arrivals.map(arrival => arrival.links)
-    and kept.joints.size == links.sum() + kept.ribbons.size
+  missing.all(links => links == 0)
+    and kept.joints.size == kept.ribbons.flat_map(ribbon => ribbon.joints).size
 }
 
 fn has_sound_figures(kept: KeptRoom) -> Bool {

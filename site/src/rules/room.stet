@@ -90,6 +90,13 @@ pub fn Room.from_parts(
   badges: [Badge],
   hand: Hand,
 ) -> Room? {
+  claim if result is some(room) {
+    identical((room.width, room.tangle, room.hand), (width, tangle, hand))
+      and identical(room.joints, joints)
+      and identical(room.balloons, balloons)
+      and room.badges == badges
+  }
+
   (ribbons, count) = (tangle.ribbons, balloons.size)
   is_sound = joints.size == tangle.joint_count
     and count <= ribbons.size

@@ -13,6 +13,8 @@ pub type Ribbon { pub readonly joints: List<Int>, pub readonly origin: Int }
 
 // Returns none unless these make a ribbon.
 pub fn Ribbon.from_parts(joints: [Int], origin: Int) -> Ribbon? {
+  claim if result is some(ribbon) { ribbon.joints == joints and ribbon.origin == origin }
+
   if joints.size < 2 { return none }
   for later, joint in joints {
     if joints[..later].has(joint) { return none }
@@ -48,8 +50,15 @@ pub fn Tangle.new() -> Tangle { Tangle {} }
 
 // Returns none if a ribbon runs through a joint that doesn't exist.
 pub fn Tangle.from_parts(ribbons: [Ribbon], joint_count: Size) -> Tangle? {
+  claim if result is some(tangle) { tangle.ribbons == ribbons }
+
   if not ribbons.all(it => it.joints.all(joint => 0 <= joint < joint_count)) { return none }
-  Tangle { ribbons, joint_count, links_brought: ribbons.sum(ribbon => ribbon.links()) }
+  var links_brought = 0
+  for ribbon in ribbons {
+    links_brought = try links_brought.checked_add(ribbon.links())
+  }
+
+  Tangle { ribbons, joint_count, links_brought }
 }
 
 // Brings in a new ribbon, whose joints are numbered on from the last one.
