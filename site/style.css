@@ -62,4 +62,5 @@ main {
   .dock > * { padding: 0.6rem 0.75rem }
   .dock > .readout { grid-column: 1 / 3; height: 10.5rem }
   .dock > :last-child { grid-column: 3 }
+  .toasts { --toasts-inset: auto auto 0.4rem 0.4rem; width: 11.2rem; font-size: 0.82rem }
 }
