@@ -63,6 +63,11 @@ pub fn heading(tab: BrowserTab) -> Text { tab.texts(css(".readout h2")).join("")
 
 pub fn figures(tab: BrowserTab) -> List<Text> { tab.texts(css(".readout dd")) }
 
+// The readout's first figure, with its label.
+pub fn lift(tab: BrowserTab) -> Text { tab.texts(css(".readout dl > :first-child > *")).join(" ") }
+
+pub fn flight(tab: BrowserTab) -> Text { tab.texts(css(".flight")).join("") }
+
 pub fn names(tab: BrowserTab) -> List<Text> { tab.texts(css(".name-badge")) }
 
 pub fn press_all(tab: BrowserTab, keys: Str) {

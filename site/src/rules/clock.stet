@@ -42,8 +42,19 @@ pub fn NightClock.daylight(self) -> F64 {
   max(0.0, @minutes - first_light) / (minutes_to_morning - first_light)
 }
 
-pub fn NightClock.reading(self) -> Text {
-  whole = @minutes.floor().to_int_clamped(0, 360)
+pub fn NightClock.reading(self) -> Text { time_text(@minutes.floor()) }
+
+// The time that's some hours from now, to the nearest minute, or none if that's past six.
+pub fn NightClock.reading_in(self, hours: F64) -> Text? {
+  minutes = @minutes + hours * 60.0
+  if minutes > minutes_to_morning { return none }
+
+  // A time that's on a half minute would flicker with the errors of its sums, so those go first.
+  time_text(minutes.round_to(4).round())
+}
+
+fn time_text(minutes: F64) -> Text {
+  whole = minutes.to_int_clamped(0, 360)
   hour = if whole < 60 { 12 } else { whole / 60 }
   "{hour}:{(whole % 60).zero_pad(2)} a.m."
 }

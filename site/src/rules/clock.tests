@@ -19,3 +19,10 @@ test "a doze lasts exactly an hour, and the last one ends at six" {
   expect clock.tick(10.0) == 0.5 and clock.is_morning() and not clock.is_dozing()
   expect clock.tick(10.0) == 0.0 and clock.reading() == "6:00 a.m."
 }
+
+test "a time to come is read up to six, and not a moment past it" {
+  var clock = NightClock()
+  _ = clock.tick(240.0)
+  expect clock.reading_in(4.995) == "6:00 a.m." and clock.reading_in(5.0) == "6:00 a.m."
+  expect clock.reading_in(5.001) is none and clock.reading_in(F64.infinity()) is none
+}

@@ -39,6 +39,14 @@ pub fn links_aloft(room: Room, ribbon: Int) -> Int {
   (grams / link_weight).round().to_int_clamped(0, heights.size - 1)
 }
 
+// Until when a balloon has lift, if it's left to leak. It's none for one that has none now.
+pub fn flight_text(room: Room, number: Int) -> Text? {
+  balloon = room.balloons[number]
+  if balloon.lift() <= 0.0 { return none }
+  time = room.clock.reading_in(balloon.lift() / balloon.leak) else return "Flies past six."
+  "Flies until {time}"
+}
+
 // The balloons whose ribbons are in one bunch with this ribbon.
 pub fn balloons_with(room: Room, ribbon: Int) -> List<Int> {
   require 0 <= ribbon < room.tangle.ribbons.size

@@ -10,3 +10,4 @@ p { margin: 0; color: var(--muted-foreground); font-size: 0.82rem; line-height: 
 .bunch { font-variant-numeric: tabular-nums }
 .shares { display: flex; flex: none; height: 0.5rem; overflow: hidden; border-radius: 1rem; background: var(--card) }
 .shares span { transition: flex-grow 0.3s }
+.flight { color: var(--foreground) }

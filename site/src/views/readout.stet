@@ -27,7 +27,10 @@ pub view Readout() {
         </small>
       </h2>
       <dl>
-        <Figure label="Can lift" text={grams_text(balloon.lift())}/>
+        <Figure
+          label={if balloon.lift() > 0.0 { "Can lift" } else { "Weighs" }}
+          text={grams_text(balloon.lift().abs())}
+        />
         <Figure label="Carrying" text={grams_text(balloon.carrying)}/>
         <Figure
           label="Height"
@@ -35,6 +38,9 @@ pub view Readout() {
         />
         <Figure label="Links aloft" text="{@aloft} of {@links}"/>
       </dl>
+      if readings.flight_text(night.room, @ribbon) is some(flight) {
+        <p class="flight">{flight}</p>
+      }
     } else {
       <h2>{night.room.ribbon_name(@ribbon)}</h2>
       <dl><Figure label="Links aloft" text="{@aloft} of {@links}"/></dl>

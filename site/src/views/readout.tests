@@ -1,6 +1,7 @@
 import test_tabs { css, wait }
 import ../helpers {
-  ballroom, below, click_at, doze, figures, heading, middle_of, open_still_room, point,
+  ballroom, below, click_at, doze, figures, flight, heading, lift, middle_of, open_still_room,
+  point,
 }
 
 with test_tabs
@@ -9,11 +10,13 @@ test "the figures are those of the balloon that was last pointed at" {
   tab = open_still_room()
   expect heading(tab) == "Cherry from Otto’s birthday, in midair"
   expect figures(tab) == ["1.6 g", "1.6 g", "1.6 m", "16 of 30"]
+  expect lift(tab) == "Can lift 1.6 g" and flight(tab) == "Flies until 4:00 a.m."
 
   // Pearl has lift to spare, so it carries only what its 22 links weigh.
   point(tab, middle_of(tab, "Pearl"))
   expect heading(tab) == "Pearl from the wedding, against the ceiling"
   expect figures(tab) == ["3.1 g", "2.2 g", "3.4 m", "22 of 22"]
+  expect flight(tab) == "Flies past six."
   expect tab.count(css(".bunch")) == 0
 }
 
@@ -23,7 +26,7 @@ test "a balloon that has leaked away is spent, and carries nothing" {
   wait(4s)
   point(tab, middle_of(tab, "Lilac"))
   expect heading(tab) == "Lilac from the wedding, spent"
-  expect figures(tab)[..2] == ["−0.5 g", "0.0 g"]
+  expect lift(tab) == "Weighs 0.5 g" and figures(tab)[1] == "0.0 g" and flight(tab) == ""
 }
 
 // After an hour and a few minutes, they've lost 0.3 g, 0.5 g and 0.4 g.
