@@ -56,8 +56,10 @@ pub fn balloons_with(room: Room, ribbon: Int) -> List<Int> {
   room.tangle.bunch_of(ribbon).filter(number => number < room.balloons.size)
 }
 
+pub fn tenths_of(grams: F64) -> Int { (grams * 10.0).round().to_int_clamped(-99999, 99999) }
+
 // To a tenth of a gram, and never as "-0.0".
 pub fn grams_text(grams: F64) -> Text {
-  tenths = (grams * 10.0).round().to_int_clamped(-99999, 99999)
+  tenths = tenths_of(grams)
   "{if tenths < 0 { "−" } else { "" }}{tenths.abs() / 10}.{tenths.abs() % 10} g"
 }

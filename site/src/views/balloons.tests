@@ -50,14 +50,19 @@ test "a balloon is drawn leaning away from its neck, and smaller as it empties" 
 test "a balloon on the floor is pointed at, labeled and tapped where it's drawn" {
   set_time_limit(120s)
   tab = open_still_room()
-  doze(tab, 1)
-  wait(4s)
+
+  // It has a label only while it carries something, so that's looked at on its way down.
+  tab.click("Show loads")
+  tab.click("Doze an hour")
+  wait(3500ms)
+  sinking = middle_of(tab, "Lilac")
+  expect sinking.y < 50.0 and tab.count(css(".load")) == 12
+  expect place_drawn(tab, ".load:nth-child(6 of .load)").distance_to(sinking) < 1.0
+
+  wait(5700ms)
   lilac = middle_of(tab, "Lilac")
   point(tab, lilac + Vector { y: 14.0 })
   expect heading(tab).starts_with("Lilac ")
-
-  tab.click("Show loads")
-  expect place_drawn(tab, ".load:nth-child(6 of .load)").distance_to(lilac) < 1.0
 
   // A tap that's level with its middle sends it up as well as aside.
   click_at(tab, lilac - Vector { x: 14.0 })

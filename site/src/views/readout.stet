@@ -1,7 +1,7 @@
 // The figures for the balloon or the offcut that the cursor is on.
 import ../cursor
 import ../night
-import ../rules/readings { Posture, grams_text }
+import ../rules/readings { Posture, grams_text, tenths_of }
 import ./balloons { Skin }
 
 table describe(posture: Posture) -> Str {
@@ -60,6 +60,11 @@ view Figure(label: Str, text: Str) {
 // How a bunch's load is divided. A balloon that's hanging from the others has no part of the bar.
 view Shares(bunch: [Int]) {
   live balloons = bunch.map(number => night.room.balloons[number])
+
+  if @balloons.all(balloon => tenths_of(balloon.carrying) <= 0) {
+    <p class="bunch">"The bunch carries nothing."</p>
+    return
+  }
 
   <div class="shares" aria-hidden="true">
     for i, balloon in @balloons key i {

@@ -79,3 +79,19 @@ test "a spent balloon that hangs from another is read out as carried, and has no
   widths = tab.bounding_boxes(css(".shares span")).map(part => part.width)
   expect widths.last() is some(lemon) and lemon > 0.99 * widths.sum()
 }
+
+// Lilac is spent within an hour, and Lime within three.
+test "a bunch that carries nothing says so once, with no bar" {
+  set_time_limit(120s)
+  tab = open_still_room()
+  tab.click("Tie")
+  for name in ["Lime", "Lilac"] { click_at(tab, middle_of(tab, name)) }
+  doze(tab, 2)
+  wait(4s)
+  expect tab.texts(css(".bunch")) == ["The bunch carries: Lilac 0.0 g, Lime 0.2 g"]
+  expect tab.count(css(".shares")) == 1
+  doze(tab, 1)
+  wait(4s)
+  expect tab.texts(css(".bunch")) == ["The bunch carries nothing."]
+  expect tab.count(css(".shares")) == 0
+}

@@ -1,7 +1,7 @@
 // A view of the room that shows where the weight goes. Each link is drawn as thick as it's taut.
 import ../picture { coordinates, place_of }
 import ../rules/loads
-import ../rules/readings { grams_text }
+import ../rules/readings { grams_text, tenths_of }
 import ../rules/room { Room }
 
 // Links are sorted into bands of tension, so that each band can be one path. Band 0 is slack.
@@ -42,6 +42,7 @@ pub view Links(room: Room) {
 
 pub view Labels(room: Room) {
   for number, balloon in room.balloons key number {
+    if tenths_of(balloon.carrying) == 0 { continue }
     <g class="load" transform="translate({coordinates(picture.balloon_place(room, number))})">
       <rect x="-17" y="-8" width="34" height="16" rx="8"/>
       <text y="3.6">{grams_text(balloon.carrying)}</text>

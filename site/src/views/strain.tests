@@ -1,5 +1,5 @@
 import test_tabs { css, wait }
-import ../helpers { open_still_room }
+import ../helpers { doze, open_still_room }
 import ../rules/helpers as rule_helpers
 
 test "hanging links are drawn by the weight below them, and those on the floor as slack" {
@@ -24,4 +24,15 @@ test "each balloon is labeled with what it carries, until that's switched off" w
     and labels[9] == "1.8 g"
   tab.press("l")
   expect tab.count(css(".load")) == 0 and tab.count(css(".ribbon")) == 12
+}
+
+test "a balloon that carries nothing has no label" with test_tabs {
+  tab = open_still_room()
+  tab.click("Show loads")
+  doze(tab, 1)
+  wait(4s)
+
+  // Lilac alone is spent by one o'clock.
+  labels = tab.texts(css(".load"))
+  expect labels.size == 11 and not labels.has("0.0 g")
 }
