@@ -116,6 +116,7 @@ fn expect_in_one_piece(room: Room, necks: [Int]) {
 // that it's at, since its number may change.
 fn description(room: Room) -> List<Text> {
   var lines: List<Text> = ["{room.width} {room.clock.minutes} {room.clock.wakes_at}"]
+  lines.push("{room.puffs_left} puffs")
   for ribbon in room.tangle.ribbons {
     lines.push("{ribbon.origin}: {ribbon.joints.map(joint => point_name(room, joint)).join(", ")}")
   }

@@ -3,10 +3,10 @@
 import json { Json }
 import ./aftermath
 import ./badge { Badge, longest_name, most_on_an_end }
-import ./balloon { Balloon, Look, helium_for, limp_helium }
+import ./balloon { Balloon, Look, helium_for, limp_helium, most_lift, puff_grams }
 import ./clock { NightClock }
 import ./joint { Joint }
-import ./room { Arrival, Hand, Room, ceiling, narrowest, widest }
+import ./room { Arrival, Hand, Room, ceiling, narrowest, puffs_per_balloon, widest }
 import ./tangle { Ribbon, Tangle }
 import ./vector { Vector }
 
@@ -23,6 +23,9 @@ data KeptRoom {
 
   // The two joints of a knot that's on its way.
   tying: (Int, Int)?,
+
+  // A room that was kept before there was a tank has none, and gets a full one.
+  puffs_left: Int?,
 }
 
 KeptRoom is Json { is_saved = true }
@@ -55,6 +58,7 @@ pub proof fn a_room_comes_back_the_same(room: Room) {
 spec fn is_same_room(back: Room, room: Room) -> Bool {
   (ribbons, others) = (back.tangle.ribbons, room.tangle.ribbons)
   identical((back.width, back.clock), (room.width, room.clock))
+    and back.puffs_left == room.puffs_left
     and ribbons.size == others.size
     and (every i, ribbon in others {
       ribbons[i].origin == ribbon.origin
@@ -117,6 +121,7 @@ fn packed(room: Room) -> KeptRoom {
     } else {
       none
     },
+    puffs_left: room.puffs_left,
   }
 }
 
@@ -154,7 +159,9 @@ fn unpacked(kept: KeptRoom) -> Room? {
   }
 
   joints = kept.joints.map(unpacked_joint)
-  var room = try Room.from_parts(kept.width, tangle, joints, balloons, kept.badges, hand)
+  puffs = puffs_in(kept)
+  var room = try Room.from_parts(kept.width, tangle, joints, balloons, kept.badges, hand, puffs)
+  if not has_made_no_helium(room, arrivals) { return none }
   room.clock = try NightClock.from_parts(kept.minutes, kept.wakes_at)
   room
 }
@@ -172,6 +179,15 @@ fn tangle_in(kept: KeptRoom) -> Tangle? {
 
 fn hand_in(kept: KeptRoom) -> Hand {
   if kept.tying is some((joint, target)) { :tying(joint, target) } else { :empty }
+}
+
+fn puffs_in(kept: KeptRoom) -> Int { kept.puffs_left else puffs_per_balloon * kept.balloons.size }
+
+// A night has leaked for a second before it's first seen, which is far more than rounding can add.
+fn has_made_no_helium(room: Room, arrivals: [Arrival]) -> Bool {
+  full_tank = F64(puffs_per_balloon * arrivals.size) * puff_grams
+  room.tank_grams() + room.balloons.map(balloon => balloon.helium).sum()
+    <= full_tank + arrivals.map(arrival => helium_for(arrival.lift)).sum()
 }
 
 // Each balloon is on its own ribbon, whose pieces add up to what it came with.
@@ -216,6 +232,6 @@ fn unpacked_joint(joint: KeptJoint) -> Joint {
 
 fn unpacked_balloon(balloon: KeptBalloon, arrival: Arrival) -> Balloon? {
   KeptBalloon { look, body, helium, carrying, was_cut_loose } = balloon
-  if not (limp_helium <= helium <= helium_for(arrival.lift)) { return none }
+  if not (limp_helium <= helium <= helium_for(most_lift)) { return none }
   Balloon { look, body: unpacked_joint(body), helium, leak: arrival.leak, carrying, was_cut_loose }
 }

@@ -67,6 +67,45 @@ test "balloons and clocks that no night has are refused" {
   expect not comes_back(kept)
 }
 
+test "a kept tank may hold anything from nothing to a gram for each balloon" {
+  var kept = packed(midnight)
+  puffs = each(Int.min_value(), -1, 0, 1, 16, 17, Int.max_value())
+  kept.puffs_left = puffs
+
+  // This makes space for an overfull tank in the night's total.
+  kept.balloons[0].helium = limp_helium
+  back = room_in(json.encode(kept))
+  expect back?.tank_grams() == if 0 <= puffs <= 16 { some(F64(puffs) * 0.5) } else { none }
+}
+
+test "a kept balloon may lift up to 4.0 g" {
+  var kept = packed(midnight)
+  kept.puffs_left = 0
+  lift = each(3.9, 4.0, 4.001, 5.0)
+  kept.balloons[4].helium = 3.0 + lift
+  expect comes_back(kept) == (lift <= 4.0)
+}
+
+// These eight balloons leaked 0.015 g in the night's first second.
+test "kept balloons may have gained what the tank has lost, and no more" {
+  var kept = packed(midnight)
+  kept.puffs_left = 14
+  kept.balloons[1].helium += 0.5
+  kept.balloons[4].helium += 0.51
+  expect comes_back(kept)
+  kept.balloons[4].helium += 0.01
+  expect not comes_back(kept)
+}
+
+// The page kept this at 2:00 with Sky snipped. Its figures have been cut to two decimals.
+pub const from_before_the_tank: Str = embed "room_before_the_tank.json"
+
+test "a room that was kept before there was a tank gets a full one" {
+  room = room_in(from_before_the_tank) else panic("it didn't come back")
+  expect room.tank_grams() == 12.0 and room.tangle.ribbons.size == 13
+  expect room.clock.reading() == "2:00 a.m."
+}
+
 test "a figure that's far out of range, or isn't a number, is refused" {
   var kept = packed(midnight)
   figure = each(F64.nan(), F64.infinity(), -1e30, 1e30)

@@ -2,7 +2,7 @@
 import ./air { Air }
 import ./clock { NightClock }
 import ./badge { Badge }
-import ./balloon { Balloon, Look, helium_for }
+import ./balloon { Balloon, Look, helium_for, puff_grams }
 import ./joint { Joint }
 import ./loads { link_length, link_weight }
 import ./tangle { Spot, Tangle, is_rerouted }
@@ -12,6 +12,9 @@ pub const ceiling = 400.0
 pub const narrowest = 300.0
 pub const widest = 1600.0
 pub const mirror_ball_radius = 18.0
+
+// A full tank has a gram for each balloon.
+pub const puffs_per_balloon = 2
 
 // The guest's hand has a joint, which it takes to a place, or to another joint to make a knot.
 pub type Hand = empty | holding(joint: Int, goal: Vector) | tying(joint: Int, target: Int)
@@ -23,6 +26,9 @@ pub type Room {
   pub readonly balloons: List<Balloon> = [],
   pub readonly badges: List<Badge> = [],
   pub readonly hand: Hand = :empty,
+
+  // What's left in the tank. It's counted in whole puffs, so that no rounding can add to it.
+  pub readonly puffs_left: Int = 0,
   pub air: Air = Air {},
   pub clock: NightClock = NightClock(),
 
@@ -52,6 +58,9 @@ pub type Room {
 
   // Whatever is done while a knot is on its way, it's still one that may be made.
   claim is_allowed(@hand, @tangle, @balloons.size)
+
+  // The tank is never overfull or below empty.
+  claim 0 <= @puffs_left <= 2 * @balloons.size
 
   // A balloon stays on its neck, and no link is lost or gained once the ribbons have been brought.
   claim every method except [edit_joints, edit_balloons] {
@@ -89,12 +98,14 @@ pub fn Room.from_parts(
   balloons: [Balloon],
   badges: [Badge],
   hand: Hand,
+  puffs_left: Int,
 ) -> Room? {
   claim if result is some(room) {
     identical((room.width, room.tangle, room.hand), (width, tangle, hand))
       and identical(room.joints, joints)
       and identical(room.balloons, balloons)
       and room.badges == badges
+      and room.puffs_left == puffs_left
   }
 
   (ribbons, count) = (tangle.ribbons, balloons.size)
@@ -104,13 +115,16 @@ pub fn Room.from_parts(
     and ribbons[..count].all(ribbon => not tangle.is_knot(ribbon.head()))
     and badges.all(badge => tangle.has_end_at(badge.joint) and can_grip(badge.joint, tangle, count))
     and is_allowed(hand, tangle, count)
-  if is_sound { Room { width, tangle, joints, balloons, badges, hand } } else { none }
+    and 0 <= puffs_left <= puffs_per_balloon * count
+  if is_sound { Room { width, tangle, joints, balloons, badges, hand, puffs_left } } else { none }
 }
 
 // Other modules can change a joint or a balloon through these, but can't add or remove one.
 pub fn Room.edit_joints(self) -> edit [Joint] { @joints }
 
 pub fn Room.edit_balloons(self) -> edit [Balloon] { @balloons }
+
+pub fn Room.tank_grams(self) -> F64 { F64(@puffs_left) * puff_grams }
 
 // The number of the joint that a balloon is on.
 pub fn Room.neck_of(self, balloon: Int) -> Int { @tangle.ribbons[balloon].head() }
@@ -213,6 +227,7 @@ pub fn Room.add_balloon(edit self, x: F64, arrival: Arrival) {
   height = min(arrival.height else settled, ceiling - balloon.radius() - balloon.stem())
   balloon.body.position.y = height + balloon.stem()
   @balloons.push(balloon)
+  @puffs_left += puffs_per_balloon
   @tangle.add(arrival.links)
   lay_out_ribbon(edit @joints, Vector { x, y: height }, arrival.links, @width)
 }
