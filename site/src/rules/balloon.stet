@@ -46,7 +46,7 @@ pub data Balloon {
   look: Look,
   body: Joint,
 
-  // The grams that its helium holds up, counting its own rubber.
+  // The grams that its helium holds up, counting its own rubber. Only one that has burst has none.
   helium: F64,
 
   // The grams of lift that it loses in an hour.
@@ -65,7 +65,18 @@ pub fn helium_for(lift: F64) -> F64 { lift + skin_weight + neck_weight }
 // The grams that it can carry, which is below zero once it can't hold itself up.
 pub fn Balloon.lift(self) -> F64 { @helium - skin_weight - neck_weight }
 
-pub fn Balloon.age(edit self, hours: F64) { @helium = max(limp_helium, @helium - @leak * hours) }
+// What's left is a scrap of rubber, which has no size, and so no stem.
+pub fn Balloon.is_burst(self) -> Bool { @helium == 0.0 }
+
+// Whether one more puff would burst it.
+pub fn Balloon.is_tight(self) -> Bool { @helium + puff_grams > helium_for(most_lift) }
+
+// Loses some helium, or less if it goes limp first.
+pub fn Balloon.lose(edit self, grams: F64) {
+  if @helium > limp_helium { @helium = max(limp_helium, @helium - grams) }
+}
+
+pub fn Balloon.age(edit self, hours: F64) { @lose(@leak * hours) }
 
 pub fn Balloon.radius(self) -> F64 { 27.0 * (@helium / 6.0).sqrt() }
 
@@ -84,7 +95,7 @@ pub fn Balloon.pull_on_neck(self, neck: Joint) -> Vector {
 pub fn Balloon.float(edit self, force: Vector, wind: Vector, room_size: Vector) {
   drag = 2.0 + 0.025 * @body.velocity.distance_to(wind)
   @body.push(force + Vector { y: @helium - skin_weight }, wind, Bulk { inertia: 7.0, drag })
-  @body.move(room_size, margin: @radius(), bounce: 0.55)
+  @body.move(room_size, margin: @radius(), bounce: if @is_burst() { 0.0 } else { 0.55 })
 }
 
 // The push that a balloon gets from another that it touches. The room has depth, so they slip past

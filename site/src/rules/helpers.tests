@@ -1,5 +1,6 @@
 // What the tests of the rules have in common.
 import ./balloon { Look }
+import ./helium
 import ./motion
 import ./play
 import ./room { Arrival, Room }
@@ -33,4 +34,9 @@ pub fn tie(edit room: Room, from: Spot, to: Spot) {
 pub fn tie_tails(edit room: Room, first: Int, second: Int) {
   (from, to) = (room.tail_of(first), room.tail_of(second))
   tie(edit room, from, to)
+}
+
+pub fn burst(edit room: Room, balloon: Int) {
+  while not room.balloons[balloon].is_tight() { room.edit_balloons()[balloon].helium += 0.5 }
+  expect helium.puff(edit room, balloon, :fill) == :burst
 }

@@ -232,6 +232,6 @@ fn unpacked_joint(joint: KeptJoint) -> Joint {
 
 fn unpacked_balloon(balloon: KeptBalloon, arrival: Arrival) -> Balloon? {
   KeptBalloon { look, body, helium, carrying, was_cut_loose } = balloon
-  if not (limp_helium <= helium <= helium_for(most_lift)) { return none }
+  if not (helium == 0.0 or limp_helium <= helium <= helium_for(most_lift)) { return none }
   Balloon { look, body: unpacked_joint(body), helium, leak: arrival.leak, carrying, was_cut_loose }
 }

@@ -126,6 +126,12 @@ pub fn Room.edit_balloons(self) -> edit [Balloon] { @balloons }
 
 pub fn Room.tank_grams(self) -> F64 { F64(@puffs_left) * puff_grams }
 
+pub fn Room.draw_puff(edit self) {
+  proved require @puffs_left > 0
+
+  @puffs_left -= 1
+}
+
 // The number of the joint that a balloon is on.
 pub fn Room.neck_of(self, balloon: Int) -> Int { @tangle.ribbons[balloon].head() }
 
