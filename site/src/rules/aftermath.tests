@@ -1,6 +1,7 @@
 // Plays at random in the room that the page starts with, and checks what should always be so.
 import random
 import ./badge { Stock }
+import ./helium { Setting }
 import ./helpers { let_pass, room_with }
 import ./kept
 import ./loads
@@ -17,6 +18,8 @@ type Move =
   | drag(Pick, x: i16, y: i16)
   | tie(Pick, Pick)
   | badge(Pick, Stock)
+  | puff(Pick, Setting)
+  | fill_up(Pick)
   | resize(width: u8)
   | doze
   | tap(balloon: u8, x: i8, y: i8)
@@ -33,7 +36,10 @@ fn spot_of(room: Room, pick: Pick) -> Spot {
 
 // As on the page, `earlier` gets the room from before each move that can be undone.
 fn make(edit room: Room, edit earlier: List<Room>, move: Move) {
-  if move is :snip(_) | :badge(_, _) | :doze | :start_over { earlier.push(room) }
+  if move is :snip(_) | :badge(_, _) | :puff(_, _) | :fill_up(_) | :doze | :start_over {
+    earlier.push(room)
+  }
+
   match move {
     :bat(balloon, x, y) =>
       play.bat(edit room, Int(balloon) % room.balloons.size, Vector { x: F64(x), y: F64(y) })
@@ -48,6 +54,12 @@ fn make(edit room: Room, edit earlier: List<Room>, move: Move) {
       _ = play.tie_to(edit room, spot_of(room, to))
     }
     :badge(pick, stock) => _ = play.hang_badge(edit room, spot_of(room, pick), "Mo", stock)
+    :puff(pick, setting) => _ = helium.puff(edit room, spot_of(room, pick).ribbon, setting)
+
+    // Single puffs would seldom add up to a burst.
+    :fill_up(pick) => for _ in 0..4 {
+      _ = helium.puff(edit room, spot_of(room, pick).ribbon, :fill)
+    }
     :resize(width) => room.resize(300.0 + F64(width) * 5.0)
     :doze => room.clock.doze()
     :tap(balloon, x, y) => {
@@ -109,6 +121,24 @@ fn expect_in_one_piece(room: Room, necks: [Int]) {
   for number in 0..room.balloons.size {
     expect room.neck_of(number) == necks[number]
     expect not room.tangle.is_knot(necks[number])
+  }
+}
+
+fn all_helium(room: Room) -> F64 { room.tank_grams() + room.balloons.map(it => it.helium).sum() }
+
+test "no play makes helium, or gives a balloon more than the tank loses" (moves: List<Move>) {
+  set_time_limit(120s)
+  var room = room_of_width(400.0), earlier = List<Room>()
+  for move in moves {
+    before = copy room
+    make(edit room, edit earlier, move)
+    motion.advance(edit room, 0.1)
+    if move is :undo | :start_over { continue }
+    drawn = before.tank_grams() - room.tank_grams()
+    expect drawn >= 0.0 and all_helium(room) <= all_helium(before) + 1e-12
+    for i, balloon in room.balloons {
+      expect balloon.helium <= before.balloons[i].helium + drawn + 1e-12 and balloon.lift() <= 4.0
+    }
   }
 }
 

@@ -102,7 +102,9 @@ pub fn Balloon.float(edit self, force: Vector, wind: Vector, room_size: Vector) 
 // each other sideways, and neither can ever hold the other up.
 pub fn Balloon.jostled_by(self, other: Balloon) -> Vector {
   claim result.y == 0.0
+  claim if @is_burst() or other.is_burst() { result == Vector {} }
 
+  if @is_burst() or other.is_burst() { return Vector {} }
   apart = @body.position - other.body.position
   overlap = @radius() + other.radius() - apart.length()
   if overlap <= 0.0 { return Vector {} }

@@ -1,6 +1,7 @@
 // The things to try that are listed on the dance card, and how each is recognized.
 import json { Json }
 import ./badge { Badge }
+import ./balloon { Balloon, Party }
 import ./loads { link_weight }
 import ./readings { balloons_with, clearance_of, height_of, posture_of }
 import ./room { Room, ceiling }
@@ -114,8 +115,13 @@ fn is_mingling(room: Room, number: Int) -> Bool {
   require 0 <= number < room.balloons.size
   claim never panics
 
-  room.balloons[number].look.party == :wedding
-    and balloons_with(room, number).any(other => room.balloons[other].look.party == :birthday)
+  is_from(room.balloons[number], :wedding)
+    and balloons_with(room, number).any(other => is_from(room.balloons[other], :birthday))
+}
+
+// A scrap counts for neither party.
+fn is_from(balloon: Balloon, party: Party) -> Bool {
+  balloon.look.party == party and not balloon.is_burst()
 }
 
 // A ribbon that this badge hangs from.

@@ -3,7 +3,7 @@ import random
 import ./aftermath
 import ./badge { Stock }
 import ./balloon { helium_for }
-import ./helpers { let_pass, neck_height, room_with, tie, tie_tails }
+import ./helpers { burst, let_pass, neck_height, room_with, tie, tie_tails }
 import ./motion
 import ./play
 import ./room { Arrival }
@@ -373,4 +373,50 @@ test "a balloon that's moored at any height is fetched just if it's 50 cm below 
   var room = room_with([(3.4, links)])
   expect play.hang_badge(edit room, room.tail_of(0), "Mo", :brass)
   expect earned(edit room, 15).has(:weigh_down) == (links * 10 + 66 <= 350)
+}
+
+test "a scrap is of neither party" {
+  var room = midnight()
+  tie_tails(edit room, lilac, sky)
+  expect is_going_on(:mingle, room)
+  burst(edit room, each(lilac, sky))
+  expect earned(edit room, 1) == []
+}
+
+test "a scrap that hangs from a balloon isn't a spent balloon that's carried" {
+  var room = pair_with_badge((4.0, -0.5), (2, 2), :paper)
+  expect is_going_on(:carry_spent, room)
+  burst(edit room, 1)
+  expect earned(edit room, 20) == [] and neck_height(room, 1) > 200.0
+}
+
+test "a balloon that's snipped free or fetched earns nothing once it has burst" {
+  var room = midnight()
+  shorten(edit room, cherry, 8)
+  expect play.hang_badge(edit room, room.tail_of(lemon), "Mo", :brass)
+  let_pass(edit room, 15)
+  var whole = copy room
+  for balloon in [cherry, lemon] { burst(edit room, balloon) }
+  expect earned(edit whole, 4) == [:set_free, :weigh_down] and earned(edit room, 4) == []
+}
+
+// Its neck is in front of the mirror ball, so its scrap is too.
+test "a balloon that bursts just after a bat doesn't hit the mirror ball" {
+  var room = room_with([])
+  room.add_balloon(400.0, Arrival { look: :gold, lift: 3.8, links: 5 })
+  play.bat(edit room, 0, Vector { y: 50.0 })
+  var whole = copy room
+  burst(edit room, 0)
+  expect earned(edit whole, 1) == [:sparkle] and earned(edit room, 1) == []
+}
+
+// With the brass and seven links of ribbon, the scrap would make 7.7 g.
+test "a scrap counts against the balloons that would fly the brass" {
+  (lift, can_fly) = each((3.7, false), (4.0, true))
+  var room = room_with([(lift, 3), (lift, 3), (1.0, 1)])
+  expect play.hang_badge(edit room, room.tail_of(0), "Mo", :brass)
+  for ribbon in [1, 2] { tie_tails(edit room, ribbon, 0) }
+  burst(edit room, 2)
+  drop_from(edit room, 150.0)
+  expect earned(edit room, 15).has(:fly_brass) == can_fly
 }

@@ -131,6 +131,7 @@ test "a room with every point thrown anywhere comes back, and settles in one pie
   for edit joint in kept.joints { (joint.x, joint.y) = anywhere(edit dice, spread) }
   for edit balloon in kept.balloons {
     (balloon.body.x, balloon.body.y) = anywhere(edit dice, spread)
+    if dice.below(4) == 0 { balloon.helium = 0.0 }
   }
 
   var room = room_in(json.encode(kept)) else panic("it didn't come back")

@@ -84,7 +84,9 @@ fn finish_knot(edit room: Room) {
 // One that only drifts by doesn't count.
 fn hits_mirror_ball(room: Room, balloon: Balloon) -> Bool {
   reach = balloon.radius() + mirror_ball_radius
-  balloon.seconds_since_bat < 2.5 and balloon.body.position.distance_to(room.mirror_ball()) < reach
+  not balloon.is_burst()
+    and balloon.seconds_since_bat < 2.5
+    and balloon.body.position.distance_to(room.mirror_ball()) < reach
 }
 
 // What weighs on a joint apart from ribbon: its rubber if it's a neck, and its badges.

@@ -1,5 +1,6 @@
 import ./balloon { helium_for }
-import ./helpers { let_pass, neck_height, room_with }
+import ./helpers { burst, let_pass, neck_height, room_with }
+import ./play
 import ./room { Arrival }
 
 test "a balloon settles a meter up for each gram of lift, from above or below" {
@@ -81,4 +82,31 @@ test "a balloon goes limp and stops leaking, 1.3 g short of holding itself up" {
   room.clock.doze()
   let_pass(edit room, 5)
   expect room.balloons[0].lift().is_near(-1.3, 1e-9)
+}
+
+test "a scrap neither jostles a balloon that it falls through, nor is jostled" {
+  var room = room_with([])
+  room.add_balloon(300.0, Arrival { look: :pearl, lift: 3.8, links: 5 })
+  room.add_balloon(305.0, Arrival { look: :gold, lift: 1.0, links: 20 })
+  burst(edit room, 0)
+  let_pass(edit room, 5)
+  expect neck_height(room, 0) < 1.0 and room.balloons[0].body.position.x.is_near(300.0, 0.1)
+  expect room.balloons[1].body.position.x.is_near(306.0, 1.0)
+}
+
+test "a scrap lies still however it's batted, but follows its ribbon" {
+  var room = room_with([(3.8, 10)])
+  burst(edit room, 0)
+  let_pass(edit room, 5)
+  before = room.balloons[0].body.position
+  play.tap(edit room, 0, before)
+  play.bat(edit room, 0, Vector { x: 500.0, y: 500.0 })
+  let_pass(edit room, 1)
+  expect room.balloons[0].body.position.distance_to(before) < 0.01
+
+  expect play.take_hold(edit room, room.tail_of(0))
+  play.lead(edit room, Vector { x: 400.0, y: 300.0 })
+  let_pass(edit room, 10)
+  expect room.balloons[0].body.position.distance_to(Vector { x: 400.0, y: 200.0 }) < 3.0
+  expect room.balloons[0].carrying.is_near(-3.0, 0.02)
 }

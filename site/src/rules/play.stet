@@ -9,6 +9,10 @@ import ./vector { Vector }
 const hardest_bat = 900.0
 
 pub fn bat(edit room: Room, number: Int, velocity: Vector) {
+  // A scrap can't be batted.
+  claim if old room.balloons[number].is_burst() { identical(room, old room) }
+
+  if room.balloons[number].is_burst() { return }
   neck = room.neck_of(number)
   edit balloon = room.edit_balloons()[number]
   balloon.body.velocity = velocity.limited_to(hardest_bat)

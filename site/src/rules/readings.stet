@@ -3,7 +3,7 @@ import ./balloon { Balloon }
 import ./loads { link_weight, weight_on_end }
 import ./room { Room, ceiling }
 
-pub type Posture = hovering | at_ceiling | carried | spent
+pub type Posture = hovering | at_ceiling | carried | spent | burst
 
 // The height of a balloon's neck, which is how much ribbon hangs if that reaches the floor.
 pub fn height_of(room: Room, balloon: Int) -> F64 { room.joints[room.neck_of(balloon)].position.y }
@@ -13,6 +13,7 @@ pub fn clearance_of(balloon: Balloon) -> F64 { balloon.body.position.y - balloon
 
 pub fn posture_of(room: Room, number: Int) -> Posture {
   balloon = room.balloons[number]
+  if balloon.is_burst() { return :burst }
   middle = balloon.body.position.y
   if middle >= ceiling - balloon.radius() - 3.0 { return :at_ceiling }
   if balloon.lift() > 0.0 { return :hovering }

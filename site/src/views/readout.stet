@@ -9,6 +9,7 @@ table describe(posture: Posture) -> Str {
   :at_ceiling => "against the ceiling"
   :carried    => "spent, and being carried"
   :spent      => "spent"
+  :burst      => "burst"
 }
 
 pub view Readout() {
