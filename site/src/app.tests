@@ -77,7 +77,7 @@ test "a phone on its side shows the tools without scrolling" {
   tab.resize(800, 360)
   tab.visit("/")
   boxes = tab.bounding_boxes(css("[aria-label=Tools] button"))
-  expect boxes.size == 4 and boxes.all(box => box.y + box.height <= 360.0)
+  expect boxes.size == 5 and boxes.all(box => box.y + box.height <= 360.0)
 }
 
 test "at 844 by 390 the room is over 300 px high, and Redo fits a doze's room into it" {

@@ -62,7 +62,7 @@ fn kept_room(tab: BrowserTab) -> Room {
   kept.room_in(tab.stored(:local, "room") else "") else panic("no room is kept")
 }
 
-test "each snip, badge, Undo, Redo, knot, doze and fresh start is kept at once" {
+test "each snip, badge, Undo, Redo, puff, knot, doze and fresh start is kept at once" {
   tab = open_still_room()
   for (keys, expected) in [
     ("3 enter", (13, 2)), ("4 enter", (13, 3)), ("ctrl+z", (13, 2)), ("ctrl+shift+z", (13, 3)),
@@ -71,6 +71,8 @@ test "each snip, badge, Undo, Redo, knot, doze and fresh start is kept at once" 
     expect (kept_room(tab).tangle.ribbons.size, kept_room(tab).badges.size) == expected
   }
 
+  press_all(tab, "5 enter")
+  expect kept_room(tab).tank_grams() == 11.5
   press_all(tab, "2 enter right right enter")
   expect kept_room(tab).hand is :tying(_, _)
   press_all(tab, "d")

@@ -2,10 +2,11 @@
 import widgets/shortcuts { Command }
 import ./cursor
 import ./night
+import ./rules/helium { Setting }
 import ./rules/vector { Vector }
 import ./tools { Tool }
 
-pub type Shortcut = choose(Tool) | undo | redo | doze | vents | loads | help | let_go
+pub type Shortcut = choose(Tool) | set(Setting) | undo | redo | doze | vents | loads | help | let_go
 pub type Move = across(Int) | along(Int) | use_tool | hold | push(Vector)
 
 pub const everywhere: List<Command<Shortcut>> = [
@@ -13,6 +14,9 @@ pub const everywhere: List<Command<Shortcut>> = [
   Command { id: :choose(:tie), label: "Tie", keys: "2" },
   Command { id: :choose(:snip), label: "Snip", keys: "3" },
   Command { id: :choose(:badge), label: "Badge", keys: "4" },
+  Command { id: :choose(:helium), label: "Helium", keys: "5" },
+  Command { id: :set(:fill), label: "Helium: Fill", keys: "f" },
+  Command { id: :set(:let_out), label: "Helium: Let out", keys: "o" },
   Command { id: :let_go, label: "Let go", keys: "escape" },
   Command { id: :undo, label: "Undo", keys: "mod+z" },
   Command { id: :redo, label: "Redo", keys: "mod+shift+z" },
@@ -58,6 +62,7 @@ pub fn press(event: KeyEvent) {
   shortcut = @page_listener.press(event, everywhere) else return
   match shortcut {
     :choose(tool) => tools.choose(tool)
+    :set(setting) => tools.choose_setting(setting)
     :let_go => tools.let_go()
     :undo => tools.undo()
     :redo => tools.redo()

@@ -111,7 +111,7 @@ test "holding Enter down snips once" {
 
 test "each number chooses its tool, and shows that tool's hint in place of the last notice" {
   tab = open_still_room()
-  for (key, tool) in [("2", tools.Tool.tie), ("3", :snip), ("4", :badge), ("1", :bat)] {
+  for (key, tool) in [("2", tools.Tool.tie), ("3", :snip), ("4", :badge), ("5", :helium), ("1", :bat)] {
     press_all(tab, "ctrl+z {key}")
     expect tab.texts(css(".tools [aria-pressed=true]")) == [tool.label] and status(tab) == tool.hint
   }

@@ -68,6 +68,16 @@ pub fn lift(tab: BrowserTab) -> Text { tab.texts(css(".readout dl > :first-child
 
 pub fn flight(tab: BrowserTab) -> Text { tab.texts(css(".flight")).join("") }
 
+// The Helium tool has to be the chosen one.
+pub fn tank(tab: BrowserTab) -> Text { tab.texts(css(".tank-figure strong")).join("") }
+
+// Uses the Helium tool on a balloon, with "Fill" or "Let out".
+pub fn give_puff(tab: BrowserTab, setting: Str, name: Str, times: Int = 1) {
+  tab.click("Helium")
+  tab.click(setting)
+  for _ in 0..times { click_at(tab, middle_of(tab, name)) }
+}
+
 pub fn names(tab: BrowserTab) -> List<Text> { tab.texts(css(".name-badge")) }
 
 pub fn press_all(tab: BrowserTab, keys: Str) {

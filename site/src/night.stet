@@ -14,7 +14,7 @@ pub var room = aftermath.room_of_width(960.0)
 // Until the page has been measured, the room is only a stand-in.
 var is_open = false
 
-// The room as it was before each snip, knot, badge, doze and fresh start.
+// The room as it was before each snip, knot, badge, puff, doze and fresh start.
 var history = undo.History<Room>.new(max_steps: 50)
 
 pub live can_undo = @history.can_undo()

@@ -30,15 +30,16 @@ test "Redo takes back each Undo in turn, through a bat, until there's a new snip
   expect status(tab) == "There’s nothing to redo."
 }
 
-test "a knot, a badge, a doze and a fresh start each leave nothing to redo" {
+test "a knot, a badge, a puff, a doze and a fresh start each leave nothing to redo" {
   set_time_limit(120s)
   tab = open_still_room()
   press_all(tab, "3 enter ctrl+z")
   expect tab.is_enabled("Redo")
-  match each(0..4) {
+  match each(0..5) {
     0 => press_all(tab, "2 enter right enter")
     1 => press_all(tab, "4 enter")
-    2 => press_all(tab, "d")
+    2 => press_all(tab, "5 enter")
+    3 => press_all(tab, "d")
     else => tab.click("Start over")
   }
 

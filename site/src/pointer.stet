@@ -44,9 +44,14 @@ fn spot_under_pointer() -> Spot? {
   room = night.room
   if tools.is_holding and tools.tool == :bat { return none }
 
-  // To a tool that needs an end of ribbon, a balloon stands for the end of its own.
   if @balloon is some(number) {
-    return if tools.tool is :bat | :snip { none } else { room.tail_of(number) }
+    match tools.tool {
+      :bat | :snip => return none
+      :helium => return Spot { ribbon: number, along: 1 }
+
+      // To a tool that needs an end of ribbon, a balloon stands for the end of its own.
+      :tie | :badge => return room.tail_of(number)
+    }
   }
 
   // A badge stands for the end that it hangs from.

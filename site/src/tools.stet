@@ -1,6 +1,9 @@
 // The tool that the guest has chosen, and what using it does and says.
 import ./night
+import ./rules/balloon { Balloon }
+import ./rules/helium { Refusal, Setting }
 import ./rules/play
+import ./rules/readings { grams_text }
 import ./rules/tangle { Spot }
 import ./rules/vector { Vector }
 import ./sound
@@ -11,9 +14,11 @@ pub table Tool | label: Str | hint: Str {
   tie          | "Tie"      | "Drag one ribbon onto another, or pick one and then the other."
   snip         | "Snip"     | "Pick a place on a ribbon to cut it. The scissors also undo knots and take off badges."
   badge        | "Badge"    | "Pick a balloon or a ribbon to hang this on its end."
+  helium       | "Helium"   | "Pick a balloon or its ribbon to give it one puff of 0.5 g."
 }
 
 pub var tool = Tool.bat
+pub var setting = Setting.fill
 
 // What just happened. It takes the place of the tool's hint for a while.
 pub var notice: Text? = none
@@ -34,8 +39,18 @@ pub fn choose(chosen: Tool) {
   @notice = none
 }
 
+pub fn choose_setting(chosen: Setting) {
+  choose(:helium)
+  @setting = chosen
+}
+
 pub fn tap(balloon: Int, from: Vector) {
-  claim sound.bop called
+  claim (sound.bop called) == not old night.room.balloons[balloon].is_burst()
+
+  if night.room.balloons[balloon].is_burst() {
+    say("That one has burst, and a scrap can’t be batted.")
+    return
+  }
 
   sound.bop(night.room.balloons[balloon].radius())
   night.change(room => play.tap(edit room, balloon, from))
@@ -43,9 +58,11 @@ pub fn tap(balloon: Int, from: Vector) {
 
 pub fn swipe(balloon: Int, velocity: Vector) {
   // One swipe touches a balloon several times, and is heard once.
-  claim (sound.bop called) == (old night.room.balloons[balloon].seconds_since_bat > 0.25)
+  spec before = old night.room.balloons[balloon]
+  claim (sound.bop called) == (not before.is_burst() and before.seconds_since_bat > 0.25)
 
   struck = night.room.balloons[balloon]
+  if struck.is_burst() { return }
   if struck.seconds_since_bat > 0.25 { sound.bop(struck.radius()) }
   night.change(room => play.bat(edit room, balloon, velocity))
 }
@@ -116,6 +133,41 @@ fn hang_badge(spot: Spot) {
   }
 }
 
+fn puff(ribbon: Int) {
+  chosen = @setting
+  outcome = night.change_for_undo(
+    room => helium.puff(edit room, ribbon, chosen),
+    it => it is not :refused(_),
+  )
+
+  if outcome is :refused(refusal) {
+    say(excuse(refusal))
+    return
+  }
+
+  balloon = night.room.balloons[ribbon]
+  say(match outcome {
+    :burst => "{balloon.look.label} burst, and its helium is lost."
+    :let_out => "Let a puff out of {balloon.look.label}. {condition_of(balloon)}"
+    else => "Filled {balloon.look.label}. {condition_of(balloon)}"
+  })
+}
+
+table excuse(refusal: Refusal) -> Str {
+  :morning    => "It’s six o’clock, and too late for another puff."
+  :offcut     => "An offcut has no balloon to take a puff."
+  :scrap      => "That one has burst, and a scrap holds no helium."
+  :empty_tank => "The tank is empty."
+  :limp       => "That one is limp, with nothing more to let out."
+}
+
+// On a phone the readout may be out of sight, so a puff's notice gives its warning too.
+fn condition_of(balloon: Balloon) -> Text {
+  if balloon.lift() <= 0.0 { return "It weighs {grams_text(-balloon.lift())}." }
+  warning = if balloon.is_tight() { ", and one more puff would burst it" } else { "" }
+  "It can lift {grams_text(balloon.lift())}{warning}."
+}
+
 pub fn undo() {
   say(if night.go_back() { "Undone." } else { "There’s nothing to undo." })
 }
@@ -131,5 +183,6 @@ pub fn use_on(spot: Spot) {
     :bat | :tie => take_hold(spot)
     :snip => snip(spot)
     :badge => hang_badge(spot)
+    :helium => puff(spot.ribbon)
   }
 }

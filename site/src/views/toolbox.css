@@ -16,11 +16,18 @@ section { display: grid; grid-template-columns: minmax(0, 1fr); align-content: s
 .tools button[aria-pressed="true"] { border-color: transparent; background: var(--gold); color: #241a08 }
 .tools :global(svg) { width: 1.35rem; height: 1.35rem }
 
+.valve { display: flex; flex-wrap: wrap; align-items: center; justify-content: space-between; gap: 0.3rem 0.5rem }
+.valve button { min-width: 4.5rem; white-space: nowrap }
+.tank-figure { color: var(--muted-foreground); font-variant-numeric: tabular-nums }
+.tank-figure strong { color: var(--foreground) }
+
 p { min-height: 2.6em; margin: 0; color: var(--muted-foreground); line-height: 1.3 }
 .notice { color: var(--candle) }
 
 /* Here the tools are beside the room. */
 @media (min-width: 540px) and (max-width: 1020px) and (max-height: 535px) and (min-aspect-ratio: 3 / 2) {
   section { overflow-y: auto }
-  .tools { grid-auto-flow: row; grid-template-columns: 1fr 1fr }
+  .tools { grid-auto-flow: row; grid-template-columns: repeat(3, minmax(0, 1fr)); gap: 0.3rem }
+  .tools button { padding-inline: 0; font-size: 0.8rem }
+  .valve .segmented, .valve button { flex: 1 }
 }

@@ -1,5 +1,8 @@
 // The tools, and a line that says how to use the chosen one or what it just did.
 import icons { Icon }
+import ../night
+import ../rules/helium { Setting }
+import ../rules/readings { grams_text }
 import ../tools { Tool }
 import ./badges { Tray }
 
@@ -18,12 +21,30 @@ pub view Toolbox() {
             :tie => <Icon name={icons.link}/>
             :snip => <Icon name={icons.scissors}/>
             :badge => <Icon name={icons.id_card}/>
+            :helium => <Icon name={icons.gauge}/>
           }
           {tool.label}
         </button>
       }
     </div>
     if tools.tool == :badge { <Tray/> }
+    if tools.tool == :helium { <Valve/> }
     <p role="status" class.notice={tools.notice is not none}>{tools.notice else tools.tool.hint}</p>
   </section>
+}
+
+view Valve() {
+  <div class="valve">
+    <div class="segmented" role="group" aria-label="Kind of puff">
+      for setting in Setting.all {
+        <button aria-pressed={tools.setting == setting} on.click={tools.choose_setting(setting)}>
+          {setting.label}
+        </button>
+      }
+    </div>
+    <span class="tank-figure">
+      <strong>{grams_text(night.room.tank_grams())}</strong>
+      " in the tank"
+    </span>
+  </div>
 }
