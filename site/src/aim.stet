@@ -1,5 +1,5 @@
 // Finds what the pointer is on. It goes by where things are drawn, and places are the picture's.
-import ./picture { balloon_place, flipped, half_badge, place_of }
+import ./picture { balloon_place, flipped, half_badge, place_of, radius_of }
 import ./rules/room { Room }
 import ./rules/tangle { Spot }
 import ./rules/vector { Vector }
@@ -17,7 +17,7 @@ pub fn place_in_picture(pixel: Vector, element_size: Vector, room_width: F64) ->
 // Where balloons overlap, this is the one that's drawn in front.
 pub fn balloon_at(room: Room, place: Vector) -> Int? {
   for number, balloon in reverse room.balloons {
-    if balloon_place(room, number).distance_to(place) <= balloon.radius() * 1.15 { return number }
+    if balloon_place(room, number).distance_to(place) <= radius_of(balloon) * 1.15 { return number }
   }
 
   none

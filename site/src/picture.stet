@@ -1,4 +1,5 @@
 // Where things are drawn. The picture is in the room's centimeters, but its y points down.
+import ./rules/balloon { Balloon }
 import ./rules/joint { Joint }
 import ./rules/loads { link_length }
 import ./rules/room { Room, ceiling }
@@ -19,9 +20,23 @@ pub fn place_of(joint: Joint) -> Vector {
   flipped(joint.position) + Vector { y: joint.depth * groundedness(joint) }
 }
 
+// A scrap has no size in the rules, but it has to be seen and picked.
+const scrap_radius = 13.0
+
+pub fn radius_of(balloon: Balloon) -> F64 {
+  if balloon.is_burst() { scrap_radius } else { balloon.radius() }
+}
+
+// A scrap dangles from its neck, and is drawn this much shorter as it comes to lie on the floor.
+pub fn scrap_flatness(neck: Joint) -> F64 { 1.0 - 0.35 * groundedness(neck) }
+
 // The middle of a balloon. It comes forward or back with its neck, so that it stays on its ribbon.
 pub fn balloon_place(room: Room, number: Int) -> Vector {
   neck = room.joints[room.neck_of(number)]
+  if room.balloons[number].is_burst() {
+    return place_of(neck) + Vector { y: scrap_radius * scrap_flatness(neck) }
+  }
+
   flipped(room.balloons[number].body.position) + place_of(neck) - flipped(neck.position)
 }
 

@@ -46,7 +46,8 @@ fn spot_under_pointer() -> Spot? {
 
   if @balloon is some(number) {
     match tools.tool {
-      :bat | :snip => return none
+      // A scrap doesn't shield its ribbon, since it may be lying on all that's left of that.
+      :bat | :snip => if not room.balloons[number].is_burst() { return none }
       :helium => return Spot { ribbon: number, along: 1 }
 
       // To a tool that needs an end of ribbon, a balloon stands for the end of its own.

@@ -1,9 +1,10 @@
 import test_tabs { css, open_blank_tab, wait }
 import ./helpers {
-  are_in_sight, ballroom, below, click_at, figures, flight, lift, middle_of, open_still_room, point,
-  press_all, give_puff, snip_sky, status, tank,
+  are_in_sight, ballroom, below, click_at, figures, flight, heading, lift, middle_of,
+  open_still_room, point, press_all, give_puff, snip_sky, status, tank,
 }
 import ./picture { flipped }
+import ./rules/vector { Vector }
 
 with test_tabs
 
@@ -76,4 +77,79 @@ test "on a phone Enter gives one puff however long it's held, and all of the too
     expect tab.count(css(parts)) == 9 and are_in_sight(tab, parts, F64(width), F64(height))
     expect not tab.overflows_horizontally(css("html, [aria-label=Tools], .tools button"))
   }
+}
+
+test "Lemon looks tight and then bursts, which Undo takes back, and Redo and a reload keep" {
+  set_time_limit(120s)
+  tab = open_still_room()
+  expect tab.count(css(".tight, .scrap")) == 0
+  give_puff(tab, "Fill", "Lemon")
+  expect lift(tab) == "Can lift 3.8 g" and tab.count(css("[data-name=Lemon] .tight")) == 1
+  expect flight(tab) == "Flies past six. One more puff would burst it."
+  expect status(tab) == "Filled Lemon. It can lift 3.8 g, and one more puff would burst it."
+  give_puff(tab, "Fill", "Lemon")
+  expect status(tab) == "Lemon burst, and its helium is lost." and tank(tab) == "11.0 g"
+  expect tab.count(css("[data-name=Lemon] .scrap")) == 1 and tab.count(css(".tight")) == 0
+  wait(5s)
+  expect heading(tab) == "Lemon from Otto’s birthday, burst" and flight(tab) == ""
+  expect lift(tab) == "Weighs 3.0 g" and figures(tab)[1..] == ["0.0 g", "0.0 m", "0 of 18"]
+  give_puff(tab, "Fill", "Lemon")
+  expect status(tab) == "That one has burst, and a scrap holds no helium." and tank(tab) == "11.0 g"
+
+  tab.click("Undo")
+  expect lift(tab) == "Can lift 3.8 g" and tank(tab) == "11.5 g" and tab.count(css(".scrap")) == 0
+  tab.click("Redo")
+  tab.reload()
+  tab.click("Helium")
+  point(tab, middle_of(tab, "Lemon"))
+  expect heading(tab).ends_with("burst") and figures(tab)[3] == "0 of 18" and tank(tab) == "11.0 g"
+}
+
+test "a scrap hangs from Sky without counting as a spent balloon, until Sky is let out" {
+  set_time_limit(120s)
+  tab = open_still_room()
+  press_all(tab, "3 right right up up enter")
+  point(tab, middle_of(tab, "Lemon"))
+  press_all(tab, "enter")
+  expect status(tab) == "Snipped 18 links into 3 and 15."
+  wait(4s)
+  tab.click("Tie")
+  for name in ["Sky", "Lemon"] { click_at(tab, middle_of(tab, name)) }
+  wait(2s)
+  give_puff(tab, "Fill", "Sky", times: 3)
+  give_puff(tab, "Fill", "Lemon", times: 2)
+  wait(20s)
+  point(tab, middle_of(tab, "Sky"))
+  expect heading(tab).ends_with("against the ceiling") and figures(tab)[1] == "3.6 g"
+  expect (middle_of(tab, "Sky").y - middle_of(tab, "Lemon").y).is_near(40.0 + 60.0 + 13.0, 3.0)
+  expect tab.texts(css("li.done")) == ["Snip one free (done)"]
+
+  give_puff(tab, "Let out", "Sky", times: 2)
+  wait(10s)
+  expect figures(tab)[2] == "0.6 m" and middle_of(tab, "Lemon").y < 10.0
+}
+
+test "a scrap can't be batted, but the ribbon that it lies on can be snipped and led" {
+  set_time_limit(120s)
+  tab = open_still_room()
+  press_all(tab, "3 right right right up up up enter 5 enter enter")
+  wait(5s)
+  scrap = middle_of(tab, "Lemon")
+  press_all(tab, "1 enter")
+  expect status(tab) == "That one has burst, and a scrap can’t be batted."
+  point(tab, scrap + Vector { x: -60.0, y: -20.0 })
+  tab.pointer_down()
+  point(tab, scrap + Vector { x: 60.0, y: 20.0 })
+  tab.pointer_up()
+  wait(1s)
+  expect middle_of(tab, "Lemon").distance_to(scrap) < 0.5
+
+  point(tab, scrap + Vector { y: 8.0 })
+  tab.pointer_down()
+  point(tab, scrap + Vector { y: 150.0 })
+  wait(2s)
+  expect middle_of(tab, "Lemon").y > 100.0
+  tab.pointer_up()
+  press_all(tab, "3 enter")
+  expect status(tab) == "Snipped 2 links into 1 and 1."
 }

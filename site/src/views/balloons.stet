@@ -1,6 +1,6 @@
 // The balloons and their ribbons.
 import ../picture { coordinates }
-import ../rules/balloon { Look }
+import ../rules/balloon { Balloon, Look }
 import ../rules/room { Room }
 
 // A balloon is drawn with a radius of 100, and its neck at 136.
@@ -26,7 +26,7 @@ pub view Ribbons(room: Room) {
 pub view Balloons(room: Room) {
   for number, balloon in room.balloons key number {
     <g class="balloon" data-name={balloon.look.label} transform={placement(room, number)}>
-      <Skin look={balloon.look}/>
+      <Rubber look={balloon.look} shape={shape_of(balloon)}/>
     </g>
   }
 }
@@ -34,13 +34,51 @@ pub view Balloons(room: Room) {
 fn placement(room: Room, number: Int) -> Text {
   balloon = room.balloons[number]
   middle = picture.balloon_place(room, number)
-  stem = balloon.body.position - room.joints[room.neck_of(number)].position
+  neck = room.joints[room.neck_of(number)]
+  scale = (picture.radius_of(balloon) / 100.0).round_to(3)
+  if balloon.is_burst() {
+    return "translate({coordinates(middle)}) scale({scale} {(scale * picture.scrap_flatness(neck)).round_to(3)})"
+  }
+
+  stem = balloon.body.position - neck.position
   tilt = stem.x.atan2(stem.y).to_degrees()
-  "translate({coordinates(middle)}) rotate({tilt.round_to(1)}) scale({(balloon.radius() / 100.0).round_to(3)})"
+  "translate({coordinates(middle)}) rotate({tilt.round_to(1)}) scale({scale})"
+}
+
+pub type Shape = round | tight | torn
+
+pub fn shape_of(balloon: Balloon) -> Shape {
+  if balloon.is_burst() { :torn } else if balloon.is_tight() { :tight } else { :round }
+}
+
+pub view Rubber(look: Look, shape: Shape) {
+  if shape == :torn { <Scrap look={look}/> } else { <Skin look={look}/> }
+
+  // Rubber goes pale as it stretches, and it's marked as if it trembled.
+  if shape == :tight {
+    <g class="tight">
+      <path class="stretched" d={outline}/>
+      <path
+        class="tremble"
+        d="M-112 22Q-120-14-108-48M-130 10Q-134-12-128-34M112 22Q120-14 108-48M130 10Q134-12 128-34"
+      />
+    </g>
+  }
+}
+
+// It hangs from its neck, which is 100 above its middle.
+view Scrap(look: Look) {
+  <g class="scrap">
+    <path
+      fill={look.color}
+      d="M-24-108Q0-118 24-108L10-80C50-62 84-10 78 52L52 20L44 92L16 40L-8 104L-28 36L-62 78L-58 14L-84 30C-78-24-46-64-10-80Z"
+    />
+    <path class="creases" d="M-4-70Q-30-24-28 30M6-70Q20-20 16 34M14-66Q50-30 52 14"/>
+  </g>
 }
 
 // Each party printed its own design.
-pub view Skin(look: Look) {
+view Skin(look: Look) {
   <path fill={look.color} d="M-5 120L-13 139Q0 145 13 139L5 120Z"/>
   <path fill={look.color} d={outline}/>
   match look.party {

@@ -2,7 +2,7 @@
 import ../cursor
 import ../night
 import ../rules/readings { Posture, grams_text, tenths_of }
-import ./balloons { Skin }
+import ./balloons { Rubber, shape_of }
 
 table describe(posture: Posture) -> Str {
   :hovering   => "in midair"
@@ -21,7 +21,7 @@ pub view Readout() {
   <section class="readout" aria-label="Readout">
     if night.room.balloons.get(@ribbon) is some(balloon) {
       <h2>
-        <svg viewBox="-105 -110 210 260" aria-hidden="true"><Skin look={balloon.look}/></svg>
+        <svg viewBox="-105 -110 210 260" aria-hidden="true"><Rubber look={balloon.look} shape={shape_of(balloon)}/></svg>
         "{balloon.look.label} "
         <small>
           "from {balloon.look.party.title}, {describe(readings.posture_of(night.room, @ribbon))}"
@@ -40,7 +40,10 @@ pub view Readout() {
         <Figure label="Links aloft" text="{@aloft} of {@links}"/>
       </dl>
       if readings.flight_text(night.room, @ribbon) is some(flight) {
-        <p class="flight">{flight}</p>
+        <p class="flight">
+          {flight}
+          if balloon.is_tight() { " " <strong>"One more puff would burst it."</strong> }
+        </p>
       }
     } else {
       <h2>{night.room.ribbon_name(@ribbon)}</h2>
