@@ -126,6 +126,9 @@ pub fn Room.edit_balloons(self) -> edit [Balloon] { @balloons }
 
 pub fn Room.tank_grams(self) -> F64 { F64(@puffs_left) * puff_grams }
 
+// From 0 for an empty tank to 1 for a full one.
+pub fn Room.tank_fullness(self) -> F64 { F64(@puffs_left) / F64(puffs_per_balloon * @balloons.size) }
+
 pub fn Room.draw_puff(edit self) {
   proved require @puffs_left > 0
 

@@ -11,11 +11,13 @@ import ./ballroom { Ballroom }
 import ./marks
 import ./mirror_ball { MirrorBall }
 import ./strain
+import ./tank { Tank }
 import ./vents { Vents }
 
 pub view Stage() {
   live width = night.room.width
   live daylight = night.room.clock.daylight().round_to(2)
+  live fullness = night.room.tank_fullness()
   live view_box = "0 0 {@width} {picture.height}"
 
   <div class="stage">
@@ -26,6 +28,7 @@ pub view Stage() {
       class.dimmed={commands.shows_loads}
     >
       <Ballroom width={@width} daylight={@daylight}/>
+      <Tank x={@width * 0.485} fullness={@fullness}/>
     </svg>
     <svg
       id="room"
