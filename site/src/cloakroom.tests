@@ -1,8 +1,9 @@
 import test_tabs { BrowserTab, css, open_blank_tab, wait }
 import ./helpers {
   are_in_sight, are_in_the_room, below, click_at, doze, figures, hang_on_sky, middle_of, names,
-  open_still_room, point, press_all, ribbons, snip_sky, time,
+  open_still_room, point, press_all, ribbons, snip_sky, tank, time,
 }
+import ./rules/helpers as rule_helpers { room_before_the_tank }
 
 with test_tabs
 
@@ -189,6 +190,44 @@ test "what the page saved before it kept rooms still opens" {
   tab.visit("/")
   expect tab.count(css("li.done")) == 2 and tab.attribute("Sound", "aria-pressed") == "false"
   expect time(tab) == "12:00 a.m." and notices(tab) == ""
+}
+
+test "a night that was kept before there was a tank goes on with a full one, and with its feat" {
+  tab = open_blank_tab()
+  tab.store(:local, "room", room_before_the_tank)
+  tab.store(:local, "dance-card", `{"done":["set_free"]}`)
+  tab.visit("/")
+  tab.click("Helium")
+  expect time(tab) == "2:00 a.m." and ribbons(tab) == 13 and tank(tab) == "12.0 g"
+  expect tab.texts(css("[aria-label='Dance card'] small")) == ["1 of 10"]
+}
+
+// That room, with a tank, and with some lift in each balloon.
+fn with_helium(puffs: Int, first_lift: F64, other_lifts: F64) -> Text {
+  var text = ""
+  for i, part in room_before_the_tank.split_text(`"helium":`).list() {
+    lift = if i == 1 { first_lift } else { other_lifts }
+    text.add(if i == 0 { part } else { `"helium":` + "{lift + 3.0},{part.cut(',').1 else ""}" })
+  }
+
+  text.replace(`"badges":`, `"puffs_left":` + "{puffs}," + `"badges":`)
+}
+
+test "a kept room with too much helium gives way to midnight" {
+  set_time_limit(120s)
+  for (text, is_allowed) in [
+    (with_helium(24, 3.9, 1.0), true),
+    (with_helium(26, 1.0, 1.0), false),
+    (with_helium(24, 5.0, 1.0), false),
+    (with_helium(24, 3.9, 3.9), false),
+  ] {
+    tab = open_blank_tab()
+    tab.store(:local, "room", text)
+    tab.visit("/")
+    expect time(tab) == if is_allowed { "2:00 a.m." } else { "12:00 a.m." }
+    expect notices(tab).contains("The last night couldn’t be brought back") != is_allowed
+    tab.close()
+  }
 }
 
 test "the page opens and plays with rubbish under every key, or with no room to store anything" {

@@ -12,8 +12,10 @@ DanceCard is Json
 live saved = storage.slot("dance-card", DanceCard {})
 pub live done = @saved.value.done
 
+var announced = Set<Feat>()
+
 task watch_for_feats {
-  var watcher = Watcher(), announced = Set<Feat>()
+  var watcher = Watcher()
   var last_look = night.room.air.seconds
   loop {
     await sleep(200ms)
@@ -21,12 +23,14 @@ task watch_for_feats {
     // This goes by the room's own time, which stands still while the tab is hidden.
     seconds = max(0.0, night.room.air.seconds - last_look)
     last_look = night.room.air.seconds
-    for feat in watcher.watch(night.room, seconds) {
-      if @done.has(feat) or announced.has(feat) { continue }
-      announced.add(feat)
-      tick_off(feat)
-    }
+    for feat in watcher.watch(night.room, seconds) { award(feat) }
   }
+}
+
+pub fn award(feat: Feat) {
+  if @done.has(feat) or @announced.has(feat) { return }
+  @announced.add(feat)
+  tick_off(feat)
 }
 
 fn tick_off(feat: Feat) {

@@ -1,5 +1,8 @@
 import test_tabs { BrowserTab, becomes_true, css, open_tab, wait }
-import ./helpers { below, click_at, heading, middle_of, open_still_room, status }
+import ./helpers {
+  below, click_at, doze, give_puff, heading, lift, middle_of, open_still_room, point, press_all,
+  status, tank,
+}
 import ./rules/vector { Vector }
 
 with test_tabs
@@ -13,13 +16,13 @@ fn hit_the_mirror_ball(tab: BrowserTab) {
 
 test "a feat is ticked off once, and stays so after a fresh start and a reload" {
   tab = open_still_room()
-  expect score(tab) == ["0 of 8"] and tab.count(css(".spots")) == 0
+  expect score(tab) == ["0 of 10"] and tab.count(css(".spots")) == 0
   hit_the_mirror_ball(tab)
   expect tab.count(css(".spots")) == 1 and tab.count(css(".toast")) == 1
   expect tab.has_text(css(".toast"), "Done: Hit the mirror ball")
   tab.click("Start over")
   tab.reload()
-  expect score(tab) == ["1 of 8"] and tab.texts(css("li.done")) == ["Hit the mirror ball (done)"]
+  expect score(tab) == ["1 of 10"] and tab.texts(css("li.done")) == ["Hit the mirror ball (done)"]
   hit_the_mirror_ball(tab)
   expect tab.count(css(".spots")) == 1 and tab.count(css(".toast"), showing: "Done") == 0
 }
@@ -28,16 +31,16 @@ test "the last feat fills the card" {
   tab = open_still_room()
   others = Feat.all.filter(feat => feat != :sparkle)
   tab.store(:local, "dance-card", json.encode(DanceCard { done: others }))
-  expect score(tab) == ["7 of 8"]
+  expect score(tab) == ["9 of 10"]
   hit_the_mirror_ball(tab)
-  expect score(tab) == ["8 of 8"] and tab.has_text(css(".toast"), "Your dance card is full.")
+  expect score(tab) == ["10 of 10"] and tab.has_text(css(".toast"), "Your dance card is full.")
 }
 
 test "play goes on when nothing can be saved" {
   tab = open_still_room()
   tab.set_storage_full(true)
   hit_the_mirror_ball(tab)
-  expect tab.count(css(".toast"), showing: "Done") == 1 and score(tab) == ["1 of 8"]
+  expect tab.count(css(".toast"), showing: "Done") == 1 and score(tab) == ["1 of 10"]
 }
 
 test "pressing a feat gives its tip" {
@@ -53,7 +56,33 @@ test "a feat is ticked off only once it has lasted its time, and two don't fill 
   click_at(tab, below(tab, "Cherry", 140.0))
   expect becomes_true(10s, () => heading(tab).ends_with("against the ceiling"))
   wait(1s)
-  expect score(tab) == ["1 of 8"]
-  expect becomes_true(5s, () => score(tab) == ["2 of 8"])
+  expect score(tab) == ["1 of 10"]
+  expect becomes_true(5s, () => score(tab) == ["2 of 10"])
   expect tab.count(css(".toast")) == 1 and tab.has_text(css(".toast"), "Done: Snip one free")
+}
+
+test "Lilac is brought back from limp by its third fill, and not before" {
+  set_time_limit(120s)
+  tab = open_still_room()
+  doze(tab, 4)
+  give_puff(tab, "Let out", "Lilac")
+  expect lift(tab) == "Weighs 1.3 g"
+  expect status(tab) == "That one is limp, with nothing more to let out."
+  give_puff(tab, "Fill", "Lilac", times: 2)
+  wait(1s)
+  expect lift(tab) == "Weighs 0.3 g" and score(tab) == ["0 of 10"]
+  expect status(tab) == "Filled Lilac. It weighs 0.3 g."
+  give_puff(tab, "Fill", "Lilac")
+  expect lift(tab) == "Can lift 0.2 g" and tank(tab) == "10.5 g"
+  expect tab.texts(css("li.done")) == ["Bring one back (done)"]
+}
+
+test "Undo doesn't count as bringing one back, and a puff that's undone at once still does" {
+  tab = open_still_room()
+  point(tab, middle_of(tab, "Lilac"))
+  press_all(tab, "o enter ctrl+z f enter ctrl+z")
+  wait(1s)
+  expect score(tab) == ["0 of 10"]
+  press_all(tab, "o enter f enter ctrl+z")
+  expect lift(tab) == "Weighs 0.1 g" and score(tab) == ["1 of 10"]
 }

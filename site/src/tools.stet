@@ -1,4 +1,5 @@
 // The tool that the guest has chosen, and what using it does and says.
+import ./dance_card
 import ./night
 import ./rules/balloon { Balloon }
 import ./rules/helium { Refusal, Setting }
@@ -145,6 +146,7 @@ fn puff(ribbon: Int) {
     return
   }
 
+  if outcome == :revived { dance_card.award(:bring_back) }
   balloon = night.room.balloons[ribbon]
   say(match outcome {
     :burst => "{balloon.look.label} burst, and its helium is lost."

@@ -16,7 +16,9 @@ pub table Feat | label: Str              | tip: Str                             
   hover_badge  | "Hover a badge"         | "Keep one of your own in midair, clear of the ceiling. It needs a tail that trails on the floor." | 4.0
   fly_brass    | "Fly a brass badge"     | "No one balloon can. Tie several together, on short ribbons." | 3.0
   carry_spent  | "Carry a spent balloon" | "Tie one that can’t fly any more to some that can." | 3.0
+  bring_back   | "Bring one back"        | "Fill a spent balloon until it has lift again." | 0.0
   see_dawn     | "Stay until dawn"       | "You can doze, if you like."               | 0.0
+  keep_all_up  | "Keep them all up"      | "Reach six with every balloon whole, and some lift in each. There’s little helium to spare." | 0.0
 }
 
 pub Feat is Json
@@ -63,6 +65,10 @@ fn is_going_on(feat: Feat, room: Room) -> Bool {
     :fly_brass => room.badges.any(it => it.stock == :brass and is_flying(room, it))
     :carry_spent => balloons.any(it => is_carried(room, it) and is_unaided(room, it))
     :see_dawn => room.clock.is_morning()
+    :keep_all_up => room.clock.is_morning() and room.balloons.all(it => it.lift() > 0.0)
+
+    // The puff itself earns this, since its lift may be gone again before anyone looks.
+    :bring_back => false
   }
 }
 

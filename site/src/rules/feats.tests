@@ -420,3 +420,12 @@ test "a scrap counts against the balloons that would fly the brass" {
   drop_from(edit room, 150.0)
   expect earned(edit room, 15).has(:fly_brass) == can_fly
 }
+
+test "they're all kept up only at six, and only if every one is whole and has lift" {
+  var room = room_with([(0.01, 5), (3.8, 5)])
+  flaw = each(0..4)
+  if flaw == 1 { room.edit_balloons()[0].helium = helium_for(0.0) }
+  if flaw == 2 { burst(edit room, 1) }
+  _ = room.clock.tick(if flaw == 3 { 1439.0 } else { 1440.0 })
+  expect is_going_on(:keep_all_up, room) == (flaw == 0)
+}

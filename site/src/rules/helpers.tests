@@ -6,6 +6,9 @@ import ./play
 import ./room { Arrival, Room }
 import ./tangle { Spot }
 
+// The page kept this at 2:00 with Sky snipped. Its figures have been cut to two decimals.
+pub const room_before_the_tank: Str = embed "room_before_the_tank.json"
+
 // A room of still air, with a balloon of each lift and number of links, a meter apart.
 pub fn room_with(balloons: [(F64, Int)]) -> Room {
   var room = Room(800.0)

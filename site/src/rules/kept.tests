@@ -1,5 +1,5 @@
 import random
-import ./helpers { let_pass, tie_tails }
+import ./helpers { let_pass, room_before_the_tank, tie_tails }
 import ./loads
 import ./motion
 import ./play
@@ -97,11 +97,8 @@ test "kept balloons may have gained what the tank has lost, and no more" {
   expect not comes_back(kept)
 }
 
-// The page kept this at 2:00 with Sky snipped. Its figures have been cut to two decimals.
-pub const from_before_the_tank: Str = embed "room_before_the_tank.json"
-
 test "a room that was kept before there was a tank gets a full one" {
-  room = room_in(from_before_the_tank) else panic("it didn't come back")
+  room = room_in(room_before_the_tank) else panic("it didn't come back")
   expect room.tank_grams() == 12.0 and room.tangle.ribbons.size == 13
   expect room.clock.reading() == "2:00 a.m."
 }

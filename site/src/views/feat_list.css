@@ -1,6 +1,6 @@
 ul {
   display: grid;
-  grid-template: repeat(4, auto) / 1fr 1fr;
+  grid-template: repeat(5, auto) / 1fr 1fr;
   grid-auto-flow: column;
   gap: 0 0.5rem;
   margin: 0.35rem 0 0;
