@@ -1,6 +1,7 @@
 import test_tabs { becomes_true, css, open_blank_tab, open_tab, wait }
 import ./helpers {
-  are_in_sight, are_in_the_room, ballroom, doze, heading, middle_of, open_still_room,
+  are_in_sight, are_in_the_room, ballroom, doze, heading, middle_of, open_still_room, press_all,
+  status, tank,
 }
 
 with test_tabs
@@ -48,10 +49,38 @@ test "the night ends at six, and can be started again" {
   expect tab.is_visible("Six o’clock") and tab.is_disabled("Doze an hour")
   expect tab.attribute(css(".sunlight"), "opacity") == "0.55"
   expect middle_of(tab, "Magenta").y < 40.0
+  expect tab.texts(css(".tally"))
+    == ["3 of 12 still have lift, none burst, and 12.0 g is left in the tank."]
+  expect tab.texts(css("li.done")) == ["Stay until dawn (done)"]
   tab.click("Go back to midnight")
   expect tab.texts(css("time")) == ["12:00 a.m."] and not tab.is_visible("Six o’clock")
   expect middle_of(tab, "Magenta").y > 150.0
   expect tab.attribute("Vents", "aria-pressed") == "false"
+}
+
+test "twenty puffs at five o'clock keep them all up, and at six the night is over" {
+  set_time_limit(120s)
+  tab = open_still_room()
+  doze(tab, 5)
+  tab.click("Helium")
+  for (name, puffs) in [
+    ("Sage", 2), ("Silver", 3), ("Blush", 2), ("Lilac", 4), ("Cherry", 2), ("Lime", 3), ("Sky", 1),
+    ("Lemon", 1), ("Magenta", 2),
+  ] {
+    while not heading(tab).starts_with(name) { press_all(tab, "right") }
+    for _ in 0..puffs { press_all(tab, "enter") }
+  }
+
+  doze(tab, 1)
+  tally: List<Text> = ["12 of 12 still have lift, none burst, and 2.0 g is left in the tank."]
+  expect tab.texts(css(".tally")) == tally and tab.has_text(css("li.done"), "Keep them all up")
+  press_all(tab, "enter")
+  expect status(tab) == "It’s six o’clock, and too late for another puff." and tank(tab) == "2.0 g"
+
+  tab.reload()
+  expect tab.texts(css(".tally")) == tally
+  expect tab.has_text(css(".toast"), "Welcome back. It’s six o’clock.")
+  expect not tab.has_text(css("main"), "goes on")
 }
 
 test "a phone gets a narrower room with eight balloons, and nothing spills out" {

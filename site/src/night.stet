@@ -96,7 +96,8 @@ fn open_the_room() {
       air = @room.air
       @room = kept
       play.resume(edit @room, fitting_width(), air)
-      toasts.show("Welcome back. The night goes on.")
+      news = if @room.clock.is_morning() { "It’s six o’clock." } else { "The night goes on." }
+      toasts.show("Welcome back. {news}")
     }
     :ruined => {
       go_to_midnight()

@@ -48,6 +48,15 @@ pub fn flight_text(room: Room, number: Int) -> Text? {
   "Flies until {time}"
 }
 
+// How the night has left the balloons and the tank.
+pub fn tally_text(room: Room) -> Text {
+  flying = room.balloons.count(balloon => balloon.lift() > 0.0)
+  burst = room.balloons.count(balloon => balloon.is_burst())
+  "{flying} of {room.balloons.size} still {if flying == 1 { "has" } else { "have" }} lift, "
+    + "{if burst == 0 { "none" } else { "{burst}" }} burst, "
+    + "and {grams_text(room.tank_grams())} is left in the tank."
+}
+
 // The balloons whose ribbons are in one bunch with this ribbon.
 pub fn balloons_with(room: Room, ribbon: Int) -> List<Int> {
   require 0 <= ribbon < room.tangle.ribbons.size

@@ -1,6 +1,6 @@
 import ./aftermath
 import ./balloon { helium_for }
-import ./helpers { let_pass, room_with, tie_tails }
+import ./helpers { burst, let_pass, room_with, tie_tails }
 import ./motion
 import ./play
 import ./vector { Vector }
@@ -89,4 +89,10 @@ test "the time that a balloon flies until holds still from frame to frame" {
     motion.advance(edit room, 1.0 / 60.0)
     expect flight_text(room, 8) == "Flies until 5:13 a.m."
   }
+}
+
+test "the tally tells balloons that have lift from spent ones, and those from scraps" {
+  var room = room_with([(0.01, 5), (0.0, 5), (-1.3, 5), (3.8, 5), (3.8, 5)])
+  for number in [3, 4] { burst(edit room, number) }
+  expect tally_text(room) == "1 of 5 still has lift, 2 burst, and 4.0 g is left in the tank."
 }

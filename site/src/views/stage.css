@@ -19,7 +19,8 @@ svg { position: absolute; inset: 0; width: 100%; height: 100% }
 }
 
 .morning h2 { margin: 0; color: var(--candle); font-size: 1.7rem; font-style: italic; font-weight: 500 }
-.morning p { margin: 0.25rem 0 0.9rem }
+.morning p { margin: 0.25rem 0 0 }
+.morning .tally { margin-bottom: 0.9rem }
 
 #room { outline: none }
 #room:focus-visible { outline: 2px solid var(--gold); outline-offset: -2px }

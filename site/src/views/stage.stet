@@ -4,6 +4,7 @@ import ../cursor
 import ../night
 import ../picture
 import ../pointer
+import ../rules/readings
 import ../tools
 import ./badges { Badges }
 import ./balloons
@@ -84,6 +85,7 @@ view Morning() {
   <section class="morning" aria-label="Morning">
     <h2>"Six o’clock"</h2>
     <p>"The sun is up, and the cleaners are at the door."</p>
+    <p class="tally">{readings.tally_text(night.room)}</p>
     <button class="primary" on.click={night.start_over()}>"Go back to midnight"</button>
   </section>
 }
