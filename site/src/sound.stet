@@ -28,6 +28,19 @@ pub fn clink() {
   play([Tone { pitch: 1760.0, to: 1740.0, seconds: 0.3, volume: 0.06 }])
 }
 
+// It rises as a balloon fills, and falls as one is let out.
+pub fn hiss(is_filling: Bool) {
+  to = if is_filling { 7000.0 } else { 2000.0 }
+  play([Tone { pitch: 4000.0, to, seconds: 0.5, volume: 0.3, is_noise: true }])
+}
+
+pub fn pop() {
+  play([
+    Tone { pitch: 1800.0, to: 400.0, seconds: 0.1, volume: 0.9, is_noise: true },
+    Tone { pitch: 220.0, to: 60.0, seconds: 0.09, volume: 0.4, after: 0.002 },
+  ])
+}
+
 pub fn chime() {
   var tones = List<Tone>()
   for i, pitch in [659.3, 830.6, 987.8, 1318.5] {

@@ -1,5 +1,5 @@
 import test_tabs { BrowserTab, css, wait }
-import ./helpers { ballroom, below, click_at, middle_of, open_still_room, point }
+import ./helpers { ballroom, below, click_at, middle_of, open_still_room, point, press_all }
 import ./picture { flipped }
 import ./rules/vector { Vector }
 
@@ -28,7 +28,8 @@ fn sounds(tones: [Tone]) -> List<Text> {
 
 fn name_of(seconds: F64) -> Text {
   for (length, name) in [
-    (0.16, "bop"), (0.03, "snip"), (0.12, "squeak"), (0.3, "clink"), (0.9, "chime"),
+    (0.16, "bop"), (0.03, "snip"), (0.12, "squeak"), (0.3, "clink"), (0.9, "chime"), (0.5, "hiss"),
+    (0.1, "pop"),
   ] {
     if seconds == length { return name }
   }
@@ -70,6 +71,25 @@ test "a swipe and a feat are each heard once, unless the sound is off" {
   wait(3s)
   expect tab.texts(css("li.done")) == ["Mix the two parties (done)"]
   expect sounds(Speakers.heard).join(" ") == if is_wanted { "bop squeak chime" } else { "" }
+}
+
+test "a puff hisses and a burst pops, unless the sound is off, and a refusal is silent" {
+  tab = open_still_room()
+  is_wanted = each(true, false)
+  if not is_wanted { tab.click("Sound") }
+  point(tab, middle_of(tab, "Lemon"))
+  press_all(tab, "f enter o enter f enter enter enter o enter")
+  expect sounds(Speakers.heard).join(" ") == if is_wanted { "hiss hiss hiss pop" } else { "" }
+}
+
+test "a puff that earns a feat is heard as well as the chime, and a tap on a scrap isn't" {
+  tab = open_still_room()
+  point(tab, middle_of(tab, "Lilac"))
+  press_all(tab, "o enter f enter")
+  expect sounds(Speakers.heard) == ["hiss", "hiss", "chime"]
+  point(tab, middle_of(tab, "Lemon"))
+  press_all(tab, "enter enter 1 enter")
+  expect sounds(Speakers.heard)[3..] == ["hiss", "pop"]
 }
 
 fn touch(tab: BrowserTab, place: Vector) {

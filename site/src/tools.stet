@@ -135,6 +135,9 @@ fn hang_badge(spot: Spot) {
 }
 
 fn puff(ribbon: Int) {
+  claim (sound.pop called) == (helium.puff returned :burst)
+  claim (sound.hiss called) == (helium.puff returned :filled | :revived | :let_out)
+
   chosen = @setting
   outcome = night.change_for_undo(
     room => helium.puff(edit room, ribbon, chosen),
@@ -146,6 +149,7 @@ fn puff(ribbon: Int) {
     return
   }
 
+  if outcome == :burst { sound.pop() } else { sound.hiss(chosen == :fill) }
   if outcome == :revived { dance_card.award(:bring_back) }
   balloon = night.room.balloons[ribbon]
   say(match outcome {
