@@ -85,6 +85,10 @@ test "the help opens and closes" {
   tab.press("?")
   expect tab.has_text(role(:dialog), "Use the tool there")
   expect tab.has_text(role(:dialog), "Redo")
+  for words in ["Helium: Fill", "Helium: Let out", "above 4.0 g and burst it"] {
+    expect tab.has_text(role(:dialog), words)
+  }
+
   tab.click("Back to the ballroom")
   expect tab.count(role(:dialog)) == 0
 }
@@ -111,7 +115,13 @@ test "holding Enter down snips once" {
 
 test "each number chooses its tool, and shows that tool's hint in place of the last notice" {
   tab = open_still_room()
-  for (key, tool) in [("2", tools.Tool.tie), ("3", :snip), ("4", :badge), ("5", :helium), ("1", :bat)] {
+  for (key, tool) in [
+    ("2", tools.Tool.tie),
+    ("3", :snip),
+    ("4", :badge),
+    ("5", :helium),
+    ("1", :bat),
+  ] {
     press_all(tab, "ctrl+z {key}")
     expect tab.texts(css(".tools [aria-pressed=true]")) == [tool.label] and status(tab) == tool.hint
   }

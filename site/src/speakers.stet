@@ -4,7 +4,14 @@ import random
 
 // It slides from one pitch to another as it fades, and begins `after` some seconds. One that's
 // noise is a rush of air around that pitch.
-pub data Tone { pitch: F64, to: F64, seconds: F64, volume: F64, after: F64 = 0.0, is_noise: Bool = false }
+pub data Tone {
+  pitch: F64,
+  to: F64,
+  seconds: F64,
+  volume: F64,
+  after: F64 = 0.0,
+  is_noise: Bool = false,
+}
 
 pub port Speakers {
   // A tone that's started while they're asleep is held back until they wake.

@@ -8,16 +8,16 @@ import ./room { Room, ceiling }
 import ./strength { can_keep_up }
 
 // A feat has to last for its `seconds`, so that passing through it by chance doesn't count.
-pub table Feat | label: Str              | tip: Str                                   | seconds: F64 {
-  sparkle      | "Hit the mirror ball"   | "Bat a balloon into it, from underneath."  | 0.0
+pub table Feat | label: Str              | tip: Str                                        | seconds: F64 {
+  sparkle      | "Hit the mirror ball"   | "Bat a balloon into it, from underneath."       | 0.0
   set_free     | "Snip one free"         | "Cut a hovering balloon’s ribbon above the floor, and let it reach the ceiling." | 1.5
   weigh_down   | "Fetch Pearl or Lemon"  | "Weigh one down with a badge or more ribbon, until its load reaches the floor and its top is at least 50 cm below the ceiling." | 3.0
-  mingle       | "Mix the two parties"   | "Tie a wedding balloon to a birthday one." | 0.0
+  mingle       | "Mix the two parties"   | "Tie a wedding balloon to a birthday one."      | 0.0
   hover_badge  | "Hover a badge"         | "Keep one of your own in midair, clear of the ceiling. It needs a tail that trails on the floor." | 4.0
   fly_brass    | "Fly a brass badge"     | "No one balloon can. Tie several together, on short ribbons." | 3.0
   carry_spent  | "Carry a spent balloon" | "Tie one that can’t fly any more to some that can." | 3.0
   bring_back   | "Bring one back"        | "Fill a spent balloon until it has lift again." | 0.0
-  see_dawn     | "Stay until dawn"       | "You can doze, if you like."               | 0.0
+  see_dawn     | "Stay until dawn"       | "You can doze, if you like."                    | 0.0
   keep_all_up  | "Keep them all up"      | "Reach six with every balloon whole, and some lift in each. There’s little helium to spare." | 0.0
 }
 

@@ -116,7 +116,11 @@ pub fn Room.from_parts(
     and badges.all(badge => tangle.has_end_at(badge.joint) and can_grip(badge.joint, tangle, count))
     and is_allowed(hand, tangle, count)
     and 0 <= puffs_left <= puffs_per_balloon * count
-  if is_sound { Room { width, tangle, joints, balloons, badges, hand, puffs_left } } else { none }
+  if is_sound {
+    Room { width, tangle, joints, balloons, badges, hand, puffs_left }
+  } else {
+    none
+  }
 }
 
 // Other modules can change a joint or a balloon through these, but can't add or remove one.
@@ -127,7 +131,9 @@ pub fn Room.edit_balloons(self) -> edit [Balloon] { @balloons }
 pub fn Room.tank_grams(self) -> F64 { F64(@puffs_left) * puff_grams }
 
 // From 0 for an empty tank to 1 for a full one.
-pub fn Room.tank_fullness(self) -> F64 { F64(@puffs_left) / F64(puffs_per_balloon * @balloons.size) }
+pub fn Room.tank_fullness(self) -> F64 {
+  F64(@puffs_left) / F64(puffs_per_balloon * @balloons.size)
+}
 
 pub fn Room.draw_puff(edit self) {
   proved require @puffs_left > 0

@@ -16,6 +16,14 @@ pub view Help() {
       "is off to the ceiling. Tie balloons together and they share a load, but only while their "
       "ribbons are taut. They all leak, so try the heavy work before you doze."
     </p>
+    <p>
+      "The tank starts the night with a gram of lift for each balloon. With the Helium tool, pick a "
+      "balloon or its ribbon to give it one puff, until six. Fill moves 0.5 g from the tank into it, "
+      "and Let out loses 0.5 g to the air. A balloon looks tight when one more puff would take its "
+      "lift above 4.0 g and burst it. That leaves a scrap on its ribbon, which weighs 3 g. Undo takes "
+      "back any puff. The readout says until when each balloon flies, so see if you can bring a "
+      "spent one back, or keep them all up until six."
+    </p>
     <div class="columns">
       <div><h3>"Keys"</h3><shortcuts.Sheet commands={commands.everywhere}/></div>
       <div>

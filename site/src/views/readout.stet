@@ -21,7 +21,9 @@ pub view Readout() {
   <section class="readout" aria-label="Readout">
     if night.room.balloons.get(@ribbon) is some(balloon) {
       <h2>
-        <svg viewBox="-105 -110 210 260" aria-hidden="true"><Rubber look={balloon.look} shape={shape_of(balloon)}/></svg>
+        <svg viewBox="-105 -110 210 260" aria-hidden="true">
+          <Rubber look={balloon.look} shape={shape_of(balloon)}/>
+        </svg>
         "{balloon.look.label} "
         <small>
           "from {balloon.look.party.title}, {describe(readings.posture_of(night.room, @ribbon))}"
