@@ -41,6 +41,10 @@ main {
   .toasts { --toasts-inset: auto auto 0.5rem calc(50% - 11rem) }
 }
 
+@media (max-width: 1180px) {
+  .dock { gap: 1rem }
+}
+
 @media (max-width: 1020px) {
   .dock { grid-template-columns: 1fr 1fr; grid-template-rows: 10rem auto; gap: 0.5rem 1.5rem; height: auto }
   .dock > :last-child { grid-column: 1 / -1 }
@@ -49,7 +53,7 @@ main {
 
 /* On a phone the room and the tools fill the screen, and the rest is below them. */
 @media (max-width: 680px) {
-  .dock { grid-template: 9rem 8.75rem auto / minmax(0, 1fr); padding: 0.6rem 0.75rem 1.5rem }
+  .dock { grid-template: 9rem 10.25rem auto / minmax(0, 1fr); padding: 0.6rem 0.75rem 1.5rem }
   main { grid-template-rows: auto max(12rem, 100svh - 17rem) auto }
 }
 

@@ -1,7 +1,7 @@
 import test_tabs { BrowserTab, becomes_true, css, open_tab, wait }
 import ./helpers {
-  below, click_at, doze, give_puff, heading, lift, middle_of, open_still_room, point, press_all,
-  status, tank,
+  are_in_sight, below, click_at, doze, give_puff, heading, lift, middle_of, open_still_room, point,
+  press_all, status, tank,
 }
 import ./rules/vector { Vector }
 
@@ -85,4 +85,11 @@ test "Undo doesn't count as bringing one back, and a puff that's undone at once 
   expect score(tab) == ["0 of 10"]
   press_all(tab, "o enter f enter ctrl+z")
   expect lift(tab) == "Weighs 0.1 g" and score(tab) == ["1 of 10"]
+}
+
+test "all ten feats are in sight in a small laptop's window" {
+  tab = open_tab("/")
+  width = each(1021, 1181)
+  tab.resize(width, 700)
+  expect tab.count(css("li")) == 10 and are_in_sight(tab, "li", F64(width), 700.0)
 }

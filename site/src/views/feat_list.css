@@ -13,3 +13,8 @@ button { display: flex; align-items: center; gap: 0.45rem; padding: 0.2rem 0; te
 button :global(svg) { flex: none; color: #71669e }
 .done button { color: var(--muted-foreground) }
 .done button :global(svg) { color: var(--gold) }
+
+/* Here the card has a narrow third of the dock, and no height to spare for a label that wraps. */
+@media (min-width: 1021px) and (max-width: 1180px) {
+  button { font-size: 0.8rem }
+}
