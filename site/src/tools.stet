@@ -2,7 +2,7 @@
 import ./dance_card
 import ./night
 import ./rules/balloon { Balloon }
-import ./rules/helium { Refusal, Setting }
+import ./rules/helium { Puff, Refusal, Setting }
 import ./rules/play
 import ./rules/readings { grams_text }
 import ./rules/tangle { Spot }
@@ -134,22 +134,31 @@ fn hang_badge(spot: Spot) {
   }
 }
 
-fn puff(ribbon: Int) {
+fn open_valve(ribbon: Int, chosen: Setting) -> Puff {
   claim (sound.pop called) == (helium.puff returned :burst)
   claim (sound.hiss called) == (helium.puff returned :filled | :revived | :let_out)
 
-  chosen = @setting
   outcome = night.change_for_undo(
     room => helium.puff(edit room, ribbon, chosen),
     it => it is not :refused(_),
   )
 
+  match outcome {
+    :refused(_) => {}
+    :burst => sound.pop()
+    else => sound.hiss(chosen == :fill)
+  }
+
+  outcome
+}
+
+fn puff(ribbon: Int) {
+  outcome = open_valve(ribbon, @setting)
   if outcome is :refused(refusal) {
     say(excuse(refusal))
     return
   }
 
-  if outcome == :burst { sound.pop() } else { sound.hiss(chosen == :fill) }
   if outcome == :revived { dance_card.award(:bring_back) }
   balloon = night.room.balloons[ribbon]
   say(match outcome {

@@ -27,6 +27,8 @@ pub fn NightClock.doze(edit self) { @wakes_at = min(@minutes + 60.0, minutes_to_
 
 // Moves on by some real seconds, and returns how many hours of the night that took.
 pub fn NightClock.tick(edit self, seconds: F64) -> F64 {
+  claim if 0.0 <= seconds <= 1e4 and 0.0 <= old @minutes <= 360.0 { 0.0 <= result <= 1e4 }
+
   before = @minutes
   @minutes = if @is_dozing() {
     min(before + seconds * dozing_pace, @wakes_at)

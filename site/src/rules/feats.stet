@@ -51,8 +51,16 @@ fn is_going_on(feat: Feat, room: Room) -> Bool {
   // A balloon that's been fetched has its top at least 50 cm below the ceiling, which is 4 m up.
   claim if feat == :weigh_down and result {
     any balloon in room.balloons {
-      balloon.look is :pearl | :lemon and balloon.body.position.y + balloon.radius() <= 350.0
+      balloon.look is :pearl | :lemon
+        and not balloon.is_burst()
+        and balloon.body.position.y + balloon.radius() <= 350.0
     }
+  }
+
+  claim if feat == :keep_all_up {
+    result
+      == (room.clock.minutes >= 360.0
+        and every balloon in room.balloons { not balloon.is_burst() and balloon.lift() > 0.0 })
   }
 
   balloons = List.filled_by(room.balloons.size, number => number)

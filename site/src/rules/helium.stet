@@ -15,6 +15,48 @@ pub type Puff = filled | revived | burst | let_out | refused(Refusal)
 // Gives one puff to the balloon that this ribbon is on.
 pub fn puff(edit room: Room, ribbon: Int, setting: Setting) -> Puff {
   require 0 <= ribbon < room.tangle.ribbons.size
+  spec before = old room
+  spec is_whole = ribbon < before.balloons.size and before.balloons[ribbon].helium != 0.0
+  claim never panics
+
+  // It's refused for just these reasons, and then nothing changes.
+  claim (result is :refused(_))
+    == (before.clock.minutes >= 360.0
+      or not is_whole
+      or (setting == :fill and before.puffs_left == 0)
+      or (setting == :let_out and before.balloons[ribbon].helium <= 1.7))
+  claim if result is :refused(_) { identical(room, before) }
+
+  // No link, knot or badge changes, and nor does any other balloon.
+  claim identical(
+    (room.tangle, room.joints, room.badges, room.hand, room.clock),
+    (before.tangle, before.joints, before.badges, before.hand, before.clock),
+  )
+  claim room.balloons.size == before.balloons.size
+    and every i, balloon in before.balloons { i == ribbon or identical(room.balloons[i], balloon) }
+
+  // The rubber weighs 3 g, so a lift of 4 g takes 7 g of helium, and a limp balloon has 1.7 g.
+  claim if result is not :refused(_) {
+    (had, has) = (before.balloons[ribbon].helium, room.balloons[ribbon].helium)
+    match setting {
+      :fill => room.puffs_left == before.puffs_left - 1
+        and (result == :burst) == (had + 0.5 > 7.0)
+        and (result == :revived) == (had <= 3.0 and has > 3.0)
+        and identical(has, if result == :burst { 0.0 } else { had + 0.5 })
+      :let_out => result == :let_out
+        and room.puffs_left == before.puffs_left
+        and (had.is_nan() or has == max(1.7, had - 0.5))
+    }
+  }
+
+  // Helium is never made, and no balloon is left lifting over 4 g.
+  claim room.puffs_left <= before.puffs_left
+  claim every i, balloon in before.balloons {
+    drawn = if i == ribbon and room.puffs_left < before.puffs_left { 0.5 } else { 0.0 }
+    if 0.0 <= balloon.helium <= 7.0 {
+      room.balloons[i].helium <= balloon.helium + drawn and room.balloons[i].lift() <= 4.0
+    }
+  }
 
   if room.clock.is_morning() { return :refused(:morning) }
   if ribbon >= room.balloons.size { return :refused(:offcut) }

@@ -46,6 +46,9 @@ pub fn text_of(room: Room) -> Text { json.encode(packed(room)) }
 // Returns none if the text can't be read, or isn't a room that the rules allow.
 pub fn room_in(text: Str) -> Room? {
   claim never panics
+  claim if result is some(room) {
+    every balloon in room.balloons { balloon.lift() <= 4.0 }
+  }
 
   unpacked(try json.try_decode<KeptRoom>(text))
 }
@@ -140,6 +143,9 @@ fn packed_balloon(balloon: Balloon) -> KeptBalloon {
 
 fn unpacked(kept: KeptRoom) -> Room? {
   claim if result is some(room) { is_unpacked(room, kept) }
+  claim if result is some(room) {
+    every balloon in room.balloons { balloon.lift() <= 4.0 }
+  }
 
   // These come first, so that the slower checks are never given more ribbon than a room has.
   arrivals = try aftermath.arrivals_of(kept.balloons.map(balloon => balloon.look))

@@ -4,7 +4,7 @@ import ./badge { Badge }
 import ./balloon { Balloon, neck_bulk, neck_weight }
 import ./joint { Bulk, Joint, step }
 import ./loads { Link, links_of }
-import ./room { Hand, Room, mirror_ball_radius }
+import ./room { Hand, Room, has_same_helium, mirror_ball_radius }
 import ./tangle { is_rerouted }
 import ./vector { Vector }
 
@@ -28,11 +28,15 @@ pub fn advance(edit room: Room, seconds: F64) {
   claim if take_step never called { is_unmoved(room, old room) }
   claim room.tangle.links_brought == old room.tangle.links_brought
   claim never panics
+  claim has_only_leaked(room, old room, seconds)
 
   pass_time(edit room, seconds)
+  spec aged = room
   burdens = burdens_in(room)
   room.spare_seconds += seconds
   while room.spare_seconds >= step {
+    invariant has_same_helium(room, aged)
+
     room.spare_seconds -= step
     take_step(edit room, burdens)
   }
@@ -51,7 +55,24 @@ spec fn is_unmoved(room: Room, before: Room) -> Bool {
     }
 }
 
+// Time leaves the tank alone, adds to no balloon, and neither bursts one nor mends one.
+spec fn has_only_leaked(room: Room, before: Room, seconds: F64) -> Bool {
+  room.puffs_left == before.puffs_left
+    and room.balloons.size == before.balloons.size
+    and every i, balloon in before.balloons {
+      if 0.0 <= seconds <= 1e4
+          and 0.0 <= before.clock.minutes <= 360.0
+          and 0.0 <= balloon.leak <= 1e4
+          and 0.0 <= balloon.helium <= 1e4 {
+        room.balloons[i].helium <= balloon.helium
+          and room.balloons[i].is_burst() == balloon.is_burst()
+      }
+    }
+}
+
 fn pass_time(edit room: Room, seconds: F64) {
+  claim has_only_leaked(room, old room, seconds)
+
   hours = room.clock.tick(seconds)
   room.air.seconds += seconds
   room.seconds_since_sparkle += seconds
@@ -242,7 +263,7 @@ fn take_step(edit room: Room, burdens: [Burden]) {
   proved require are_burdens_of(room, burdens)
   spec before = old room
   spec links = links_of(before.tangle.ribbons)
-  claim is_tied_alike(room, before)
+  claim is_tied_alike(room, before) and has_same_helium(room, before)
 
   // A joint that isn't in hand feels its own links and its own burden, and nothing else.
   claim every i, joint in before.joints {
@@ -299,6 +320,7 @@ fn float_balloons(edit room: Room, edit forces: List<Vector>, burdens: [Burden])
   require forces.size == room.joints.size, burdens.size == room.joints.size
   spec before = old room
   claim is_tied_alike(room, before) and identical(room.joints, before.joints)
+  claim has_same_helium(room, before)
   claim forces.size == old forces.size
   claim every i, force in forces { is_neck(i, before) or identical(force, old forces[i]) }
   claim every number, balloon in before.balloons {
@@ -346,6 +368,7 @@ fn move_joints(edit room: Room, forces: [Vector], burdens: [Burden]) {
   require forces.size == room.joints.size, burdens.size == room.joints.size
   spec before = old room
   claim is_tied_alike(room, before) and identical(room.balloons, before.balloons)
+  claim room.puffs_left == before.puffs_left
   claim every i, joint in before.joints {
     is_in_hand(i, before.hand)
       or identical(room.joints[i], stepped(joint, forces[i], burdens[i], before.size()))

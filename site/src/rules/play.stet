@@ -2,13 +2,15 @@
 import ./air { Air }
 import ./badge { Badge, Stock, most_on_an_end }
 import ./readings { posture_of }
-import ./room { Room }
+import ./room { Room, has_same_helium }
 import ./tangle { Spot, is_rerouted }
 import ./vector { Vector }
 
 const hardest_bat = 900.0
 
 pub fn bat(edit room: Room, number: Int, velocity: Vector) {
+  claim has_same_helium(room, old room)
+
   // A scrap can't be batted.
   claim if old room.balloons[number].is_burst() { identical(room, old room) }
 
@@ -45,6 +47,7 @@ pub fn snip(edit room: Room, spot: Spot) -> Snip {
   }
 
   claim never panics
+  claim has_same_helium(room, old room)
   claim room.tangle.links_brought == old room.tangle.links_brought
   claim if result is :cut(kept, offcut) { kept >= 1 and offcut >= 1 and kept + offcut == links }
 
@@ -168,6 +171,7 @@ fn note_cut_loose(edit room: Room, ribbon: Int, snipped_joint: Int) {
 pub fn take_hold(edit room: Room, spot: Spot) -> Bool {
   require room.tangle.has(spot), not room.is_neck(spot)
   claim never panics
+  claim has_same_helium(room, old room)
   claim result == (old room.hand is not :tying(_, _))
   claim if result {
     room.hand is :holding(joint, _) and joint == room.tangle.joint_at(spot)
@@ -206,6 +210,7 @@ pub fn tie_to(edit room: Room, spot: Spot) -> Bool {
   require room.tangle.has(spot)
   spec target = old room.tangle.joint_at(spot)
   claim never panics
+  claim has_same_helium(room, old room)
 
   // It's refused only at a neck, or if it would tie some ribbon to itself.
   claim result
@@ -247,6 +252,7 @@ pub fn hang_badge(edit room: Room, near: Spot, name: Str, stock: Stock) -> Bool 
   require room.tangle.has(near)
   spec end = old room.tangle.joint_at(end_near(old room, near))
   claim never panics
+  claim has_same_helium(room, old room)
   claim result == (old room.badges.count(badge => badge.joint == end) < 3)
   claim if result {
     room.badges == old room.badges + [Badge { name, stock, joint: end }]
@@ -268,7 +274,8 @@ pub fn resume(edit room: Room, width: F64, air: Air) {
   claim identical((room.tangle, room.badges, room.clock), (saved.tangle, saved.badges, saved.clock))
   claim if saved.hand is :tying(_, _) { room.hand == saved.hand } else { room.hand == :empty }
 
-  // Everything is as high as it was, and no balloon has leaked.
+  // Everything is as high as it was, and neither a balloon nor the tank has leaked.
+  claim room.puffs_left == saved.puffs_left
   claim every i, joint in saved.joints { identical(room.joints[i].position.y, joint.position.y) }
   claim room.balloons.size == saved.balloons.size and every i, balloon in saved.balloons {
     identical(room.balloons[i].body.position.y, balloon.body.position.y)

@@ -62,6 +62,11 @@ pub type Room {
   // The tank is never overfull or below empty.
   claim 0 <= @puffs_left <= 2 * @balloons.size
 
+  // Nothing goes back into it once the balloons have been brought.
+  claim every method except [add_balloon, edit_joints, edit_balloons] {
+    @puffs_left <= old @puffs_left
+  }
+
   // A balloon stays on its neck, and no link is lost or gained once the ribbons have been brought.
   claim every method except [edit_joints, edit_balloons] {
     @balloons.size >= old @balloons.size and every number in 0..old @balloons.size {
@@ -71,6 +76,13 @@ pub type Room {
   claim every method except [add_balloon, edit_joints, edit_balloons] {
     @tangle.links_brought == old @tangle.links_brought
   }
+
+// Whether the tank and each balloon hold just what they did.
+pub spec fn has_same_helium(room: Room, before: Room) -> Bool {
+  room.puffs_left == before.puffs_left
+    and room.balloons.size == before.balloons.size
+    and every i, balloon in before.balloons { identical(room.balloons[i].helium, balloon.helium) }
+}
 
 // Whether this is one of the joints, and isn't a balloon's neck.
 fn can_grip(joint: Int, tangle: Tangle, balloon_count: Int) -> Bool {
@@ -262,6 +274,8 @@ fn meander(count: F64) -> F64 { 5.0 * (count * 0.9).sin() + 9.0 * (count * 0.17)
 // Moves the walls, evenly on both sides. A room gains and loses empty floor first, and only then is
 // everything squeezed together, so no ribbon is stretched.
 pub fn Room.resize(edit self, width: F64) {
+  claim has_same_helium(self, old self)
+
   (middle, scale) = (@width / 2.0, @squeeze_for(width))
   for edit joint in @joints {
     joint.position.x = (joint.position.x - middle) * scale + width / 2.0
