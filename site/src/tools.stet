@@ -173,6 +173,7 @@ table excuse(refusal: Refusal) -> Str {
   :offcut     => "An offcut has no balloon to take a puff."
   :scrap      => "That one has burst, and a scrap holds no helium."
   :empty_tank => "The tank is empty."
+  :low_tank   => "The tank has less than a whole puff."
   :limp       => "That one is limp, with nothing more to let out."
 }
 

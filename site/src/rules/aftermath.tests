@@ -146,7 +146,7 @@ test "no play makes helium, or gives a balloon more than the tank loses" (moves:
 // that it's at, since its number may change.
 fn description(room: Room) -> List<Text> {
   var lines: List<Text> = ["{room.width} {room.clock.minutes} {room.clock.wakes_at}"]
-  lines.push("{room.puffs_left} puffs")
+  lines.push("{room.tank_tenths} tenths")
   for ribbon in room.tangle.ribbons {
     lines.push("{ribbon.origin}: {ribbon.joints.map(joint => point_name(room, joint)).join(", ")}")
   }

@@ -1,13 +1,13 @@
 // The puffs that the guest gives from the tank, or lets out.
 import ./balloon { limp_helium, puff_grams }
-import ./room { Room }
+import ./room { Room, tenths_per_puff }
 
 pub table Setting | label: Str {
   fill            | "Fill"
   let_out         | "Let out"
 }
 
-pub type Refusal = morning | offcut | scrap | empty_tank | limp
+pub type Refusal = morning | offcut | scrap | empty_tank | low_tank | limp
 
 // `revived` is a fill that took a balloon's lift from zero or less to above zero.
 pub type Puff = filled | revived | burst | let_out | refused(Refusal)
@@ -23,7 +23,7 @@ pub fn puff(edit room: Room, ribbon: Int, setting: Setting) -> Puff {
   claim (result is :refused(_))
     == (before.clock.minutes >= 360.0
       or not is_whole
-      or (setting == :fill and before.puffs_left == 0)
+      or (setting == :fill and before.tank_tenths < 5)
       or (setting == :let_out and before.balloons[ribbon].helium <= 1.7))
   claim if result is :refused(_) { identical(room, before) }
 
@@ -39,20 +39,20 @@ pub fn puff(edit room: Room, ribbon: Int, setting: Setting) -> Puff {
   claim if result is not :refused(_) {
     (had, has) = (before.balloons[ribbon].helium, room.balloons[ribbon].helium)
     match setting {
-      :fill => room.puffs_left == before.puffs_left - 1
+      :fill => room.tank_tenths == before.tank_tenths - 5
         and (result == :burst) == (had + 0.5 > 7.0)
         and (result == :revived) == (had <= 3.0 and has > 3.0)
         and identical(has, if result == :burst { 0.0 } else { had + 0.5 })
       :let_out => result == :let_out
-        and room.puffs_left == before.puffs_left
+        and room.tank_tenths == before.tank_tenths
         and (had.is_nan() or has == max(1.7, had - 0.5))
     }
   }
 
   // Helium is never made, and no balloon is left lifting over 4 g.
-  claim room.puffs_left <= before.puffs_left
+  claim room.tank_tenths <= before.tank_tenths
   claim every i, balloon in before.balloons {
-    drawn = if i == ribbon and room.puffs_left < before.puffs_left { 0.5 } else { 0.0 }
+    drawn = if i == ribbon and room.tank_tenths < before.tank_tenths { 0.5 } else { 0.0 }
     if 0.0 <= balloon.helium <= 7.0 {
       room.balloons[i].helium <= balloon.helium + drawn and room.balloons[i].lift() <= 4.0
     }
@@ -68,7 +68,8 @@ pub fn puff(edit room: Room, ribbon: Int, setting: Setting) -> Puff {
 }
 
 fn fill(edit room: Room, number: Int) -> Puff {
-  if room.puffs_left == 0 { return :refused(:empty_tank) }
+  if room.tank_tenths == 0 { return :refused(:empty_tank) }
+  if room.tank_tenths < tenths_per_puff { return :refused(:low_tank) }
   room.draw_puff()
   neck = copy room.joints[room.neck_of(number)]
   edit balloon = room.edit_balloons()[number]

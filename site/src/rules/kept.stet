@@ -3,10 +3,12 @@
 import json { Json }
 import ./aftermath
 import ./badge { Badge, longest_name, most_on_an_end }
-import ./balloon { Balloon, Look, helium_for, limp_helium, most_lift, puff_grams }
+import ./balloon { Balloon, Look, helium_for, limp_helium, most_lift }
 import ./clock { NightClock }
 import ./joint { Joint }
-import ./room { Arrival, Hand, Room, ceiling, narrowest, puffs_per_balloon, widest }
+import ./room {
+  Arrival, Hand, Room, ceiling, narrowest, tenths_per_balloon, tenths_per_puff, widest,
+}
 import ./tangle { Ribbon, Tangle }
 import ./vector { Vector }
 
@@ -26,6 +28,9 @@ data KeptRoom {
 
   // A room that was kept before there was a tank has none, and gets a full one.
   puffs_left: Int?,
+
+  // What the tank has beyond those whole puffs. An older room has none.
+  odd_tenths: Int?,
 }
 
 KeptRoom is Json { is_saved = true }
@@ -61,7 +66,7 @@ pub proof fn a_room_comes_back_the_same(room: Room) {
 spec fn is_same_room(back: Room, room: Room) -> Bool {
   (ribbons, others) = (back.tangle.ribbons, room.tangle.ribbons)
   identical((back.width, back.clock), (room.width, room.clock))
-    and back.puffs_left == room.puffs_left
+    and back.tank_tenths == room.tank_tenths
     and ribbons.size == others.size
     and (every i, ribbon in others {
       ribbons[i].origin == ribbon.origin
@@ -124,7 +129,8 @@ fn packed(room: Room) -> KeptRoom {
     } else {
       none
     },
-    puffs_left: room.puffs_left,
+    puffs_left: room.tank_tenths / tenths_per_puff,
+    odd_tenths: room.tank_tenths % tenths_per_puff,
   }
 }
 
@@ -165,8 +171,8 @@ fn unpacked(kept: KeptRoom) -> Room? {
   }
 
   joints = kept.joints.map(unpacked_joint)
-  puffs = puffs_in(kept)
-  var room = try Room.from_parts(kept.width, tangle, joints, balloons, kept.badges, hand, puffs)
+  tank = try tank_in(kept)
+  var room = try Room.from_parts(kept.width, tangle, joints, balloons, kept.badges, hand, tank)
   if not has_made_no_helium(room, arrivals) { return none }
   room.clock = try NightClock.from_parts(kept.minutes, kept.wakes_at)
   room
@@ -187,11 +193,15 @@ fn hand_in(kept: KeptRoom) -> Hand {
   if kept.tying is some((joint, target)) { :tying(joint, target) } else { :empty }
 }
 
-fn puffs_in(kept: KeptRoom) -> Int { kept.puffs_left else puffs_per_balloon * kept.balloons.size }
+// In tenths of a gram, or none if it's too far out of range to count.
+fn tank_in(kept: KeptRoom) -> Int? {
+  puffs = kept.puffs_left else return tenths_per_balloon * kept.balloons.size
+  (try puffs.checked_mul(tenths_per_puff)).checked_add(kept.odd_tenths else 0)
+}
 
 // A night has leaked for a second before it's first seen, which is far more than rounding can add.
 fn has_made_no_helium(room: Room, arrivals: [Arrival]) -> Bool {
-  full_tank = F64(puffs_per_balloon * arrivals.size) * puff_grams
+  full_tank = F64(tenths_per_balloon * arrivals.size) / 10.0
   room.tank_grams() + room.balloons.map(balloon => balloon.helium).sum()
     <= full_tank + arrivals.map(arrival => helium_for(arrival.lift)).sum()
 }

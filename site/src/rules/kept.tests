@@ -78,6 +78,23 @@ test "a kept tank may hold anything from nothing to a gram for each balloon" {
   expect back?.tank_grams() == if 0 <= puffs <= 16 { some(F64(puffs) * 0.5) } else { none }
 }
 
+test "a kept tank may hold part of a puff, and one from before it could has just its whole puffs" {
+  (puffs, odd, grams): (Int, Int?, F64?) = each(
+    (0, some(3), some(0.3)),
+    (15, some(4), some(7.9)),
+    (15, none, some(7.5)),
+    (16, some(1), none),
+    (0, some(-1), none),
+    (1, some(Int.max_value()), none),
+  )
+
+  var kept = KeptRoom { ..packed(midnight), puffs_left: puffs, odd_tenths: odd }
+  kept.balloons[0].helium = limp_helium
+  back = room_in(json.encode(kept))
+  expect back?.tank_grams() == grams
+  if back is some(room) { expect room_in(text_of(room))?.tank_grams() == grams }
+}
+
 test "a kept balloon may lift up to 4.0 g" {
   var kept = packed(midnight)
   kept.puffs_left = 0

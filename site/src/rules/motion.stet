@@ -57,7 +57,7 @@ spec fn is_unmoved(room: Room, before: Room) -> Bool {
 
 // Time leaves the tank alone, adds to no balloon, and neither bursts one nor mends one.
 spec fn has_only_leaked(room: Room, before: Room, seconds: F64) -> Bool {
-  room.puffs_left == before.puffs_left
+  room.tank_tenths == before.tank_tenths
     and room.balloons.size == before.balloons.size
     and every i, balloon in before.balloons {
       if 0.0 <= seconds <= 1e4
@@ -368,7 +368,7 @@ fn move_joints(edit room: Room, forces: [Vector], burdens: [Burden]) {
   require forces.size == room.joints.size, burdens.size == room.joints.size
   spec before = old room
   claim is_tied_alike(room, before) and identical(room.balloons, before.balloons)
-  claim room.puffs_left == before.puffs_left
+  claim room.tank_tenths == before.tank_tenths
   claim every i, joint in before.joints {
     is_in_hand(i, before.hand)
       or identical(room.joints[i], stepped(joint, forces[i], burdens[i], before.size()))

@@ -275,7 +275,7 @@ pub fn resume(edit room: Room, width: F64, air: Air) {
   claim if saved.hand is :tying(_, _) { room.hand == saved.hand } else { room.hand == :empty }
 
   // Everything is as high as it was, and neither a balloon nor the tank has leaked.
-  claim room.puffs_left == saved.puffs_left
+  claim room.tank_tenths == saved.tank_tenths
   claim every i, joint in saved.joints { identical(room.joints[i].position.y, joint.position.y) }
   claim room.balloons.size == saved.balloons.size and every i, balloon in saved.balloons {
     identical(room.balloons[i].body.position.y, balloon.body.position.y)

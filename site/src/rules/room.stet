@@ -2,7 +2,7 @@
 import ./air { Air }
 import ./clock { NightClock }
 import ./badge { Badge }
-import ./balloon { Balloon, Look, helium_for, puff_grams }
+import ./balloon { Balloon, Look, helium_for }
 import ./joint { Joint }
 import ./loads { link_length, link_weight }
 import ./tangle { Spot, Tangle, is_rerouted }
@@ -13,8 +13,9 @@ pub const narrowest = 300.0
 pub const widest = 1600.0
 pub const mirror_ball_radius = 18.0
 
-// A full tank has a gram for each balloon.
-pub const puffs_per_balloon = 2
+// The tank is counted in tenths of a gram, and a full one has a gram for each balloon.
+pub const tenths_per_balloon = 10
+pub const tenths_per_puff = 5
 
 // The guest's hand has a joint, which it takes to a place, or to another joint to make a knot.
 pub type Hand = empty | holding(joint: Int, goal: Vector) | tying(joint: Int, target: Int)
@@ -27,8 +28,8 @@ pub type Room {
   pub readonly badges: List<Badge> = [],
   pub readonly hand: Hand = :empty,
 
-  // What's left in the tank. It's counted in whole puffs, so that no rounding can add to it.
-  pub readonly puffs_left: Int = 0,
+  // What's left in the tank. It's counted in whole tenths, so that no rounding can add to it.
+  pub readonly tank_tenths: Int = 0,
   pub air: Air = Air {},
   pub clock: NightClock = NightClock(),
 
@@ -60,11 +61,11 @@ pub type Room {
   claim is_allowed(@hand, @tangle, @balloons.size)
 
   // The tank is never overfull or below empty.
-  claim 0 <= @puffs_left <= 2 * @balloons.size
+  claim 0 <= @tank_tenths <= 10 * @balloons.size
 
   // Nothing goes back into it once the balloons have been brought.
   claim every method except [add_balloon, edit_joints, edit_balloons] {
-    @puffs_left <= old @puffs_left
+    @tank_tenths <= old @tank_tenths
   }
 
   // A balloon stays on its neck, and no link is lost or gained once the ribbons have been brought.
@@ -79,7 +80,7 @@ pub type Room {
 
 // Whether the tank and each balloon hold just what they did.
 pub spec fn has_same_helium(room: Room, before: Room) -> Bool {
-  room.puffs_left == before.puffs_left
+  room.tank_tenths == before.tank_tenths
     and room.balloons.size == before.balloons.size
     and every i, balloon in before.balloons { identical(room.balloons[i].helium, balloon.helium) }
 }
@@ -110,14 +111,14 @@ pub fn Room.from_parts(
   balloons: [Balloon],
   badges: [Badge],
   hand: Hand,
-  puffs_left: Int,
+  tank_tenths: Int,
 ) -> Room? {
   claim if result is some(room) {
     identical((room.width, room.tangle, room.hand), (width, tangle, hand))
       and identical(room.joints, joints)
       and identical(room.balloons, balloons)
       and room.badges == badges
-      and room.puffs_left == puffs_left
+      and room.tank_tenths == tank_tenths
   }
 
   (ribbons, count) = (tangle.ribbons, balloons.size)
@@ -127,9 +128,9 @@ pub fn Room.from_parts(
     and ribbons[..count].all(ribbon => not tangle.is_knot(ribbon.head()))
     and badges.all(badge => tangle.has_end_at(badge.joint) and can_grip(badge.joint, tangle, count))
     and is_allowed(hand, tangle, count)
-    and 0 <= puffs_left <= puffs_per_balloon * count
+    and 0 <= tank_tenths <= tenths_per_balloon * count
   if is_sound {
-    Room { width, tangle, joints, balloons, badges, hand, puffs_left }
+    Room { width, tangle, joints, balloons, badges, hand, tank_tenths }
   } else {
     none
   }
@@ -140,17 +141,17 @@ pub fn Room.edit_joints(self) -> edit [Joint] { @joints }
 
 pub fn Room.edit_balloons(self) -> edit [Balloon] { @balloons }
 
-pub fn Room.tank_grams(self) -> F64 { F64(@puffs_left) * puff_grams }
+pub fn Room.tank_grams(self) -> F64 { F64(@tank_tenths) / 10.0 }
 
 // From 0 for an empty tank to 1 for a full one.
 pub fn Room.tank_fullness(self) -> F64 {
-  F64(@puffs_left) / F64(puffs_per_balloon * @balloons.size)
+  F64(@tank_tenths) / F64(tenths_per_balloon * @balloons.size)
 }
 
 pub fn Room.draw_puff(edit self) {
-  proved require @puffs_left > 0
+  proved require @tank_tenths >= tenths_per_puff
 
-  @puffs_left -= 1
+  @tank_tenths -= tenths_per_puff
 }
 
 // The number of the joint that a balloon is on.
@@ -254,7 +255,7 @@ pub fn Room.add_balloon(edit self, x: F64, arrival: Arrival) {
   height = min(arrival.height else settled, ceiling - balloon.radius() - balloon.stem())
   balloon.body.position.y = height + balloon.stem()
   @balloons.push(balloon)
-  @puffs_left += puffs_per_balloon
+  @tank_tenths += tenths_per_balloon
   @tangle.add(arrival.links)
   lay_out_ribbon(edit @joints, Vector { x, y: height }, arrival.links, @width)
 }

@@ -10,7 +10,7 @@ spec fn is_unpacked(room: Room, kept: KeptRoom) -> Bool {
     and identical(room.joints, kept.joints.map(unpacked_joint))
     and room.badges == kept.badges
     and room.hand == hand_in(kept)
-    and room.puffs_left == puffs_in(kept)
+    and tank_in(kept) == room.tank_tenths
     and are_unpacked(room.tangle.ribbons, kept.ribbons)
     and room.balloons.size == kept.balloons.size
     and every i, balloon in kept.balloons { identical(packed_balloon(room.balloons[i]), balloon) }
