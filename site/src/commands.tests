@@ -85,7 +85,12 @@ test "the help opens and closes" {
   tab.press("?")
   expect tab.has_text(role(:dialog), "Use the tool there")
   expect tab.has_text(role(:dialog), "Redo")
-  for words in ["Helium: Fill", "Helium: Let out", "above 4.0 g and burst it"] {
+  for words in [
+    "Helium: Fill",
+    "Helium: Let out",
+    "0.5 g back into the tank",
+    "above 4.0 g and burst it",
+  ] {
     expect tab.has_text(role(:dialog), words)
   }
 

@@ -78,6 +78,19 @@ pub fn give_puff(tab: BrowserTab, setting: Str, name: Str, times: Int = 1) {
   for _ in 0..times { click_at(tab, middle_of(tab, name)) }
 }
 
+// Fills each balloon so many times, by the keys, which find one wherever it has got to.
+pub fn fill_each(tab: BrowserTab, fills: [(Str, Int)]) {
+  press_all(tab, "f")
+  for (name, puffs) in fills {
+    go_to(tab, name)
+    for _ in 0..puffs { press_all(tab, "enter") }
+  }
+}
+
+pub fn go_to(tab: BrowserTab, name: Str) {
+  while not heading(tab).starts_with(name) { press_all(tab, "right") }
+}
+
 pub fn names(tab: BrowserTab) -> List<Text> { tab.texts(css(".name-badge")) }
 
 pub fn press_all(tab: BrowserTab, keys: Str) {

@@ -136,7 +136,7 @@ fn hang_badge(spot: Spot) {
 
 fn open_valve(ribbon: Int, chosen: Setting) -> Puff {
   claim (sound.pop called) == (helium.puff returned :burst)
-  claim (sound.hiss called) == (helium.puff returned :filled | :revived | :let_out)
+  claim (sound.hiss called) == (helium.puff returned :filled | :revived | :let_out(_))
 
   outcome = night.change_for_undo(
     room => helium.puff(edit room, ribbon, chosen),
@@ -163,9 +163,17 @@ fn puff(ribbon: Int) {
   balloon = night.room.balloons[ribbon]
   say(match outcome {
     :burst => "{balloon.look.label} burst, and its helium is lost."
-    :let_out => "Let a puff out of {balloon.look.label}. {condition_of(balloon)}"
-    else => "Filled {balloon.look.label}. {condition_of(balloon)}"
+    :let_out(tenths) => what_went_back(tenths, night.room.tank_space() == 0)
+      + " {balloon.look.label} {condition_of(balloon)}."
+    else => "Filled {balloon.look.label}. It {condition_of(balloon)}."
   })
+}
+
+table what_went_back(tenths: Int, is_tank_full: Bool) -> Text {
+  0     | true  => "The tank is full, so that puff was lost to the air."
+  0     | false => "Too little came out for any to go back into the tank."
+  1..=4 | true  => "Only {grams_text(F64(tenths) / 10.0)} went back, and the tank is full."
+  _     | _     => "{grams_text(F64(tenths) / 10.0)} went back into the tank."
 }
 
 table excuse(refusal: Refusal) -> Str {
@@ -179,9 +187,9 @@ table excuse(refusal: Refusal) -> Str {
 
 // On a phone the readout may be out of sight, so a puff's notice gives its warning too.
 fn condition_of(balloon: Balloon) -> Text {
-  if balloon.lift() <= 0.0 { return "It weighs {grams_text(-balloon.lift())}." }
+  if balloon.lift() <= 0.0 { return "weighs {grams_text(-balloon.lift())}" }
   warning = if balloon.is_tight() { ", and one more puff would burst it" } else { "" }
-  "It can lift {grams_text(balloon.lift())}{warning}."
+  "can lift {grams_text(balloon.lift())}{warning}"
 }
 
 pub fn undo() {

@@ -1,14 +1,14 @@
 import test_tabs { css, open_blank_tab, wait }
 import ./helpers {
-  are_in_sight, ballroom, below, click_at, figures, flight, heading, lift, middle_of,
-  open_still_room, point, press_all, give_puff, snip_sky, status, tank,
+  are_in_sight, ballroom, below, click_at, figures, fill_each, flight, go_to, heading, lift,
+  middle_of, open_still_room, point, press_all, give_puff, snip_sky, status, tank,
 }
 import ./picture { flipped }
 import ./rules/vector { Vector }
 
 with test_tabs
 
-test "Cherry flies higher and longer for a fill, and what's let out doesn't go back in the tank" {
+test "Cherry flies higher and longer for a fill, and what's let out goes back in the tank" {
   set_time_limit(120s)
   tab = open_still_room()
   tab.click("Helium")
@@ -21,14 +21,70 @@ test "Cherry flies higher and longer for a fill, and what's let out doesn't go b
 
   click_at(tab, below(tab, "Cherry", 100.0))
   expect flight(tab) == "Flies past six."
-  give_puff(tab, "Let out", "Cherry", times: 2)
-  expect status(tab) == "Let a puff out of Cherry. It can lift 1.6 g."
+  expect tank(tab) == "11.0 g"
+  give_puff(tab, "Let out", "Cherry")
+  expect tank(tab) == "11.5 g" and flight(tab) == "Flies until 5:15 a.m."
+  expect status(tab) == "0.5 g went back into the tank. Cherry can lift 2.1 g."
+  give_puff(tab, "Let out", "Cherry")
+  expect status(tab) == "0.5 g went back into the tank. Cherry can lift 1.6 g."
   wait(10s)
   expect flight(tab) == "Flies until 4:00 a.m." and figures(tab)[2] == "1.6 m"
-  expect tank(tab) == "11.0 g"
+  expect tank(tab) == "12.0 g"
 }
 
-test "a refused puff isn't a step to undo, and a fresh start fills an empty tank" {
+test "Pearl leaves the ceiling to give back what Lilac took, and Lilac keeps it" {
+  set_time_limit(120s)
+  tab = open_still_room()
+  fill_each(tab, [("Lilac", 4)])
+  expect lift(tab) == "Can lift 2.4 g" and tank(tab) == "10.0 g"
+  give_puff(tab, "Let out", "Pearl", times: 3)
+  expect lift(tab) == "Can lift 1.6 g" and flight(tab) == "Flies until 3:12 a.m."
+  go_to(tab, "Lilac")
+  expect lift(tab) == "Can lift 2.4 g" and tank(tab) == "11.5 g"
+  wait(12s)
+  go_to(tab, "Pearl")
+  expect heading(tab).ends_with("in midair") and figures(tab)[2] == "1.6 m"
+}
+
+test "letting out is one step for Undo and Redo, and is kept at once" {
+  tab = open_still_room()
+  give_puff(tab, "Fill", "Sky", times: 2)
+  give_puff(tab, "Let out", "Cherry")
+  expect lift(tab) == "Can lift 1.1 g" and tank(tab) == "11.5 g"
+  tab.click("Undo")
+  expect lift(tab) == "Can lift 1.6 g" and tank(tab) == "11.0 g"
+  tab.click("Redo")
+  tab.reload()
+  tab.click("Helium")
+  expect tab.has_text(css(".toast"), "The night goes on.") and heading(tab).starts_with("Cherry")
+  expect lift(tab) == "Can lift 1.1 g" and tank(tab) == "11.5 g"
+}
+
+// Lime has 2.15 g to lose before it's limp, less what has leaked.
+test "the notice says when less than a whole puff went back, and such a tank is kept" {
+  set_time_limit(120s)
+  tab = open_still_room()
+  press_all(tab, "o enter")
+  expect status(tab) == "The tank is full, so that puff was lost to the air. Cherry can lift 1.1 g."
+  expect tank(tab) == "12.0 g"
+
+  go_to(tab, "Lime")
+  press_all(tab, "enter enter enter enter")
+  fill_each(tab, [("Sky", 1)])
+  go_to(tab, "Lime")
+  press_all(tab, "o enter")
+  expect status(tab) == "0.1 g went back into the tank. Lime weighs 1.3 g."
+  tab.reload()
+  press_all(tab, "o")
+  expect tank(tab) == "11.6 g"
+  press_all(tab, "enter")
+  expect status(tab) == "Only 0.4 g went back, and the tank is full. Cherry can lift 0.6 g."
+  expect tank(tab) == "12.0 g"
+}
+
+expect what_went_back(0, false) == "Too little came out for any to go back into the tank."
+
+test "Lemon's puff fills Sky once the tank is empty, and a refused one isn't a step to undo" {
   set_time_limit(120s)
   tab = open_still_room()
   snip_sky(tab)
@@ -36,15 +92,21 @@ test "a refused puff isn't a step to undo, and a fresh start fills an empty tank
   click_at(tab, below(tab, "Sky", 60.0))
   expect status(tab) == "An offcut has no balloon to take a puff." and tank(tab) == "12.0 g"
 
-  point(tab, middle_of(tab, "Cherry"))
-  for _ in 0..24 { press_all(tab, "f enter o enter") }
-  expect tank(tab) == "0.0 g" and lift(tab) == "Can lift 1.6 g"
-  press_all(tab, "f enter")
-  expect status(tab) == "The tank is empty." and lift(tab) == "Can lift 1.6 g"
+  fill_each(tab, [("Lilac", 7), ("Lime", 6), ("Sage", 5), ("Magenta", 5), ("Cherry", 1)])
+  expect tank(tab) == "0.0 g"
+  give_puff(tab, "Fill", "Sky")
+  expect status(tab) == "The tank is empty." and lift(tab) == "Can lift 2.5 g"
+  give_puff(tab, "Let out", "Lemon")
+  expect tank(tab) == "0.5 g" and lift(tab) == "Can lift 2.8 g"
+  give_puff(tab, "Fill", "Sky", times: 2)
+  expect status(tab) == "The tank is empty."
+  expect tank(tab) == "0.0 g" and lift(tab) == "Can lift 3.0 g"
   tab.click("Undo")
-  expect tank(tab) == "0.0 g" and lift(tab) == "Can lift 2.1 g"
+  expect tank(tab) == "0.5 g" and lift(tab) == "Can lift 2.5 g"
   tab.click("Undo")
-  expect tank(tab) == "0.5 g" and lift(tab) == "Can lift 1.6 g"
+  expect tank(tab) == "0.0 g"
+
+  // A fresh start fills it again.
   tab.click("Start over")
   expect tank(tab) == "12.0 g"
 }

@@ -20,6 +20,7 @@ type Move =
   | badge(Pick, Stock)
   | puff(Pick, Setting)
   | fill_up(Pick)
+  | let_down(Pick)
   | resize(width: u8)
   | doze
   | tap(balloon: u8, x: i8, y: i8)
@@ -36,7 +37,13 @@ fn spot_of(room: Room, pick: Pick) -> Spot {
 
 // As on the page, `earlier` gets the room from before each move that can be undone.
 fn make(edit room: Room, edit earlier: List<Room>, move: Move) {
-  if move is :snip(_) | :badge(_, _) | :puff(_, _) | :fill_up(_) | :doze | :start_over {
+  if move is :snip(_)
+      | :badge(_, _)
+      | :puff(_, _)
+      | :fill_up(_)
+      | :let_down(_)
+      | :doze
+      | :start_over {
     earlier.push(room)
   }
 
@@ -56,9 +63,12 @@ fn make(edit room: Room, edit earlier: List<Room>, move: Move) {
     :badge(pick, stock) => _ = play.hang_badge(edit room, spot_of(room, pick), "Mo", stock)
     :puff(pick, setting) => _ = helium.puff(edit room, spot_of(room, pick).ribbon, setting)
 
-    // Single puffs would seldom add up to a burst.
+    // Single puffs would seldom add up to a burst, or to a limp balloon.
     :fill_up(pick) => for _ in 0..4 {
       _ = helium.puff(edit room, spot_of(room, pick).ribbon, :fill)
+    }
+    :let_down(pick) => for _ in 0..8 {
+      _ = helium.puff(edit room, spot_of(room, pick).ribbon, :let_out)
     }
     :resize(width) => room.resize(300.0 + F64(width) * 5.0)
     :doze => room.clock.doze()
@@ -135,9 +145,11 @@ test "no play makes helium, or gives a balloon more than the tank loses" (moves:
     motion.advance(edit room, 0.1)
     if move is :undo | :start_over { continue }
     drawn = before.tank_grams() - room.tank_grams()
-    expect drawn >= 0.0 and all_helium(room) <= all_helium(before) + 1e-12
+    expect drawn >= 0.0 or move is :puff(_, :let_out) | :let_down(_)
+    expect all_helium(room) <= all_helium(before) + 1e-12
     for i, balloon in room.balloons {
-      expect balloon.helium <= before.balloons[i].helium + drawn + 1e-12 and balloon.lift() <= 4.0
+      expect balloon.helium <= before.balloons[i].helium + max(0.0, drawn) + 1e-12
+      expect balloon.lift() <= 4.0
     }
   }
 }

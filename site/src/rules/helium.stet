@@ -1,4 +1,4 @@
-// The puffs that the guest gives from the tank, or lets out.
+// The puffs that the guest gives from the tank, or lets back into it.
 import ./balloon { limp_helium, puff_grams }
 import ./room { Room, tenths_per_puff }
 
@@ -9,8 +9,9 @@ pub table Setting | label: Str {
 
 pub type Refusal = morning | offcut | scrap | empty_tank | low_tank | limp
 
-// `revived` is a fill that took a balloon's lift from zero or less to above zero.
-pub type Puff = filled | revived | burst | let_out | refused(Refusal)
+// `revived` is a fill that took a balloon's lift from zero or less to above zero, and `let_out`
+// has the tenths of a gram that went back into the tank.
+pub type Puff = filled | revived | burst | let_out(tenths: Int) | refused(Refusal)
 
 // Gives one puff to the balloon that this ribbon is on.
 pub fn puff(edit room: Room, ribbon: Int, setting: Setting) -> Puff {
@@ -43,14 +44,14 @@ pub fn puff(edit room: Room, ribbon: Int, setting: Setting) -> Puff {
         and (result == :burst) == (had + 0.5 > 7.0)
         and (result == :revived) == (had <= 3.0 and has > 3.0)
         and identical(has, if result == :burst { 0.0 } else { had + 0.5 })
-      :let_out => result == :let_out
-        and room.tank_tenths == before.tank_tenths
+      :let_out => result is :let_out(tenths)
+        and room.tank_tenths == before.tank_tenths + tenths
         and (had.is_nan() or has == max(1.7, had - 0.5))
     }
   }
 
   // Helium is never made, and no balloon is left lifting over 4 g.
-  claim room.tank_tenths <= before.tank_tenths
+  claim setting == :let_out or room.tank_tenths <= before.tank_tenths
   claim every i, balloon in before.balloons {
     drawn = if i == ribbon and room.tank_tenths < before.tank_tenths { 0.5 } else { 0.0 }
     if 0.0 <= balloon.helium <= 7.0 {
@@ -87,6 +88,5 @@ fn fill(edit room: Room, number: Int) -> Puff {
 
 fn let_out(edit room: Room, number: Int) -> Puff {
   if room.balloons[number].helium <= limp_helium { return :refused(:limp) }
-  room.edit_balloons()[number].lose(puff_grams)
-  :let_out
+  :let_out(room.take_back_puff(number))
 }

@@ -32,9 +32,9 @@ test "a balloon settles half a meter higher for each fill, and lower for each le
   expect room.tank_grams() == 1.0 and puff(edit room, 0, :fill) == :filled
   let_pass(edit room, 30)
   expect room.tank_grams() == 0.5 and neck_height(room, 0).is_near(210.0, 3.0)
-  expect puffs(edit room, 0, :let_out, 2) == [:let_out, :let_out]
+  expect puffs(edit room, 0, :let_out, 2) == [:let_out(5), :let_out(0)]
   let_pass(edit room, 30)
-  expect room.tank_grams() == 0.5 and neck_height(room, 0).is_near(110.0, 3.0)
+  expect room.tank_grams() == 1.0 and neck_height(room, 0).is_near(110.0, 3.0)
 }
 
 test "a fill bursts a balloon only if it takes its lift above 4.0 g" {
@@ -50,10 +50,43 @@ test "a fill revives a balloon only if it takes its lift from zero or less to ab
   expect puff(edit room, 0, :fill) == expected
 }
 
-test "letting out stops where a balloon goes limp" {
-  var room = room_with([(-0.6, 10)])
-  expect puffs(edit room, 0, :let_out, 3) == [:let_out, :let_out, :refused(:limp)]
-  expect room.balloons[0].lift().is_near(-1.3, 1e-9)
+test "letting out stops where a balloon goes limp, and gives back only the tenths that it lost" {
+  (lift, tenths) = each((-0.79, 0), (-0.65, 1), (-0.51, 2), (-0.301, 4))
+  var room = room_with([(lift, 10), (1.0, 10)])
+  _ = puffs(edit room, 1, :fill, 4)
+  expect puffs(edit room, 0, :let_out, 3) == [:let_out(5), :let_out(tenths), :refused(:limp)]
+  expect room.balloons[0].lift().is_near(-1.3, 1e-9) and room.tank_tenths == 5 + tenths
+}
+
+test "parts of a puff fill nothing until they add up to a whole one" {
+  var room = room_with([(-0.95, 10), (-1.05, 10), (0.5, 10)])
+  _ = puffs(edit room, 2, :fill, 6)
+  expect puff(edit room, 0, :let_out) == :let_out(3)
+  expect puff(edit room, 2, :fill) == :refused(:low_tank) and room.tank_grams() == 0.3
+  expect puff(edit room, 1, :let_out) == :let_out(2) and puff(edit room, 2, :fill) == :filled
+  expect room.balloons[2].lift() == 4.0 and room.tank_grams() == 0.0
+}
+
+test "the tank takes what it has space for, and the balloon loses its whole puff" {
+  var room = room_with([(-0.95, 10), (2.0, 10)])
+  expect puff(edit room, 1, :fill) == :filled and puff(edit room, 0, :let_out) == :let_out(3)
+  expect puffs(edit room, 1, :let_out, 2) == [:let_out(2), :let_out(0)]
+  expect room.balloons[1].lift() == 1.5 and room.tank_grams() == 2.0
+}
+
+test "a puff that has been back in the tank fills a balloon just as one that never left it" {
+  var room = still_room()
+  doze(edit room, 1)
+  var other = copy room
+  for _ in 0..30 {
+    expect puff(edit other, sky, :fill) == :filled
+      and puff(edit other, sky, :let_out) == :let_out(5)
+  }
+
+  for ribbon in [lilac, lemon] {
+    expect puffs(edit other, ribbon, :fill, 4) == puffs(edit room, ribbon, :fill, 4)
+    expect other.balloons[ribbon] == room.balloons[ribbon] and other.tank_tenths == room.tank_tenths
+  }
 }
 
 test "a balloon that was limp leaks at its own rate once it's filled" {
@@ -75,7 +108,7 @@ test "a refused puff says why, and changes nothing" {
   before = kept.text_of(room)
   outcome = puff(edit room, ribbon, setting)
   if why == :empty_tank and setting == :let_out {
-    expect outcome == :let_out
+    expect outcome == :let_out(5)
   } else {
     expect outcome == :refused(why) and kept.text_of(room) == before
   }

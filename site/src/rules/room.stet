@@ -2,7 +2,7 @@
 import ./air { Air }
 import ./clock { NightClock }
 import ./badge { Badge }
-import ./balloon { Balloon, Look, helium_for }
+import ./balloon { Balloon, Look, helium_for, puff_grams }
 import ./joint { Joint }
 import ./loads { link_length, link_weight }
 import ./tangle { Spot, Tangle, is_rerouted }
@@ -63,8 +63,8 @@ pub type Room {
   // The tank is never overfull or below empty.
   claim 0 <= @tank_tenths <= 10 * @balloons.size
 
-  // Nothing goes back into it once the balloons have been brought.
-  claim every method except [add_balloon, edit_joints, edit_balloons] {
+  // Once the balloons have been brought, it gains only by letting one of them out.
+  claim every method except [add_balloon, take_back_puff, edit_joints, edit_balloons] {
     @tank_tenths <= old @tank_tenths
   }
 
@@ -148,10 +148,24 @@ pub fn Room.tank_fullness(self) -> F64 {
   F64(@tank_tenths) / F64(tenths_per_balloon * @balloons.size)
 }
 
+// How many more tenths of a gram the tank could hold.
+pub fn Room.tank_space(self) -> Int { tenths_per_balloon * @balloons.size - @tank_tenths }
+
 pub fn Room.draw_puff(edit self) {
   proved require @tank_tenths >= tenths_per_puff
 
   @tank_tenths -= tenths_per_puff
+}
+
+// Lets a puff out of a balloon, and returns how many tenths of a gram went back into the tank.
+// The rest is lost: any part of a tenth, and whatever the tank has no space for.
+pub fn Room.take_back_puff(edit self, balloon: Int) -> Int {
+  had = @balloons[balloon].helium
+  @balloons[balloon].lose(puff_grams)
+  let_out = ((had - @balloons[balloon].helium) * 10.0).floor().to_int_clamped(0, tenths_per_puff)
+  returned = min(let_out, @tank_space())
+  @tank_tenths += returned
+  returned
 }
 
 // The number of the joint that a balloon is on.

@@ -19,7 +19,8 @@ pub view Help() {
     <p>
       "The tank starts the night with a gram of lift for each balloon. With the Helium tool, pick a "
       "balloon or its ribbon to give it one puff, until six. Fill moves 0.5 g from the tank into it, "
-      "and Let out loses 0.5 g to the air. A balloon looks tight when one more puff would take its "
+      "and Let out sends 0.5 g back into the tank, ready for another balloon. What a full tank can’t "
+      "take is lost to the air. A balloon looks tight when one more puff would take its "
       "lift above 4.0 g and burst it. That leaves a scrap on its ribbon, which weighs 3 g. Undo takes "
       "back any puff. The readout says until when each balloon flies, so see if you can bring a "
       "spent one back, or keep them all up until six."

@@ -1,16 +1,19 @@
 import test_tabs { css, open_blank_tab }
-import ../helpers { press_all }
+import ../helpers { fill_each, press_all }
 
 // A phone's tank has sixteen puffs.
-test "the gauge's needle swings from full to empty as the tank is used" with test_tabs {
+test "the gauge's needle swings from full to empty as the tank is used, and back for a puff"
+    with test_tabs {
   set_time_limit(120s)
   tab = open_blank_tab()
   tab.resize(360, 740)
   tab.visit("/")
-  for angle in [120, 0] {
+  for (angle, first, second) in [(120, "Cherry", "Magenta"), (0, "Silver", "Blush")] {
     expect tab.attribute(css(".needle"), "transform") == "rotate({angle})"
-    for _ in 0..8 { press_all(tab, "f enter o enter") }
+    fill_each(tab, [(first, 4), (second, 4)])
   }
 
   expect tab.attribute(css(".needle"), "transform") == "rotate(-120)"
+  press_all(tab, "o enter")
+  expect tab.attribute(css(".needle"), "transform") == "rotate(-105)"
 }
