@@ -2,6 +2,7 @@
 import page
 import extra/undo
 import widgets/toasts
+import ./bursts
 import ./cloakroom
 import ./picture
 import ./rules/aftermath
@@ -30,6 +31,7 @@ fn fitting_width() -> F64 {
 pub fn start_over() {
   @history.record(@room)
   go_to_midnight()
+  bursts.clear()
   cloakroom.leave(@room)
 }
 
@@ -65,6 +67,7 @@ pub fn change_for_undo<T>(apply: fn(edit Room) -> T, did_change: fn(T) -> Bool) 
 pub fn go_back() -> Bool {
   (width, air) = (@room.width, @room.air)
   if not @history.undo(edit @room) { return false }
+  bursts.clear()
   play.resume(edit @room, width, air)
   cloakroom.leave(@room)
   true

@@ -1,4 +1,5 @@
 // The tool that the guest has chosen, and what using it does and says.
+import ./bursts
 import ./dance_card
 import ./night
 import ./rules/balloon { Balloon }
@@ -153,12 +154,14 @@ fn open_valve(ribbon: Int, chosen: Setting) -> Puff {
 }
 
 fn puff(ribbon: Int) {
+  before = copy night.room
   outcome = open_valve(ribbon, @setting)
   if outcome is :refused(refusal) {
     say(excuse(refusal))
     return
   }
 
+  if outcome == :burst { bursts.show(before, ribbon) }
   if outcome == :revived { dance_card.award(:bring_back) }
   balloon = night.room.balloons[ribbon]
   say(match outcome {

@@ -1,4 +1,5 @@
 // The ballroom, and all that's in it.
+import ../bursts
 import ../commands
 import ../cursor
 import ../night
@@ -11,6 +12,7 @@ import ./balloons
 import ./ballroom { Ballroom }
 import ./marks
 import ./mirror_ball { MirrorBall }
+import ./shreds { Shreds }
 import ./strain
 import ./tank { Tank }
 import ./vents { Vents }
@@ -74,6 +76,7 @@ view Contents() {
   <g><marks.Knots room={night.room} knots={@knots}/></g>
   <Badges room={night.room}/>
   <balloons.Balloons room={night.room}/>
+  for burst in bursts.in_the_air { <Shreds burst={burst}/> }
   if commands.shows_loads { <strain.Labels room={night.room}/> }
   <marks.Grip room={night.room}/>
   if @target is some(spot) {
