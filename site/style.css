@@ -36,9 +36,31 @@ main {
 .dock h2 { margin: 0; color: var(--candle); font: italic 500 1.2rem var(--font-heading) }
 .dock h2 small { color: var(--muted-foreground); font: 400 0.82rem var(--font-sans) }
 
-/* A toast mustn't cover a balloon, or the dance card that it's about. */
-@media (min-width: 1021px) {
-  .toasts { --toasts-inset: auto auto 0.5rem calc(50% - 11rem) }
+/* Toasts lie over the title, clear of the room and the dock. Any that don't fit there go below. */
+.toasts {
+  --toasts-inset: 0.25rem auto auto 0.75rem;
+  display: flex;
+  flex-flow: row wrap;
+  gap: 0.4rem;
+  width: calc(100% - 50rem);
+  pointer-events: none;
+}
+
+.toast {
+  flex: auto;
+  gap: 0.2rem;
+  max-width: 30rem;
+  min-height: 2rem;
+  margin: 0;
+  padding: 0 0.3rem 0 0.6rem;
+  font-size: 0.82rem;
+  line-height: 1.1;
+  pointer-events: auto;
+}
+
+/* The top bar's buttons have lost their words. */
+@media (max-width: 1220px) {
+  .toasts { width: calc(100% - 23rem) }
 }
 
 @media (max-width: 1180px) {
@@ -57,6 +79,17 @@ main {
   main { grid-template-rows: auto max(12rem, 100svh - 17rem) auto }
 }
 
+/* The top bar's buttons have a row of their own, which a second toast skips. */
+@media (max-width: 640px) {
+  .toasts { --toasts-inset: 0 auto auto 0.5rem; width: calc(100% - 1rem) }
+  .toast:first-child { flex-basis: 100%; min-height: 1.9rem; margin-bottom: 2rem }
+}
+
+/* In so small a window the tools can be scrolled up to the toasts, so those scroll too. */
+@media (max-width: 700px) and (max-height: 680px) {
+  .toasts { position: absolute !important }
+}
+
 /* On a phone that's on its side the tools stand beside the room, which gets all the height. */
 @media (min-width: 540px) and (max-width: 1020px) and (max-height: 535px) and (min-aspect-ratio: 3 / 2) {
   main { grid-template: 2.6rem max(12rem, 100svh - 2.6rem) auto / 12rem calc(50% - 12rem) 50% }
@@ -66,5 +99,6 @@ main {
   .dock > * { padding: 0.6rem 0.75rem }
   .dock > .readout { grid-column: 1 / 3; height: 10.5rem }
   .dock > :last-child { grid-column: 3 }
-  .toasts { --toasts-inset: auto auto 0.4rem 0.4rem; width: 11.2rem; font-size: 0.82rem }
+  .toasts { --toasts-inset: 0.25rem auto auto 12rem; width: max(10rem, 100% - 31rem) }
+  .toast:first-child { margin: 0 }
 }

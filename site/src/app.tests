@@ -1,7 +1,7 @@
 import test_tabs { becomes_true, css, open_blank_tab, open_tab, wait }
 import ./helpers {
-  are_in_sight, are_in_the_room, ballroom, doze, heading, middle_of, open_still_room, press_all,
-  status, tank,
+  are_in_sight, are_in_the_room, ballroom, do_toasts_cover, doze, fill_each, go_to, heading, lift,
+  middle_of, open_still_room, press_all, status, tank,
 }
 
 with test_tabs
@@ -62,14 +62,10 @@ test "twenty puffs at five o'clock keep them all up, and at six the night is ove
   set_time_limit(120s)
   tab = open_still_room()
   doze(tab, 5)
-  tab.click("Helium")
-  for (name, puffs) in [
+  fill_each(tab, [
     ("Sage", 2), ("Silver", 3), ("Blush", 2), ("Lilac", 4), ("Cherry", 2), ("Lime", 3), ("Sky", 1),
     ("Lemon", 1), ("Magenta", 2),
-  ] {
-    while not heading(tab).starts_with(name) { press_all(tab, "right") }
-    for _ in 0..puffs { press_all(tab, "enter") }
-  }
+  ])
 
   doze(tab, 1)
   tally: List<Text> = ["12 of 12 still have lift, none burst, and 2.0 g is left in the tank."]
@@ -81,6 +77,30 @@ test "twenty puffs at five o'clock keep them all up, and at six the night is ove
   expect tab.texts(css(".tally")) == tally
   expect tab.has_text(css(".toast"), "Welcome back. It’s six o’clock.")
   expect not tab.has_text(css("main"), "goes on")
+}
+
+test "puffs that were played with and let out again still keep them all up" {
+  set_time_limit(120s)
+  tab = open_still_room()
+  doze(tab, 5)
+  fill_each(tab, [("Gold", 5)])
+  expect tank(tab) == "9.5 g"
+  press_all(tab, "o enter enter enter enter")
+  expect lift(tab) == "Can lift 1.2 g" and tank(tab) == "11.5 g"
+  fill_each(tab, [
+    ("Silver", 3), ("Blush", 2), ("Lilac", 4), ("Cherry", 2), ("Lime", 3), ("Sky", 1), ("Lemon", 1),
+    ("Magenta", 2), ("Sage", 2),
+  ])
+
+  doze(tab, 1)
+  expect tab.texts(css(".tally"))
+    == ["12 of 12 still have lift, none burst, and 1.5 g is left in the tank."]
+  expect tab.has_text(css("li.done"), "Keep them all up")
+  expect tab.count(css(".toast"), showing: "Done: Keep them all up") == 1
+  expect not do_toasts_cover(tab, ".dock, #room, header button")
+  go_to(tab, "Gold")
+  press_all(tab, "o enter")
+  expect status(tab) == "It’s six o’clock, and too late for another puff." and tank(tab) == "1.5 g"
 }
 
 test "a phone gets a narrower room with eight balloons, and nothing spills out" {

@@ -119,6 +119,12 @@ pub fn are_in_sight(tab: BrowserTab, selector: Str, width: F64, height: F64) -> 
   tab.bounding_boxes(css(selector)).all(box => is_inside(box, window))
 }
 
+// Whether any toast covers part of an element that matches.
+pub fn do_toasts_cover(tab: BrowserTab, selector: Str) -> Bool {
+  boxes = tab.bounding_boxes(css(selector))
+  tab.bounding_boxes(css(".toast")).any(toast => boxes.any(box => box.overlaps(toast)))
+}
+
 fn is_inside(box: BoundingBox, outer: BoundingBox) -> Bool {
   outer.x <= box.x
     and box.x + box.width <= outer.x + outer.width
