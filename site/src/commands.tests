@@ -88,8 +88,8 @@ test "the help opens and closes" {
   for words in [
     "Helium: Fill",
     "Helium: Let out",
-    "0.5 g back into the tank",
-    "above 4.0 g and burst it",
+    "0.5\u{a0}g back into the tank",
+    "above 4.0\u{a0}g and burst it",
   ] {
     expect tab.has_text(role(:dialog), words)
   }
@@ -128,7 +128,8 @@ test "each number chooses its tool, and shows that tool's hint in place of the l
     ("1", :bat),
   ] {
     press_all(tab, "ctrl+z {key}")
-    expect tab.texts(css(".tools [aria-pressed=true]")) == [tool.label] and status(tab) == tool.hint
+    expect tab.texts(css(".tools [aria-pressed=true]")) == [tool.label]
+    expect status(tab) == tool.hint.replace("\u{a0}", " ")
   }
 }
 

@@ -16,7 +16,7 @@ pub table Tool | label: Str | hint: Str {
   tie          | "Tie"      | "Drag one ribbon onto another, or pick one and then the other."
   snip         | "Snip"     | "Pick a place on a ribbon to cut it. The scissors also undo knots and take off badges."
   badge        | "Badge"    | "Pick a balloon or a ribbon to hang this on its end."
-  helium       | "Helium"   | "Pick a balloon or its ribbon to give it one puff of 0.5 g."
+  helium       | "Helium"   | "Pick a balloon or its ribbon to give it one puff of 0.5\u{a0}g."
 }
 
 pub var tool = Tool.bat

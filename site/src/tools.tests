@@ -141,6 +141,26 @@ test "on a phone Enter gives one puff however long it's held, and all of the too
   }
 }
 
+test "a phone's tank is full after 24 puffs out and back, and a notice keeps a figure with its unit" {
+  set_time_limit(120s)
+  tab = open_blank_tab()
+  tab.resize(360, 740)
+  tab.visit("/")
+  tab.set_frame_rate(10)
+  tab.click("Vents")
+  for _ in 0..24 { press_all(tab, "f enter o enter") }
+  expect tank(tab) == "8.0 g" and lift(tab) == "Can lift 1.6 g"
+  tab.resize(844, 390)
+  fill_each(tab, [("Lemon", 1)])
+
+  // Unlike `texts`, `screen` tells a no-break space from a plain one.
+  expect tab.screen().contains("Filled Lemon. It can lift 3.8\u{a0}g, and one more puff")
+  tab.click("Helium")
+  expect tab.screen().contains("one puff of 0.5\u{a0}g.")
+  tab.click("Fetch Pearl or Lemon")
+  expect tab.screen().contains("at least 50\u{a0}cm below")
+}
+
 test "Lemon looks tight and then bursts, which Undo takes back, and Redo and a reload keep" {
   set_time_limit(120s)
   tab = open_still_room()

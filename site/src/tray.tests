@@ -8,7 +8,7 @@ test "a brass badge with a name of one's own moors a balloon, until it's snipped
   tab = open_still_room()
   tab.click("Badge")
   tab.type("Name on the badge", " Zoë ")
-  tab.click("Brass 4 g")
+  tab.click("Brass 4\u{a0}g")
   click_at(tab, middle_of(tab, "Lemon"))
   expect status(tab) == "Hung “Zoë” on Lemon’s ribbon."
   expect names(tab) == ["Ines", "Otto", "Zoë"] and tab.value("Name on the badge") == ""
@@ -34,7 +34,7 @@ test "blank badges get the guests' names, and one that has no room keeps its nam
 test "two badges on one end hang one below the other, and Undo takes back each in turn" {
   tab = open_still_room()
   tab.click("Badge")
-  tab.click("Paper 0.4 g")
+  tab.click("Paper 0.4\u{a0}g")
   for _ in 0..2 { click_at(tab, middle_of(tab, "Lemon")) }
   boxes = tab.bounding_boxes(css(".name-badge"))
   expect boxes[2].y + boxes[2].height <= boxes[3].y
@@ -74,7 +74,7 @@ test "whichever badge is picked is the one that comes off, and Undo puts it back
   set_time_limit(120s)
   tab = open_still_room()
   tab.click("Badge")
-  tab.click("Paper 0.4 g")
+  tab.click("Paper 0.4\u{a0}g")
   balloon = each("Sky", "Lemon")
   for _ in 0..3 { click_at(tab, middle_of(tab, balloon)) }
   tab.click("Snip")

@@ -11,7 +11,7 @@ import ./strength { can_keep_up }
 pub table Feat | label: Str              | tip: Str                                        | seconds: F64 {
   sparkle      | "Hit the mirror ball"   | "Bat a balloon into it, from underneath."       | 0.0
   set_free     | "Snip one free"         | "Cut a hovering balloon’s ribbon above the floor, and let it reach the ceiling." | 1.5
-  weigh_down   | "Fetch Pearl or Lemon"  | "Weigh one down with a badge or more ribbon, until its load reaches the floor and its top is at least 50 cm below the ceiling." | 3.0
+  weigh_down   | "Fetch Pearl or Lemon"  | "Weigh one down with a badge or more ribbon, until its load reaches the floor and its top is at least 50\u{a0}cm below the ceiling." | 3.0
   mingle       | "Mix the two parties"   | "Tie a wedding balloon to a birthday one."      | 0.0
   hover_badge  | "Hover a badge"         | "Keep one of your own in midair, clear of the ceiling. It needs a tail that trails on the floor." | 4.0
   fly_brass    | "Fly a brass badge"     | "No one balloon can. Tie several together, on short ribbons." | 3.0

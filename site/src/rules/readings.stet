@@ -68,8 +68,8 @@ pub fn balloons_with(room: Room, ribbon: Int) -> List<Int> {
 
 pub fn tenths_of(grams: F64) -> Int { (grams * 10.0).round().to_int_clamped(-99999, 99999) }
 
-// To a tenth of a gram, and never as "-0.0".
+// To a tenth of a gram, and never as "-0.0". Its space is one that a line can't break at.
 pub fn grams_text(grams: F64) -> Text {
   tenths = tenths_of(grams)
-  "{if tenths < 0 { "−" } else { "" }}{tenths.abs() / 10}.{tenths.abs() % 10} g"
+  "{if tenths < 0 { "−" } else { "" }}{tenths.abs() / 10}.{tenths.abs() % 10}\u{a0}g"
 }

@@ -5,7 +5,8 @@ import ./motion
 import ./play
 import ./vector { Vector }
 
-expect [1.26, -0.04, -0.5, 12.0].map(grams_text) == ["1.3 g", "0.0 g", "−0.5 g", "12.0 g"]
+expect [1.26, -0.04, -0.5, 12.0].map(grams_text)
+  == ["1.3\u{a0}g", "0.0\u{a0}g", "−0.5\u{a0}g", "12.0\u{a0}g"]
 
 test "links are counted as aloft only while they hang" {
   var room = room_with([(1.7, 30), (3.0, 12), (-0.8, 9)])
@@ -94,5 +95,5 @@ test "the time that a balloon flies until holds still from frame to frame" {
 test "the tally tells balloons that have lift from spent ones, and those from scraps" {
   var room = room_with([(0.01, 5), (0.0, 5), (-1.3, 5), (3.8, 5), (3.8, 5)])
   for number in [3, 4] { burst(edit room, number) }
-  expect tally_text(room) == "1 of 5 still has lift, 2 burst, and 4.0 g is left in the tank."
+  expect tally_text(room) == "1 of 5 still has lift, 2 burst, and 4.0\u{a0}g is left in the tank."
 }

@@ -55,7 +55,7 @@ pub view Tray() {
     <div class="segmented" role="group" aria-label="Kind of badge">
       for stock in Stock.all {
         <button aria-pressed={tray.stock == stock} on.click={tray.choose(stock)}>
-          "{stock.label} {stock.grams} g"
+          "{stock.label} {stock.grams}\u{a0}g"
         </button>
       }
     </div>

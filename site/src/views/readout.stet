@@ -54,7 +54,9 @@ pub view Readout() {
     if @bunch.size >= 2 {
       <Shares bunch={@bunch}/>
     } else {
-      <p>"Each link off the floor is 10 cm long and weighs 0.1 g. The rest weigh on nothing."</p>
+      <p>
+        "Each link off the floor is 10\u{a0}cm long and weighs 0.1\u{a0}g. The rest weigh on nothing."
+      </p>
     }
   </section>
 }
