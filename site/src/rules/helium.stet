@@ -50,8 +50,22 @@ pub fn puff(edit room: Room, ribbon: Int, setting: Setting) -> Puff {
     }
   }
 
+  // What's let out goes back, to within a tenth of a gram, unless the tank fills first. That's the
+  // whole puff unless the balloon goes limp.
+  claim if result is :let_out(tenths) and before.balloons[ribbon].helium <= 7.0 {
+    (had, has) = (before.balloons[ribbon].helium, room.balloons[ribbon].helium)
+    space = 10 * before.balloons.size - before.tank_tenths
+    0 <= tenths <= 5
+      and (tenths == space or had - has < F64(tenths) / 10.0 + 0.1 + 1e-9)
+      and (has == 1.7 or tenths == min(5, space))
+  }
+
   // Helium is never made, and no balloon is left lifting over 4 g.
-  claim setting == :let_out or room.tank_tenths <= before.tank_tenths
+  claim if room.tank_tenths > before.tank_tenths and before.balloons[ribbon].helium <= 7.0 {
+    F64(room.tank_tenths - before.tank_tenths) / 10.0
+      <= before.balloons[ribbon].helium - room.balloons[ribbon].helium + 1e-9
+  }
+
   claim every i, balloon in before.balloons {
     drawn = if i == ribbon and room.tank_tenths < before.tank_tenths { 0.5 } else { 0.0 }
     if 0.0 <= balloon.helium <= 7.0 {

@@ -2,7 +2,7 @@
 import ./air { Air }
 import ./clock { NightClock }
 import ./badge { Badge }
-import ./balloon { Balloon, Look, helium_for, puff_grams }
+import ./balloon { Balloon, Look, helium_for, limp_helium, puff_grams }
 import ./joint { Joint }
 import ./loads { link_length, link_weight }
 import ./tangle { Spot, Tangle, is_rerouted }
@@ -162,10 +162,19 @@ pub fn Room.draw_puff(edit self) {
 pub fn Room.take_back_puff(edit self, balloon: Int) -> Int {
   had = @balloons[balloon].helium
   @balloons[balloon].lose(puff_grams)
-  let_out = ((had - @balloons[balloon].helium) * 10.0).floor().to_int_clamped(0, tenths_per_puff)
+  has = @balloons[balloon].helium
+  let_out = if has > limp_helium { tenths_per_puff } else { whole_tenths(had - has) }
   returned = min(let_out, @tank_space())
   @tank_tenths += returned
   returned
+}
+
+// For a puff or a part of one.
+fn whole_tenths(grams: F64) -> Int {
+  claim 0 <= result <= 5
+  claim if 0.0 <= grams <= 0.55 { -1e-12 <= grams - F64(result) / 10.0 <= 0.1 + 1e-12 }
+
+  (grams * 10.0).floor().to_int_clamped(0, tenths_per_puff)
 }
 
 // The number of the joint that a balloon is on.
