@@ -46,3 +46,41 @@ README.md allows each of these, and I saw each happen.
 - **Should "Bring one back" be this easy?** At midnight, let Lilac out and fill it again, and it's ticked.
 - **Should the page say when it can't keep the room?** With storage refusing writes, two fills drew no warning. A reload brought back the room from before them, and said "The night goes on."
 - **Should a replaced night be recoverable?** Start over asks nothing, and after a reload there's no Undo for it. Reloading a tab also swaps its night for that of a tab that was played later.
+
+## 2027-01-09, a second look, at 0e8db6a
+
+I found four more bugs: two in what the pointer picks, one on the dance card and one in the layout. None loses a room or makes helium, and none breaks the spec's three rules or a proved claim. The code hasn't changed since the review above, so its bugs and questions still stand.
+
+### What I tried
+
+All of it was on the built site in Chromium, with a mouse, keys and an emulated touch screen. Apart from the bugs below, it all worked.
+
+- Which balloon is picked, against which is painted under the pointer. Picking in a scrolled page, and in windows of 3440 by 700 and 700 by 2000.
+- Tying a spent balloon from several places on its ribbon. Letting go outside the room, a second finger and a cancelled touch.
+- The keys after the focused button is disabled or removed, in the name field and with the help open. A name typed through an input method.
+- All 50 steps of Undo and Redo, and both in mid-doze. A reload in mid-doze and in mid-knot, and leaving the page and coming Back.
+- Storage that's blocked outright, plain HTTP, a damaged dance card, its tenth feat, and feats earned in two tabs.
+- All twelve balloons in one bunch through three dozes, one with the processor slowed six times. High contrast, and the six o'clock card in 19 sizes of window.
+- The real audio output, measured and not listened to. A bat, a snip, a tie, a badge, both hisses and a pop each give a signal, and none clips. A refused puff and a bat with Sound off give none.
+
+### Bugs, worst first
+
+**1. A spent balloon gets in the way of its own tie, which is refused for a false reason.**
+- Input: a first visit at 1280 by 800, with the vents off. Let Lilac out once, or doze an hour, so that it weighs 0.1 g, and let it settle. Choose Tie, and press on Lilac's ribbon two or three links from its neck, which is just under the balloon. Drag for a second or so to Cherry's ribbon, 70 cm above the floor, and let go.
+- Right: "Tied to Cherry's ribbon." README.md says to drag one ribbon onto another, and refuses a tie only at a neck or of a ribbon to itself. It's also what the tip for "Carry a spent balloon" asks for.
+- Seen: Lilac floats along under the pointer. The page says "That would tie a ribbon to itself.", drops the ribbon and makes no knot. It's the same with two clicks, and with a finger at 844 by 390. The tie was made when Lilac had swung clear, when it weighed 0.6 g, and when it was held farther down.
+
+**2. A click on the edge of one balloon gives the puff to its neighbor.**
+- Input: a first visit at 1280 by 800, with the vents off. Let the bouquet settle for ten seconds, choose Fill, and click on Silver, 25 px to the right of its middle. Only Silver is painted there, and Blush begins 6 px farther on.
+- Right: Silver is filled, since README.md gives the puff to "the balloon that you pick".
+- Seen: "Filled Blush. It can lift 2.2 g." The outer 4 px of Silver on that side pick Blush, and the outer 4 px of Gold pick Silver. Undo takes the puff back.
+
+**3. "Snip one free" isn't given when the freeing cut is made by trimming the ribbon's end.**
+- Input: a first visit at 1280 by 800, with the vents off. Fill Sky once, and wait seven seconds. With the keys on Sky, choose Snip, and press End and Enter five times. Sky still hovers, on 30 links. Press End and Enter once more ("Snipped 30 links into 29 and 1."), and wait half a minute.
+- Right: the feat. That cut is a link above the floor, on a hovering balloon's ribbon, and the balloon then reaches the ceiling, which is all that the tip asks.
+- Seen: Sky stays against the ceiling, and nothing is ticked. With End, Up and Enter for the last snip, the cut and the notice are the same, and the feat is given.
+
+**4. In a short, narrow window, the six o'clock card is cut off.**
+- Input: a touch screen at 320 by 454, about what a small phone has left under its browser's bars. Doze to six.
+- Right: the whole card can be read, and its button pressed.
+- Seen: the card ends partway down the line that says what's left in the tank, and none of "Go back to midnight" shows. At 360 by 500 only the top 5 px of the button show, and at 360 by 520 half of it. With a mouse at 427 by 267, which is 1280 by 800 zoomed to 300%, its words are cut off too. Start over, in the top bar, still does the same job.
