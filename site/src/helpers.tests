@@ -1,11 +1,20 @@
 // What the tests of the page have in common.
-import test_tabs { BoundingBox, BrowserTab, css, open_tab, wait }
+import test_tabs { BoundingBox, BrowserTab, css, open_blank_tab, open_tab, wait }
 import ./picture
 import ./rules/vector { Vector }
 
 // Opens the page with the vents off, so that everything stays where the test found it.
-pub fn open_still_room() -> BrowserTab {
-  tab = open_tab("/")
+pub fn open_still_room() -> BrowserTab { stilled(open_tab("/")) }
+
+pub fn open_still_room_in(width: Int, height: Int, has_touch: Bool) -> BrowserTab {
+  tab = open_blank_tab()
+  if has_touch { tab.add_touch_screen() }
+  tab.resize(width, height)
+  tab.visit("/")
+  stilled(tab)
+}
+
+fn stilled(tab: BrowserTab) -> BrowserTab {
   tab.set_frame_rate(10)
   tab.click("Vents")
   wait(1s)
@@ -48,6 +57,12 @@ pub fn click_at(tab: BrowserTab, place: Vector) {
   point(tab, place)
   tab.pointer_down()
   tab.pointer_up()
+}
+
+pub fn tap_at(tab: BrowserTab, place: Vector) {
+  drawn = picture.flipped(place)
+  tab.finger_down(ballroom, drawn.x, drawn.y)
+  tab.finger_up()
 }
 
 // The place at some height on a ribbon that hangs straight down.
@@ -125,7 +140,7 @@ pub fn do_toasts_cover(tab: BrowserTab, selector: Str) -> Bool {
   tab.bounding_boxes(css(".toast")).any(toast => boxes.any(box => box.overlaps(toast)))
 }
 
-fn is_inside(box: BoundingBox, outer: BoundingBox) -> Bool {
+pub fn is_inside(box: BoundingBox, outer: BoundingBox) -> Bool {
   outer.x <= box.x
     and box.x + box.width <= outer.x + outer.width
     and outer.y <= box.y

@@ -29,7 +29,9 @@ pub view Toolbox() {
     </div>
     if tools.tool == :badge { <Tray/> }
     if tools.tool == :helium { <Valve/> }
-    <p role="status" class.notice={tools.notice is not none}>{tools.notice else tools.tool.hint}</p>
+    <p role="status" class.notice={tools.notice is not none}>
+      <span>{tools.notice else tools.tool.hint}</span>
+    </p>
   </section>
 }
 
