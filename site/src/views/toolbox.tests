@@ -1,5 +1,8 @@
-import test_tabs { BrowserTab, css }
-import ../helpers { are_in_sight, is_inside, middle_of, open_still_room_in, status, tap_at }
+import test_tabs { BoundingBox, BrowserTab, css }
+import ../helpers {
+  are_in_sight, is_inside, middle_of, open_still_room_in, press_all, status, tap_at, tight_windows,
+}
+import ../rules/feats { Feat }
 
 with test_tabs
 
@@ -32,4 +35,48 @@ test "on an upright phone, the tip for fetching can be read below the valve" {
   tab.click("Helium")
   tab.click("Fetch Pearl or Lemon")
   expect status(tab).starts_with("Weigh one down") and can_be_read(tab)
+}
+
+// Where the page's parts are, however it's scrolled. Its height is among them, since a page that
+// shrinks while it's scrolled to the bottom moves everything.
+fn layout(tab: BrowserTab) -> List<BoundingBox> {
+  boxes = tab.bounding_boxes(css("main, #room, .tools button, .dock > *"))
+  boxes.map(box => BoundingBox { ..box, y: (box.y - boxes[0].y).round() })
+}
+
+// No notice is as long as the longest tip.
+test "in any window, each hint and the longest tip can be read, and neither moves anything" {
+  set_time_limit(120s)
+  tab = open_still_room_in(1280, 800, each(true, false))
+  wordiest = Feat.all.max_by(feat => feat.tip.size) else panic("there are feats")
+  for (width, height) in tight_windows {
+    tab.resize(width, height)
+    before = layout(tab)
+    for tool in Tool.all {
+      press_all(tab, "{Int(tool) + 1}")
+      expect can_be_read(tab) and layout(tab) == before
+      tab.click(wordiest.label)
+      expect can_be_read(tab) and layout(tab) == before
+    }
+  }
+}
+
+test "the widest name, a puff's longest notice and every tip can be read in the least space" {
+  set_time_limit(120s)
+  (width, height) = each((320, 454), (540, 320))
+  tab = open_still_room_in(width, height, each(true, false))
+  before = layout(tab)
+  tab.click("Badge")
+  tab.type("Name on the badge", "W".repeat(12))
+  for (keys, start) in [
+    ("enter", "Hung"), ("3 end enter", "Took off"), ("o enter", "The tank is"),
+  ] {
+    press_all(tab, keys)
+    expect status(tab).starts_with(start) and can_be_read(tab) and layout(tab) == before
+  }
+
+  for feat in Feat.all {
+    tab.click(feat.label)
+    expect can_be_read(tab) and layout(tab) == before
+  }
 }
