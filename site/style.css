@@ -18,10 +18,18 @@ html.dark {
   --border: #332a58;
 }
 
+/* The toolbox keeps space for the most that it shows, so that nothing moves as notices come and go.
+   If a wider font needs more, it grows downward, away from the room and the tools. */
 main {
+  --toolbox-height: 10.25rem;
   display: grid;
   grid-template: auto minmax(20rem, 1fr) auto / minmax(0, 1fr);
   min-height: 100dvh;
+}
+
+/* Controls are larger on a touch screen. */
+@media (pointer: coarse) {
+  main { --toolbox-height: 11.25rem }
 }
 
 /* The dock's height is fixed, so that nothing that it says can change the shape of the room. */
@@ -29,8 +37,8 @@ main {
   display: grid;
   grid-template-columns: minmax(22rem, 1fr) 1.15fr 1.15fr;
   gap: 1.75rem;
-  height: 11.5rem;
-  padding: 0.85rem 1.25rem 0.5rem;
+  height: calc(var(--toolbox-height) + 1.25rem);
+  padding: 0.85rem 1.25rem 0.4rem;
 }
 
 .dock h2 { margin: 0; color: var(--candle); font: italic 500 1.2rem var(--font-heading) }
@@ -68,14 +76,15 @@ main {
 }
 
 @media (max-width: 1020px) {
-  .dock { grid-template-columns: 1fr 1fr; grid-template-rows: 10rem auto; gap: 0.5rem 1.5rem; height: auto }
+  .dock { grid-template: minmax(var(--toolbox-height), auto) auto / 1fr 1fr; gap: 0.5rem 1.5rem; height: auto }
+  .dock > .readout { height: 10.25rem }
   .dock > :last-child { grid-column: 1 / -1 }
-  main { grid-template-rows: auto max(12rem, 100svh - 14.5rem) auto }
+  main { grid-template-rows: auto max(12rem, 100svh - var(--toolbox-height) - 4.25rem) auto }
 }
 
 /* On a phone the room and the tools fill the screen, and the rest is below them. */
 @media (max-width: 680px) {
-  .dock { grid-template: 9rem 10.25rem auto / minmax(0, 1fr); padding: 0.6rem 0.75rem 1.5rem }
+  .dock { grid-template-columns: minmax(0, 1fr); padding: 0.6rem 0.75rem 1.5rem }
   main { grid-template-rows: auto max(12rem, 100svh - 17rem) auto }
 }
 
@@ -85,16 +94,18 @@ main {
   .toast:first-child { flex-basis: 100%; min-height: 1.9rem; margin-bottom: 2rem }
 }
 
-/* In so small a window the tools can be scrolled up to the toasts, so those scroll too. */
-@media (max-width: 700px) and (max-height: 680px) {
+/* In so small a window the dock can be scrolled up to the toasts, so those scroll too. */
+@media (max-width: 700px) and (max-height: 710px),
+  (max-width: 700px) and (max-height: 790px) and (pointer: coarse),
+  (max-height: 359px) {
   .toasts { position: absolute !important }
 }
 
 /* On a phone that's on its side the tools stand beside the room, which gets all the height. */
 @media (min-width: 540px) and (max-width: 1020px) and (max-height: 535px) and (min-aspect-ratio: 3 / 2) {
-  main { grid-template: 2.6rem max(12rem, 100svh - 2.6rem) auto / 12rem calc(50% - 12rem) 50% }
+  main { grid-template: 2.6rem auto auto / 12rem calc(50% - 12rem) 50% }
   main > header { grid-column: 1 / -1 }
-  main > .stage { grid-area: 2 / 2 / auto / -1 }
+  main > .stage { grid-area: 2 / 2 / auto / -1; height: max(12rem, 100svh - 2.6rem) }
   .dock { display: contents }
   .dock > * { padding: 0.6rem 0.75rem }
   .dock > .readout { grid-column: 1 / 3; height: 10.5rem }

@@ -1,7 +1,7 @@
 import test_tabs { BrowserTab, becomes_true, css, open_tab, wait }
 import ./helpers {
   are_in_sight, below, click_at, do_toasts_cover, doze, give_puff, heading, lift, middle_of,
-  open_still_room, point, press_all, status, tank,
+  open_still_room, open_still_room_in, point, press_all, status, tank,
 }
 import ./rules/vector { Vector }
 
@@ -96,12 +96,13 @@ test "all ten feats are in sight in a small laptop's window" {
 
 const windows = [
   (1920, 1080), (1280, 800), (1221, 600), (1021, 700), (768, 1024), (700, 500), (844, 390),
-  (667, 375), (568, 320), (360, 740), (360, 681), (320, 568),
+  (667, 375), (568, 320), (360, 740), (360, 681), (320, 568), (320, 711), (320, 791), (844, 290),
+  (701, 360),
 ]
 
 test "three messages at once cover neither the readout nor the tools, however it's scrolled" {
   set_time_limit(120s)
-  tab = open_still_room()
+  tab = open_still_room_in(1280, 800, each(false, true))
   others = Feat.all.filter(feat => feat != :bring_back)
   tab.store(:local, "dance-card", json.encode(DanceCard { done: others }))
   press_all(tab, "f enter")

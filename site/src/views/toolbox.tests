@@ -46,7 +46,7 @@ fn layout(tab: BrowserTab) -> List<BoundingBox> {
 
 // No notice is as long as the longest tip.
 test "in any window, each hint and the longest tip can be read, and neither moves anything" {
-  set_time_limit(120s)
+  set_time_limit(240s)
   tab = open_still_room_in(1280, 800, each(true, false))
   wordiest = Feat.all.max_by(feat => feat.tip.size) else panic("there are feats")
   for (width, height) in tight_windows {
