@@ -1,6 +1,7 @@
-import test_tabs { BrowserTab, css, wait }
+import test_tabs { BrowserTab, becomes_true, css, wait }
 import ./helpers {
-  ballroom, below, click_at, heading, middle_of, open_still_room, place_drawn, point, status,
+  ballroom, below, click_at, give_puff, heading, middle_of, open_still_room, place_drawn, point,
+  status,
 }
 
 with test_tabs
@@ -264,4 +265,41 @@ test "a ribbon that's dragged out of the room stays in hand at its edge, until i
   expect place_drawn(tab, ".grip").distance_to(Vector { x: 500.0 }) < 15.0
   tab.pointer_up()
   expect tab.count(css(".grip")) == 0 and tab.count(css(".target")) == 0
+}
+
+test "a spent balloon that floats along under the pointer doesn't spoil its own tie" {
+  set_time_limit(120s)
+  is_drag = each(true, false)
+  tab = open_still_room()
+  give_puff(tab, "Let out", "Lilac")
+  wait(15s)
+  knots = tab.count(css(".knot"))
+  tab.click("Tie")
+  (from, to) = (below(tab, "Lilac", 0.0) + Vector { x: 20.0 }, below(tab, "Cherry", 70.0))
+  point(tab, from)
+  tab.pointer_down()
+  if not is_drag { tab.pointer_up() }
+  for tenth in 1..=10 {
+    point(tab, from + (to - from) * (F64(tenth) / 10.0))
+    wait(100ms)
+  }
+
+  // Lilac trails a little, so this lets it catch up.
+  expect becomes_true(2s, () => middle_of(tab, "Lilac").distance_to(to) < 20.0)
+  if not is_drag { tab.pointer_down() }
+  tab.pointer_up()
+  expect status(tab) == "Tied to Cherry’s ribbon."
+  wait(500ms)
+  expect tab.count(css(".knot")) == knots + 1
+}
+
+test "a ribbon isn't tied to its own balloon" {
+  tab = open_still_room()
+  knots = tab.count(css(".knot"))
+  tab.click("Tie")
+  click_at(tab, below(tab, "Sky", 150.0))
+  click_at(tab, middle_of(tab, "Sky"))
+  expect status(tab) == "That would tie a ribbon to itself."
+  wait(500ms)
+  expect tab.count(css(".knot")) == knots
 }
