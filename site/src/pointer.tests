@@ -1,8 +1,14 @@
-import test_tabs { BrowserTab, becomes_true, css, wait }
+import test_tabs { BrowserTab, becomes_true, css, open_blank_tab, wait }
 import ./helpers {
   ballroom, below, click_at, give_puff, heading, middle_of, open_still_room, place_drawn, point,
-  status,
+  press_all, status, tap_at,
 }
+import ./picture
+import ./rules/aftermath
+import ./rules/balloon { Look }
+import ./rules/helpers as rule_helpers { burst }
+import ./rules/kept
+import ./rules/room { Room }
 
 with test_tabs
 
@@ -302,4 +308,77 @@ test "a ribbon isn't tied to its own balloon" {
   expect status(tab) == "That would tie a ribbon to itself."
   wait(500ms)
   expect tab.count(css(".knot")) == knots
+}
+
+fn open_kept(room: Room) -> BrowserTab {
+  tab = open_blank_tab()
+  tab.store(:local, "room", kept.text_of(room))
+  tab.visit("/")
+  tab
+}
+
+type Behind = nothing | ribbon | balloon | badge
+
+// Lays Sage's ribbon out level, so that one of these is at a place. Sage is drawn at the back.
+fn put_sage_at(edit room: Room, place: Vector, behind: Behind) {
+  (tail, stem) = (room.tail_of(0), Vector { y: room.balloons[0].stem() })
+  link = Vector { x: 6.0 }
+  neck = match behind {
+    :nothing => return
+    :ribbon => place - link * 12.0
+    :balloon => place - stem
+    :badge => place - link * F64(tail.along) + Vector { x: 15.0, y: 22.0 }
+  }
+
+  for along in 0..=tail.along {
+    room.edit_joints()[along].position = neck + link * F64(along)
+  }
+
+  room.edit_balloons()[0].body.position = neck + stem
+  if behind == :badge { expect play.hang_badge(edit room, tail, "Mo", :paper) }
+}
+
+fn tie_by_pointer(tab: BrowserTab, from: Vector, to: Vector, is_finger: Bool, is_drag: Bool) {
+  if not is_drag {
+    for place in [from, to] {
+      if is_finger { tap_at(tab, place) } else { click_at(tab, place) }
+    }
+  } else if is_finger {
+    tab.finger_down(ballroom, flipped(from).x, flipped(from).y)
+    tab.finger_move(ballroom, flipped(to).x, flipped(to).y)
+    tab.finger_up()
+  } else {
+    point(tab, from)
+    tab.pointer_down()
+    point(tab, to)
+    tab.pointer_up()
+  }
+}
+
+// Gold's ribbon is held by the bouquet's knot, which has two other ribbons through it.
+test "a ribbon is tied to whatever is behind its own balloon or scrap, and refused if nothing is" {
+  set_time_limit(120s)
+  (look, along, is_burst) = each((Look.sky, 6, false), (Look.sky, 6, true), (Look.gold, 11, false))
+  behind = each(Behind.ribbon, :balloon, :badge, :nothing)
+  var room = aftermath.room_of_width(1001.0)
+  own = aftermath.number_of(room, look)
+  if is_burst { burst(edit room, own) }
+  from = room.joint_at(Spot { ribbon: own, along }).position
+  to = flipped(picture.balloon_place(room, own))
+  put_sage_at(edit room, to, behind)
+
+  tab = open_kept(room)
+  tab.click("Tie")
+  for (is_finger, is_drag) in [(false, false), (false, true), (true, false), (true, true)] {
+    tie_by_pointer(tab, from, to, is_finger, is_drag)
+    expect status(tab)
+      == if behind == :nothing {
+        "That would tie a ribbon to itself."
+      } else {
+        "Tied to Sage’s ribbon."
+      }
+
+    expect middle_of(tab, look.label).distance_to(to) < 5.0
+    press_all(tab, "ctrl+z")
+  }
 }
