@@ -14,9 +14,10 @@ pub fn place_in_picture(pixel: Vector, element_size: Vector, room_width: F64) ->
   (pixel - element_size / 2.0) / scale + size / 2.0
 }
 
-// Where balloons overlap, this is the one that's drawn in front.
-pub fn balloon_at(room: Room, place: Vector) -> Int? {
+// Of the balloons that `is_wanted` accepts, this is the one that's drawn in front.
+pub fn balloon_at(room: Room, place: Vector, is_wanted: fn(Int) -> Bool) -> Int? {
   for number, balloon in reverse room.balloons {
+    if not is_wanted(number) { continue }
     if balloon_place(room, number).distance_to(place) <= radius_of(balloon) * 1.15 { return number }
   }
 

@@ -43,9 +43,9 @@ test "of two balloons that overlap, the one that's drawn last is picked" {
   var room = room_with([(1.5, 30), (1.5, 30)])
   middle = room.balloons[0].body.position
   room.edit_balloons()[1].body.position = middle + Vector { x: 20.0 }
-  expect balloon_at(room, flipped(middle)) == 1
-  expect balloon_at(room, flipped(middle - Vector { x: 15.0 })) == 0
-  expect balloon_at(room, flipped(middle - Vector { x: 30.0 })) is none
+  expect balloon_at(room, flipped(middle), _ => true) == 1
+  expect balloon_at(room, flipped(middle - Vector { x: 15.0 }), _ => true) == 0
+  expect balloon_at(room, flipped(middle - Vector { x: 30.0 }), _ => true) is none
 }
 
 // A badge is drawn 38 cm by 20.

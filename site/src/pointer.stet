@@ -23,9 +23,10 @@ data Press { id: Int, start: Vector, is_swipe: Bool = false, is_drag: Bool = fal
 var latest: Sighting? = none
 var press: Press? = none
 
-// Things drift under a pointer that's keeping still, so these follow the room as well.
+// Things drift under a pointer that's keeping still, so these follow the room as well. The
+// pointer sees through the balloon of a ribbon in hand, since that may float along under it.
 pub live balloon = if @latest is some(latest) {
-  aim.balloon_at(night.room, latest.place)
+  aim.balloon_at(night.room, latest.place, number => not is_in_hand(number))
 } else {
   none
 }
@@ -61,8 +62,16 @@ fn spot_under_pointer() -> Spot? {
     if is_usable(end) { return end }
   }
 
-  near = try aim.spot_near(room, place, reach, is_usable)
-  if tools.tool == :badge { play.end_near(room, near) } else { near }
+  if aim.spot_near(room, place, reach, is_usable) is some(near) {
+    return if tools.tool == :badge { play.end_near(room, near) } else { near }
+  }
+
+  // With nothing behind it, the balloon in hand is what's meant, and the guest is told why not.
+  room.tail_of(try aim.balloon_at(room, place, is_in_hand))
+}
+
+fn is_in_hand(ribbon: Int) -> Bool {
+  night.room.hand is :holding(joint, _) and night.room.tangle.ribbons[ribbon].joints.has(joint)
 }
 
 fn is_usable(spot: Spot) -> Bool { not tools.is_holding or play.can_tie_to(night.room, spot) }

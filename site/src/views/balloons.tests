@@ -80,7 +80,8 @@ test "however low a balloon is, a touch finds it inside its drawing, and not wel
   middle = translation(placement(room, 0))
   rim = Vector { x: F64(angle).cos(), y: F64(angle).sin() } * room.balloons[0].radius()
   (inside, outside) = (middle + rim * 0.95, middle + rim * 1.2)
-  expect aim.balloon_at(room, inside) == 0 and aim.balloon_at(room, outside) is none
+  expect aim.balloon_at(room, inside, _ => true) == 0
+    and aim.balloon_at(room, outside, _ => true) is none
   expect aim.balloons_along(room, outside, inside) == [0]
   expect aim.balloons_along(room, outside, middle + rim * 3.0) == []
 }
