@@ -1,7 +1,7 @@
 import test_tabs { BrowserTab, becomes_true, css, open_blank_tab, wait }
 import ./helpers {
-  ballroom, below, click_at, give_puff, heading, middle_of, open_still_room, place_drawn, point,
-  press_all, status, tap_at,
+  ballroom, below, click_at, give_puff, heading, lift, middle_of, open_still_room, place_drawn,
+  point, press_all, status, tank, tap_at,
 }
 import ./picture
 import ./rules/aftermath
@@ -381,4 +381,18 @@ test "a ribbon is tied to whatever is behind its own balloon or scrap, and refus
     expect middle_of(tab, look.label).distance_to(to) < 5.0
     press_all(tab, "ctrl+z")
   }
+}
+
+// The room is drawn at 1.28 px to the centimeter.
+test "a puff at the very edge of Silver goes to Silver, and not to Blush beside it" {
+  tab = open_still_room()
+  wait(10s)
+  tab.click("Helium")
+  edge = middle_of(tab, "Silver") + Vector { x: 25.0 / 1.28 }
+  point(tab, edge)
+  expect heading(tab).starts_with("Silver ")
+  click_at(tab, edge)
+  expect status(tab) == "Filled Silver. It can lift 2.1 g." and tank(tab) == "11.5 g"
+  point(tab, middle_of(tab, "Blush"))
+  expect heading(tab).starts_with("Blush ") and lift(tab) == "Can lift 1.7 g"
 }
