@@ -1,3 +1,4 @@
+import random
 import test_tabs { BrowserTab, becomes_true, css, open_blank_tab, wait }
 import ./helpers {
   ballroom, below, click_at, give_puff, heading, lift, middle_of, open_still_room, place_drawn,
@@ -395,4 +396,72 @@ test "a puff at the very edge of Silver goes to Silver, and not to Blush beside 
   expect status(tab) == "Filled Silver. It can lift 2.1 g." and tank(tab) == "11.5 g"
   point(tab, middle_of(tab, "Blush"))
   expect heading(tab).starts_with("Blush ") and lift(tab) == "Can lift 1.7 g"
+}
+
+// The browser's own answer. The marks that tremble beside a tight balloon aren't part of it.
+fn painted_at(tab: BrowserTab, place: Vector) -> Text? {
+  point(tab, place)
+  painted = css(".balloon:has(path:hover:not(.tremble))")
+  if tab.count(painted) == 0 { none } else { tab.attribute(painted, "data-name") }
+}
+
+// The browser goes by whole pixels, so it may differ where an edge is within one.
+fn is_by_an_edge(tab: BrowserTab, place: Vector, name: Text) -> Bool {
+  [(1.0, 0.0), (-1.0, 0.0), (0.0, 1.0), (0.0, -1.0)].any(
+    ((x, y)) => painted_at(tab, place + Vector { x, y } / 1.28) != name
+  )
+}
+
+// They're of all sizes, lean every way and overlap at random, and one has burst.
+fn crowd(edit room: Room, edit dice: random.Rng, looks: [Look]) {
+  numbers = looks.map(look => aftermath.number_of(room, look))
+  scrap = numbers[dice.below(numbers.size)]
+  burst(edit room, scrap)
+  for number in numbers {
+    middle = Vector { x: 440.0 + dice.float() * 60.0, y: 250.0 + dice.float() * 60.0 }
+    lean = dice.float() * 6.3
+    neck = middle + Vector { x: lean.cos(), y: lean.sin() } * room.balloons[number].stem()
+    room.edit_balloons()[number].body.position = middle
+    for along, joint in copy room.tangle.ribbons[number].joints {
+      room.edit_joints()[joint].position = neck - Vector { y: F64(along) * 5.0 }
+    }
+  }
+}
+
+test "in a crowd, the balloon that the browser paints under the pointer is the one that's picked" {
+  set_time_limit(120s)
+  (seed, tool) = each((1, "Bat"), (2, "Tie"), (3, "Snip"), (4, "Badge"), (5, "Helium"))
+  var dice = random.new(seed), room = aftermath.room_of_width(1001.0), hits = 0
+  looks = [Look.pearl, :lilac, :cherry, :lime, :lemon]
+  crowd(edit room, edit dice, looks)
+  tab = open_kept(room)
+  tab.click(tool)
+  for look in looks {
+    number = aftermath.number_of(room, look)
+    middle = middle_of(tab, look.label)
+    for _ in 0..24 {
+      (way, far) = (dice.float() * 6.3, 0.6 + dice.float() * 0.8)
+      reach = picture.radius_of(room.balloons[number]) * far
+      place = middle + Vector { x: way.cos(), y: way.sin() } * reach
+      name = painted_at(tab, place) else continue
+      expect heading(tab).starts_with("{name} ") or is_by_an_edge(tab, place, name)
+      hits += 1
+    }
+  }
+
+  expect hits >= 50
+}
+
+test "a scrap stands for its own ribbon, and not for another that runs behind it" {
+  var room = aftermath.room_of_width(1001.0)
+  sky = aftermath.number_of(room, :sky)
+  burst(edit room, sky)
+  scrap = flipped(picture.balloon_place(room, sky))
+  put_sage_at(edit room, scrap, :ribbon)
+  tab = open_kept(room)
+  point(tab, scrap)
+  expect heading(tab).starts_with("Sky ")
+  tab.click("Snip")
+  click_at(tab, scrap)
+  expect status(tab) == "Snipped 35 links into 1 and 34."
 }
