@@ -1,5 +1,6 @@
 // Finds what the pointer is on. It goes by where things are drawn, and places are the picture's.
-import ./picture { balloon_place, flipped, half_badge, place_of, radius_of }
+import ./outline
+import ./picture { Pose, balloon_place, flipped, half_badge, place_of, radius_of }
 import ./rules/room { Room }
 import ./rules/tangle { Spot }
 import ./rules/vector { Vector }
@@ -14,14 +15,29 @@ pub fn place_in_picture(pixel: Vector, element_size: Vector, room_width: F64) ->
   (pixel - element_size / 2.0) / scale + size / 2.0
 }
 
-// Of the balloons that `is_wanted` accepts, this is the one that's drawn in front.
+// Of the balloons that `is_wanted` accepts, this is the one in front of those that are painted at
+// a place. If none is, it's the one in front of those that are narrowly missed.
 pub fn balloon_at(room: Room, place: Vector, is_wanted: fn(Int) -> Bool) -> Int? {
+  var missed: Int? = none
   for number, balloon in reverse room.balloons {
     if not is_wanted(number) { continue }
-    if balloon_place(room, number).distance_to(place) <= radius_of(balloon) * 1.15 { return number }
+    if is_painted_at(room, number, place) { return number }
+    is_near = balloon_place(room, number).distance_to(place) <= radius_of(balloon) * 1.15
+    if is_near and missed is none { missed = number }
   }
 
-  none
+  missed
+}
+
+pub fn is_painted_at(room: Room, number: Int, place: Vector) -> Bool {
+  Pose { middle, tilt, scale } = picture.pose_of(room, number)
+  across = Vector { x: tilt.cos(), y: tilt.sin() }
+  down = Vector { x: -across.y, y: across.x }
+  offset = place - middle
+  outline.covers(room.balloons[number], Vector {
+    x: offset.dot(across) / scale.x,
+    y: offset.dot(down) / scale.y,
+  })
 }
 
 // The place in the room that's as far from a balloon, and in the same direction, as this one looks.

@@ -28,7 +28,7 @@ pub fn radius_of(balloon: Balloon) -> F64 {
 }
 
 // A scrap dangles from its neck, and is drawn this much shorter as it comes to lie on the floor.
-pub fn scrap_flatness(neck: Joint) -> F64 { 1.0 - 0.35 * groundedness(neck) }
+fn scrap_flatness(neck: Joint) -> F64 { 1.0 - 0.35 * groundedness(neck) }
 
 // The middle of a balloon. It comes forward or back with its neck, so that it stays on its ribbon.
 pub fn balloon_place(room: Room, number: Int) -> Vector {
@@ -38,6 +38,20 @@ pub fn balloon_place(room: Room, number: Int) -> Vector {
   }
 
   flipped(room.balloons[number].body.position) + place_of(neck) - flipped(neck.position)
+}
+
+// How a balloon's outline is drawn: it's scaled, turned clockwise by `tilt` radians, and moved.
+pub data Pose { middle: Vector, tilt: F64, scale: Vector }
+
+pub fn pose_of(room: Room, number: Int) -> Pose {
+  (balloon, neck) = (room.balloons[number], room.joints[room.neck_of(number)])
+  (middle, scale) = (balloon_place(room, number), radius_of(balloon) / 100.0)
+  if balloon.is_burst() {
+    return Pose { middle, tilt: 0.0, scale: Vector { x: scale, y: scale * scrap_flatness(neck) } }
+  }
+
+  stem = balloon.body.position - neck.position
+  Pose { middle, tilt: stem.x.atan2(stem.y), scale: Vector { x: scale, y: scale } }
 }
 
 // From the middle of a badge to a corner of its face.

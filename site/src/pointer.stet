@@ -47,8 +47,12 @@ fn spot_under_pointer() -> Spot? {
 
   if @balloon is some(number) {
     match tools.tool {
-      // A scrap doesn't shield its ribbon, since it may be lying on all that's left of that.
-      :bat | :snip => if not room.balloons[number].is_burst() { return none }
+      // A scrap doesn't shield its own ribbon, since it may be lying on all that's left of that.
+      :bat | :snip => if not room.balloons[number].is_burst() {
+        return none
+      } else if aim.is_painted_at(room, number, place) {
+        return aim.spot_near(room, place, reach, spot => spot.ribbon == number)
+      }
       :helium => return Spot { ribbon: number, along: 1 }
 
       // To a tool that needs an end of ribbon, a balloon stands for the end of its own.

@@ -1,11 +1,8 @@
 // The balloons and their ribbons.
-import ../picture { coordinates }
+import ../outline
+import ../picture { Pose, coordinates }
 import ../rules/balloon { Balloon, Look }
 import ../rules/room { Room }
-
-// A balloon is drawn with a radius of 100, and its neck at 136.
-const outline =
-  "M0 124C-30 118-96 66-96-6C-96-66-54-104 0-104C54-104 96-66 96-6C96 66 30 118 0 124Z"
 
 pub view Shading() {
   <radialGradient id="sheen" cx="0.36" cy="0.28" r="0.8">
@@ -32,17 +29,12 @@ pub view Balloons(room: Room) {
 }
 
 fn placement(room: Room, number: Int) -> Text {
-  balloon = room.balloons[number]
-  middle = picture.balloon_place(room, number)
-  neck = room.joints[room.neck_of(number)]
-  scale = (picture.radius_of(balloon) / 100.0).round_to(3)
-  if balloon.is_burst() {
-    return "translate({coordinates(middle)}) scale({scale} {(scale * picture.scrap_flatness(neck)).round_to(3)})"
+  Pose { middle, tilt, scale } = picture.pose_of(room, number)
+  if room.balloons[number].is_burst() {
+    return "translate({coordinates(middle)}) scale({scale.x.round_to(3)} {scale.y.round_to(3)})"
   }
 
-  stem = balloon.body.position - neck.position
-  tilt = stem.x.atan2(stem.y).to_degrees()
-  "translate({coordinates(middle)}) rotate({tilt.round_to(1)}) scale({scale})"
+  "translate({coordinates(middle)}) rotate({tilt.to_degrees().round_to(1)}) scale({scale.x.round_to(3)})"
 }
 
 pub type Shape = round | tight | torn
@@ -57,7 +49,7 @@ pub view Rubber(look: Look, shape: Shape) {
   // Rubber goes pale as it stretches, and it's marked as if it trembled.
   if shape == :tight {
     <g class="tight">
-      <path class="stretched" d={outline}/>
+      <path class="stretched" d={outline.skin}/>
       <path
         class="tremble"
         d="M-112 22Q-120-14-108-48M-130 10Q-134-12-128-34M112 22Q120-14 108-48M130 10Q134-12 128-34"
@@ -66,26 +58,22 @@ pub view Rubber(look: Look, shape: Shape) {
   }
 }
 
-// It hangs from its neck, which is 100 above its middle.
 view Scrap(look: Look) {
   <g class="scrap">
-    <path
-      fill={look.color}
-      d="M-24-108Q0-118 24-108L10-80C50-62 84-10 78 52L52 20L44 92L16 40L-8 104L-28 36L-62 78L-58 14L-84 30C-78-24-46-64-10-80Z"
-    />
+    <path fill={look.color} d={outline.scrap}/>
     <path class="creases" d="M-4-70Q-30-24-28 30M6-70Q20-20 16 34M14-66Q50-30 52 14"/>
   </g>
 }
 
 // Each party printed its own design.
 view Skin(look: Look) {
-  <path fill={look.color} d="M-5 120L-13 139Q0 145 13 139L5 120Z"/>
-  <path fill={look.color} d={outline}/>
+  <path fill={look.color} d={outline.lip}/>
+  <path fill={look.color} d={outline.skin}/>
   match look.party {
     :wedding => <path class="print rings" d="M-16-20a26 26 0 1 0 .1 0ZM16-20a26 26 0 1 0 .1 0Z"/>
     :birthday => <path class="print seven" d="M-24-30H26Q2 2-4 46"/>
   }
-  <path fill="url(#sheen)" d={outline}/>
+  <path fill="url(#sheen)" d={outline.skin}/>
   <path class="glint" d="M-66-34Q-58-66-28-78"/>
 }
 

@@ -79,7 +79,10 @@ test "however low a balloon is, a touch finds it inside its drawing, and not wel
   room.edit_joints()[0].depth = F64(depth) / 9.0
   middle = translation(placement(room, 0))
   rim = Vector { x: F64(angle).cos(), y: F64(angle).sin() } * room.balloons[0].radius()
-  (inside, outside) = (middle + rim * 0.95, middle + rim * 1.2)
+
+  // Straight down, the drawing runs on to the balloon's neck.
+  is_by_the_neck = F64(angle).sin() > 0.95
+  (inside, outside) = (middle + rim * 0.95, middle + rim * if is_by_the_neck { 1.45 } else { 1.2 })
   expect aim.balloon_at(room, inside, _ => true) == 0
     and aim.balloon_at(room, outside, _ => true) is none
   expect aim.balloons_along(room, outside, inside) == [0]
