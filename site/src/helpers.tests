@@ -1,6 +1,8 @@
 // What the tests of the page have in common.
 import test_tabs { BoundingBox, BrowserTab, css, open_blank_tab, open_tab, wait }
 import ./picture
+import ./rules/kept
+import ./rules/room { Room }
 import ./rules/vector { Vector }
 
 // Opens the page with the vents off, so that everything stays where the test found it.
@@ -12,6 +14,14 @@ pub fn open_still_room_in(width: Int, height: Int, has_touch: Bool) -> BrowserTa
   tab.resize(width, height)
   tab.visit("/")
   stilled(tab)
+}
+
+pub fn open_kept(room: Room, has_touch: Bool = false) -> BrowserTab {
+  tab = open_blank_tab()
+  if has_touch { tab.add_touch_screen() }
+  tab.store(:local, "room", kept.text_of(room))
+  tab.visit("/")
+  tab
 }
 
 fn stilled(tab: BrowserTab) -> BrowserTab {

@@ -1,14 +1,13 @@
 import random
-import test_tabs { BrowserTab, becomes_true, css, open_blank_tab, wait }
+import test_tabs { BrowserTab, becomes_true, css, wait }
 import ./helpers {
-  ballroom, below, click_at, give_puff, heading, lift, middle_of, open_still_room, place_drawn,
-  point, press_all, status, tank, tap_at,
+  ballroom, below, click_at, give_puff, heading, lift, middle_of, open_kept, open_still_room,
+  place_drawn, point, press_all, status, tank, tap_at,
 }
 import ./picture
 import ./rules/aftermath
 import ./rules/balloon { Look }
 import ./rules/helpers as rule_helpers { burst }
-import ./rules/kept
 import ./rules/room { Room }
 
 with test_tabs
@@ -309,13 +308,6 @@ test "a ribbon isn't tied to its own balloon" {
   expect status(tab) == "That would tie a ribbon to itself."
   wait(500ms)
   expect tab.count(css(".knot")) == knots
-}
-
-fn open_kept(room: Room) -> BrowserTab {
-  tab = open_blank_tab()
-  tab.store(:local, "room", kept.text_of(room))
-  tab.visit("/")
-  tab
 }
 
 type Behind = nothing | ribbon | balloon | badge
