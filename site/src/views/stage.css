@@ -1,4 +1,4 @@
-.stage { position: relative; overflow: hidden }
+.stage { position: relative; display: flex; flex-direction: column; overflow: hidden; container-type: size }
 svg { position: absolute; inset: 0; width: 100%; height: 100% }
 
 /* What moves gets a layer of its own, so that the room behind it needn't be painted again. */
@@ -7,11 +7,16 @@ svg { position: absolute; inset: 0; width: 100%; height: 100% }
 .with-snip { cursor: crosshair }
 .holding { cursor: grabbing }
 
+/* The card starts a quarter of the way down, or higher if it must, and scrolls as a last resort. */
+.stage::before { content: ""; flex: 0 1 24% }
+
 .morning {
-  position: absolute;
-  inset: 24% 1rem auto;
-  width: fit-content;
-  margin: auto;
+  position: relative;
+  flex: none;
+  align-self: center;
+  max-height: calc(100% - 0.5rem);
+  margin: 0 1rem 0.25rem;
+  overflow-y: auto;
   padding: 1.25rem 1.75rem;
   border-radius: 1rem;
   background: #120e22e0;
@@ -21,6 +26,13 @@ svg { position: absolute; inset: 0; width: 100%; height: 100% }
 .morning h2 { margin: 0; color: var(--candle); font-size: 1.7rem; font-style: italic; font-weight: 500 }
 .morning p { margin: 0.25rem 0 0 }
 .morning .tally { margin-bottom: 0.9rem }
+
+@container (max-height: 16rem) {
+  .morning { padding: 0.5rem 0.75rem }
+  .morning h2 { font-size: 1.3rem }
+  .morning p { font-size: 0.875rem; line-height: 1.3 }
+  .morning .tally { margin-bottom: 0.5rem }
+}
 
 #room { outline: none }
 #room:focus-visible { outline: 2px solid var(--gold); outline-offset: -2px }
