@@ -1,7 +1,7 @@
 import test_tabs { BrowserTab, becomes_true, css, open_tab, wait }
 import ./helpers {
-  are_in_sight, below, click_at, do_toasts_cover, doze, give_puff, heading, lift, middle_of,
-  open_still_room, open_still_room_in, point, press_all, status, tank,
+  are_in_sight, below, click_at, do_toasts_cover, doze, give_puff, go_to, heading, lift, middle_of,
+  open_still_room, open_still_room_in, point, press_all, snip_sky, status, tank,
 }
 import ./rules/vector { Vector }
 
@@ -59,6 +59,43 @@ test "a feat is ticked off only once it has lasted its time, and two don't fill 
   expect score(tab) == ["1 of 10"]
   expect becomes_true(5s, () => score(tab) == ["2 of 10"])
   expect tab.count(css(".toast")) == 1 and tab.has_text(css(".toast"), "Done: Snip one free")
+}
+
+fn is_at_the_ceiling(tab: BrowserTab, name: Str) -> Bool {
+  go_to(tab, name)
+  heading(tab).ends_with("against the ceiling")
+}
+
+test "Lemon isn't snipped free by a trim after it's been batted down" {
+  set_time_limit(120s)
+  tab = open_still_room()
+  go_to(tab, "Lemon")
+  press_all(tab, "end shift+down")
+  wait(1s)
+  press_all(tab, "3 enter")
+  expect status(tab) == "Snipped 18 links into 17 and 1."
+  wait(15s)
+  expect is_at_the_ceiling(tab, "Lemon") and score(tab) == ["0 of 10"]
+}
+
+test "Cherry isn't snipped free once it can lift its whole ribbon" {
+  set_time_limit(120s)
+  tab = open_still_room()
+  give_puff(tab, "Fill", "Cherry", times: 4)
+  expect lift(tab) == "Can lift 3.6 g"
+  tab.click("Snip")
+  click_at(tab, below(tab, "Cherry", 100.0))
+  expect status(tab).starts_with("Snipped 30 links")
+  wait(20s)
+  expect is_at_the_ceiling(tab, "Cherry") and score(tab) == ["0 of 10"]
+}
+
+test "Sky is snipped free of the ribbon that held it down" {
+  set_time_limit(120s)
+  tab = open_still_room()
+  snip_sky(tab)
+  expect becomes_true(20s, () => score(tab) == ["1 of 10"])
+  expect is_at_the_ceiling(tab, "Sky") and tab.texts(css("li.done")) == ["Snip one free (done)"]
 }
 
 test "Lilac is brought back from limp by its third fill, and not before" {
