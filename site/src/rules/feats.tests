@@ -3,6 +3,7 @@ import random
 import ./aftermath
 import ./badge { Stock }
 import ./balloon { helium_for }
+import ./helium
 import ./helpers { burst, let_pass, neck_height, room_with, tie, tie_tails }
 import ./motion
 import ./play
@@ -305,6 +306,48 @@ test "no snip of ribbon that lies on the floor frees a balloon, whatever lifts i
   shorten(edit room, 0, hanging + 1 + dice.below(5))
   tie(edit room, Spot { ribbon: 0, along: 1 + dice.below(hanging) }, Spot { ribbon: 1, along: 1 })
   expect not earned(edit room, 10).has(:set_free)
+}
+
+fn lone_balloon(arrival: Arrival, stocks: [Stock]) -> Room {
+  var room = room_with([])
+  room.add_balloon(300.0, arrival)
+  tail = room.tail_of(0)
+  for stock in stocks { expect play.hang_badge(edit room, tail, "Mo", stock) }
+  room
+}
+
+// The motion is the judge here. An uncut twin, with the most lift that the balloon has at or after
+// the cut, starts at the ceiling. If it stays there, nothing was holding the balloon down.
+test "a lone balloon is snipped free of a load that held it down, and never of one that didn't" (
+  seed: u32,
+) {
+  set_time_limit(120s)
+  var dice = random.new(seed)
+  links = if dice.below(3) == 0 { 31 + dice.below(5) } else { 3 + dice.below(28) }
+  (tenths, stocks) = (dice.below(40), List.filled_by(dice.below(2), _ => Stock.all[dice.below(3)]))
+  arrival = Arrival { look: :sky, lift: F64(tenths) / 10.0 + 0.05, links }
+  var room = lone_balloon(Arrival { ..arrival, height: 40.0 + dice.float() * 260.0 }, stocks)
+  play.bat(edit room, 0, Vector { y: dice.float() * 400.0 - 300.0 })
+  motion.advance(edit room, dice.float() * 0.5)
+
+  cut = Spot { ribbon: 0, along: 1 + dice.below(links - 1) }
+  is_in_midair = posture_of(room, 0) == :hovering and not room.joint_at(cut).seems_on_floor()
+  shorten(edit room, 0, cut.along)
+  var most_lift = arrival.lift
+  for _ in 0..dice.below(4) {
+    is_fill = dice.below(3) > 0 and not room.balloons[0].is_tight()
+    _ = helium.puff(edit room, 0, if is_fill { :fill } else { :let_out })
+    most_lift = max(most_lift, room.balloons[0].lift())
+  }
+
+  var twin = lone_balloon(Arrival { ..arrival, lift: most_lift, height: ceiling }, stocks)
+  let_pass(edit twin, 15)
+  is_freed = earned(edit room, 20).has(:set_free)
+  if posture_of(twin, 0) == :at_ceiling { expect not is_freed }
+
+  // With half a gram to spare, it's up there in good time.
+  can_rise = room.balloons[0].lift() > F64(cut.along) * 0.1 + 0.5
+  if is_in_midair and can_rise and neck_height(twin, 0) < 318.0 { expect is_freed }
 }
 
 test "batting a balloon of another bunch doesn't interrupt a feat" {
