@@ -165,7 +165,9 @@ fn description(room: Room) -> List<Text> {
 
   for it in room.balloons {
     Vector { x, y } = it.body.position
-    lines.push("{it.look.label} {x} {y} {it.helium} {it.leak} {it.carrying} {it.was_cut_loose}")
+    lines.push(
+      "{it.look.label} {x} {y} {it.helium} {it.leak} {it.carrying} {it.cut_loose_from else -1.0}"
+    )
   }
 
   for it in room.badges {

@@ -104,7 +104,7 @@ fn reaches_floor(room: Room, ribbon: Int) -> Bool {
 }
 
 fn is_set_free(room: Room, number: Int) -> Bool {
-  room.balloons[number].was_cut_loose and posture_of(room, number) == :at_ceiling
+  room.balloons[number].cut_loose_from is not none and posture_of(room, number) == :at_ceiling
 }
 
 // It could lift its own ribbon, so only something more can be keeping it down.

@@ -5,6 +5,7 @@ import ./badge { Stock }
 import ./balloon { helium_for }
 import ./helium
 import ./helpers { burst, let_pass, neck_height, room_with, tie, tie_tails }
+import ./kept
 import ./motion
 import ./play
 import ./room { Arrival }
@@ -348,6 +349,35 @@ test "a lone balloon is snipped free of a load that held it down, and never of o
   // With half a gram to spare, it's up there in good time.
   can_rise = room.balloons[0].lift() > F64(cut.along) * 0.1 + 0.5
   if is_in_midair and can_rise and neck_height(twin, 0) < 318.0 { expect is_freed }
+}
+
+// Cherry's ribbon weighs 3.0 g. In two hours it leaks 0.8 g, which leaves it less lift than that.
+test "a cut stops counting once fills would have taken the balloon up anyway, even after a reload" {
+  (fills, counts) = each((2, true), (3, false))
+  var room = midnight()
+  shorten(edit room, cherry, 8)
+  room = kept.room_in(kept.text_of(room)) else panic("a room that's been played is accepted")
+  for _ in 0..fills { expect helium.puff(edit room, cherry, :fill) == :filled }
+  room.edit_balloons()[cherry].age(2.0)
+  expect earned(edit room, 15).has(:set_free) == counts and posture_of(room, cherry) == :at_ceiling
+}
+
+// The two ribbons weigh 2.0 g and the badge 1.2 g, which is more than either balloon could lift.
+test "a cut in a bunch counts only if its balloons together couldn't lift their load" {
+  (lift, counts) = each((1.5, true), (1.7, false))
+  var room = pair_with_badge((lift, lift), (10, 10), :card)
+  drop_from(edit room, 100.0)
+  expect posture_of(room, 0) == :hovering
+  shorten(edit room, 0, 5)
+  expect earned(edit room, 15).has(:set_free) == counts and posture_of(room, 0) == :at_ceiling
+}
+
+// Sky's 35 links weigh 3.5 g, but the last two would be on the floor.
+test "ribbon that would stay on the floor isn't keeping a balloon from the ceiling" {
+  (lift, counts) = each((3.15, true), (3.4, false))
+  var room = lone_balloon(Arrival { look: :sky, lift, links: 35, height: 200.0 }, [])
+  shorten(edit room, 0, 10)
+  expect earned(edit room, 15).has(:set_free) == counts and posture_of(room, 0) == :at_ceiling
 }
 
 test "batting a balloon of another bunch doesn't interrupt a feat" {

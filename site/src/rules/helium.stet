@@ -97,6 +97,10 @@ fn fill(edit room: Room, number: Int) -> Puff {
 
   was_spent = balloon.lift() <= 0.0
   balloon.helium += puff_grams
+  if balloon.cut_loose_from is some(load) and balloon.lift() >= load {
+    balloon.cut_loose_from = none
+  }
+
   if was_spent and balloon.lift() > 0.0 { :revived } else { :filled }
 }
 

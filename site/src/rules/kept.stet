@@ -38,13 +38,17 @@ KeptRoom is Json { is_saved = true }
 data KeptJoint is Json { x: F64, y: F64, depth: F64 }
 data KeptRibbon is Json { joints: List<Int>, origin: Int }
 
-data KeptBalloon is Json {
+data KeptBalloon {
   look: Look,
   body: KeptJoint,
   helium: F64,
   carrying: F64,
-  was_cut_loose: Bool,
+
+  // An older room has none. Its `was_cut_loose` was also set by cuts that freed nothing.
+  cut_loose_from: F64?,
 }
+
+KeptBalloon is Json { removed = ["was_cut_loose"] }
 
 pub fn text_of(room: Room) -> Text { json.encode(packed(room)) }
 
@@ -143,8 +147,8 @@ fn packed_joint(joint: Joint) -> KeptJoint {
 }
 
 fn packed_balloon(balloon: Balloon) -> KeptBalloon {
-  Balloon { look, body, helium, carrying, was_cut_loose, .. } = balloon
-  KeptBalloon { look, body: packed_joint(body), helium, carrying, was_cut_loose }
+  Balloon { look, body, helium, carrying, cut_loose_from, .. } = balloon
+  KeptBalloon { look, body: packed_joint(body), helium, carrying, cut_loose_from }
 }
 
 fn unpacked(kept: KeptRoom) -> Room? {
@@ -224,6 +228,7 @@ fn has_sound_figures(kept: KeptRoom) -> Bool {
   narrowest <= kept.width <= widest
     and kept.joints.all(joint => is_inside(joint, kept.width))
     and kept.balloons.all(it => is_inside(it.body, kept.width) and it.carrying.is_finite())
+    and kept.balloons.all(it => (it.cut_loose_from else 0.0).is_finite())
 }
 
 // A change of window may round a joint to just beyond a wall.
@@ -247,7 +252,7 @@ fn unpacked_joint(joint: KeptJoint) -> Joint {
 }
 
 fn unpacked_balloon(balloon: KeptBalloon, arrival: Arrival) -> Balloon? {
-  KeptBalloon { look, body, helium, carrying, was_cut_loose } = balloon
+  KeptBalloon { look, body, helium, carrying, cut_loose_from } = balloon
   if not (helium == 0.0 or limp_helium <= helium <= helium_for(most_lift)) { return none }
-  Balloon { look, body: unpacked_joint(body), helium, leak: arrival.leak, carrying, was_cut_loose }
+  Balloon { look, body: unpacked_joint(body), helium, leak: arrival.leak, carrying, cut_loose_from }
 }

@@ -120,10 +120,16 @@ test "a room that was kept before there was a tank gets a full one" {
   expect room.clock.reading() == "2:00 a.m."
 }
 
+test "an older room opens, but forgets its cuts, which may have freed nothing" {
+  expect room_before_the_tank.contains(`"was_cut_loose":true`)
+  room = room_in(room_before_the_tank) else panic("it didn't come back")
+  expect room.balloons.all(balloon => balloon.cut_loose_from is none)
+}
+
 test "a figure that's far out of range, or isn't a number, is refused" {
   var kept = packed(midnight)
   figure = each(F64.nan(), F64.infinity(), -1e30, 1e30)
-  match each(0..9) {
+  match each(0..10) {
     0 => kept.width = figure
     1 => kept.minutes = figure
     2 => kept.wakes_at = figure
@@ -132,6 +138,7 @@ test "a figure that's far out of range, or isn't a number, is refused" {
     5 => kept.joints[7].depth = figure
     6 => kept.balloons[2].body.x = figure
     7 => kept.balloons[2].helium = figure
+    8 => kept.balloons[2].cut_loose_from = figure * 1e300
     else => kept.balloons[2].carrying = figure * 1e300
   }
 

@@ -3,6 +3,7 @@ import ./air { Air }
 import ./badge { Badge, Stock, most_on_an_end }
 import ./readings { posture_of }
 import ./room { Room, has_same_helium }
+import ./strength { load_at_ceiling }
 import ./tangle { Spot, is_rerouted }
 import ./vector { Vector }
 
@@ -118,20 +119,20 @@ pub fn snip(edit room: Room, spot: Spot) -> Snip {
   }
 
   if room.tangle.is_knot(joint) {
-    room.untie(spot)
     note_cut_loose(edit room, spot.ribbon, joint)
+    room.untie(spot)
     return :untied
   }
 
   whole = room.tangle.ribbons[spot.ribbon].links()
   if whole == 1 { return :too_short }
+  note_cut_loose(edit room, spot.ribbon, joint)
   if spot.along == 0 {
     room.trim_head(spot.ribbon)
   } else {
     room.cut(Spot { ..spot, along: min(spot.along, whole - 1) })
   }
 
-  note_cut_loose(edit room, spot.ribbon, joint)
   ribbons = room.tangle.ribbons
   :cut(ribbons[spot.ribbon].links(), ribbons[ribbons.size - 1].links())
 }
@@ -160,11 +161,13 @@ spec fn is_cut(
     and every other, ribbon in earlier { other == spot.ribbon or ribbons[other] == ribbon }
 }
 
+// This comes before the cut, while the balloon still has its load. Being short of the ceiling isn't
+// enough, since it may be on its way up.
 fn note_cut_loose(edit room: Room, ribbon: Int, snipped_joint: Int) {
   if room.joints[snipped_joint].seems_on_floor() { return }
-  if ribbon < room.balloons.size and posture_of(room, ribbon) == :hovering {
-    room.edit_balloons()[ribbon].was_cut_loose = true
-  }
+  if ribbon >= room.balloons.size or posture_of(room, ribbon) != :hovering { return }
+  load = load_at_ceiling(room, ribbon)
+  if room.balloons[ribbon].lift() < load { room.edit_balloons()[ribbon].cut_loose_from = load }
 }
 
 // Picks up a ribbon. Returns false if the hand is still busy with a knot.
