@@ -1,7 +1,7 @@
 import test_tabs { BrowserTab, css, open_blank_tab, wait }
 import ./helpers {
-  are_in_sight, are_in_the_room, below, click_at, doze, figures, hang_on_sky, middle_of, names,
-  open_still_room, point, press_all, ribbons, snip_sky, tank, time,
+  are_in_sight, are_in_the_room, below, click_at, doze, figures, give_puff, lift, hang_on_sky,
+  middle_of, names, open_still_room, point, press_all, ribbons, snip_sky, tank, time,
 }
 import ./rules/helpers as rule_helpers { room_before_the_tank }
 
@@ -241,4 +241,16 @@ test "the page opens and plays with rubbish under every key, or with no room to 
   press_all(tab, "3 enter 4 enter ctrl+z")
   wait(4s)
   expect ribbons(tab) == 13 and time(tab) == "12:01 a.m." and tab.is_enabled("Redo")
+}
+
+test "once the browser stores no more, play goes on unwarned, and a reload gets what it last took" {
+  tab = open_still_room()
+  give_puff(tab, "Fill", "Cherry")
+  tab.set_storage_full(true)
+  give_puff(tab, "Fill", "Cherry", times: 2)
+  expect lift(tab) == "Can lift 3.1 g" and tank(tab) == "10.5 g" and notices(tab) == ""
+  tab.reload()
+  tab.click("Helium")
+  expect notices(tab).contains("Welcome back. The night goes on.")
+  expect lift(tab) == "Can lift 2.1 g" and tank(tab) == "11.5 g"
 }

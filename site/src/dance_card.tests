@@ -1,7 +1,7 @@
 import test_tabs { BrowserTab, becomes_true, css, open_tab, wait }
 import ./helpers {
   are_in_sight, below, click_at, do_toasts_cover, doze, give_puff, go_to, heading, lift, middle_of,
-  open_still_room, open_still_room_in, point, press_all, snip_sky, status, tank,
+  open_still_room, open_still_room_in, point, press_all, ribbons, snip_sky, status, tank,
 }
 import ./rules/vector { Vector }
 
@@ -96,6 +96,40 @@ test "Sky is snipped free of the ribbon that held it down" {
   snip_sky(tab)
   expect becomes_true(20s, () => score(tab) == ["1 of 10"])
   expect is_at_the_ceiling(tab, "Sky") and tab.texts(css("li.done")) == ["Snip one free (done)"]
+}
+
+// About 3.2 g of Sky's ribbon would have hung from it at the ceiling.
+test "Sky's cut stays canceled when the fills that canceled it are let out again" {
+  set_time_limit(120s)
+  tab = open_still_room()
+  snip_sky(tab)
+  press_all(tab, "f enter enter")
+  expect lift(tab) == "Can lift 3.5 g"
+  press_all(tab, "o enter enter")
+  expect lift(tab) == "Can lift 2.5 g"
+  wait(20s)
+  expect is_at_the_ceiling(tab, "Sky") and score(tab) == ["0 of 10"]
+}
+
+test "Sky's cut counts again when the fill that canceled it is undone" {
+  set_time_limit(120s)
+  tab = open_still_room()
+  snip_sky(tab)
+  press_all(tab, "f enter enter ctrl+z")
+  expect lift(tab) == "Can lift 3.0 g"
+  expect becomes_true(20s, () => tab.texts(css("li.done")) == ["Snip one free (done)"])
+}
+
+test "a cut that's undone earns nothing until it's redone" {
+  set_time_limit(120s)
+  tab = open_still_room()
+  snip_sky(tab)
+  tab.click("Undo")
+  wait(20s)
+  expect ribbons(tab) == 12 and score(tab) == ["0 of 10"]
+  tab.click("Redo")
+  expect becomes_true(20s, () => tab.texts(css("li.done")) == ["Snip one free (done)"])
+  expect is_at_the_ceiling(tab, "Sky")
 }
 
 test "Lilac is brought back from limp by its third fill, and not before" {

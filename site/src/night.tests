@@ -81,3 +81,18 @@ test "a knot that's undone on its way is finished after Redo" {
   wait(2s)
   expect tab.count(css(".knot")) == 2 and tab.count(css(".grip")) == 0
 }
+
+test "going back to midnight from six can be undone and redone, but not after a reload" {
+  set_time_limit(120s)
+  tab = open_still_room()
+  helpers.doze(tab, 6)
+  tab.click("Go back to midnight")
+  tab.click("Undo")
+  expect time(tab) == "6:00 a.m."
+  expect tab.texts(css(".morning .tally"))
+    == ["3 of 12 still have lift, none burst, and 12.0 g is left in the tank."]
+  tab.click("Redo")
+  expect time(tab) == "12:00 a.m." and tab.count(css(".morning")) == 0
+  tab.reload()
+  expect time(tab) == "12:00 a.m." and tab.is_disabled("Undo")
+}

@@ -457,3 +457,22 @@ test "a scrap stands for its own ribbon, and not for another that runs behind it
   click_at(tab, scrap)
   expect status(tab) == "Snipped 35 links into 1 and 34."
 }
+
+// Ines's badge hangs from the bouquet's knot, where Gold's is the first ribbon to end.
+test "a puff at a badge goes to the balloon whose ribbon it hangs from" {
+  tab = open_still_room()
+  tab.click("Helium")
+  tab.click(css(".name-badge", text: "Otto"))
+  expect status(tab) == "Filled Magenta. It can lift 1.8 g."
+  tab.click(css(".name-badge", text: "Ines"))
+  expect status(tab) == "Filled Gold. It can lift 2.7 g." and tank(tab) == "11.0 g"
+}
+
+test "a badge that's put on a scrap is hung on the end of its ribbon" {
+  tab = open_still_room()
+  give_puff(tab, "Fill", "Lemon", times: 2)
+  wait(5s)
+  tab.click("Badge")
+  click_at(tab, middle_of(tab, "Lemon"))
+  expect status(tab) == "Hung “Aunt Bea” on Lemon’s ribbon."
+}

@@ -82,6 +82,25 @@ test "the notice says when less than a whole puff went back, and such a tank is 
   expect tank(tab) == "12.0 g"
 }
 
+test "a tank that has less than a whole puff fills nothing, and is kept as it is" {
+  set_time_limit(120s)
+  tab = open_still_room()
+  go_to(tab, "Lime")
+  press_all(tab, "o enter enter enter enter")
+  fill_each(tab, [("Lilac", 7), ("Sage", 5), ("Magenta", 5), ("Cherry", 4), ("Silver", 3)])
+  expect tank(tab) == "0.0 g"
+  go_to(tab, "Lime")
+  press_all(tab, "o enter")
+  expect status(tab) == "0.1 g went back into the tank. Lime weighs 1.3 g."
+  press_all(tab, "f enter")
+  expect status(tab) == "The tank has less than a whole puff."
+  expect lift(tab) == "Weighs 1.3 g" and tank(tab) == "0.1 g"
+  tab.reload()
+  press_all(tab, "f")
+  go_to(tab, "Lime")
+  expect lift(tab) == "Weighs 1.3 g" and tank(tab) == "0.1 g"
+}
+
 expect what_went_back(0, false) == "Too little came out for any to go back into the tank."
 
 test "Lemon's puff fills Sky once the tank is empty, and a refused one isn't a step to undo" {

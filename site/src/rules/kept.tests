@@ -126,6 +126,13 @@ test "an older room opens, but forgets its cuts, which may have freed nothing" {
   expect room.balloons.all(balloon => balloon.cut_loose_from is none)
 }
 
+test "the load that a cut freed a balloon from is stored under the name that it has always had" {
+  text = text_of(midnight).replace(`"carrying":`, `"cut_loose_from":3.25,"carrying":`)
+  room = room_in(text) else panic("it didn't come back")
+  expect room.balloons.all(balloon => balloon.cut_loose_from == 3.25)
+  expect text_of(room).contains(`"cut_loose_from":3.25`)
+}
+
 test "a figure that's far out of range, or isn't a number, is refused" {
   var kept = packed(midnight)
   figure = each(F64.nan(), F64.infinity(), -1e30, 1e30)
