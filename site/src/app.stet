@@ -3,6 +3,8 @@ import widgets/floating
 import widgets/toasts
 import widgets/tooltips
 import ./commands
+import ./rules/helium
+import ./rules/room { Room }
 import ./sound
 import ./speakers { Speakers, WebAudio }
 import ./views/feat_list { FeatList }
@@ -18,6 +20,9 @@ with Speakers = WebAudio {}
 claim never uses sound.start except [sound.play]
 claim never uses Speakers.start except [sound.start]
 claim never uses speakers.audio_context except [Speakers]
+
+// Nothing goes back into the tank unless a balloon is let out.
+claim never uses Room.return_to_tank except [helium.let_out]
 
 view Page() {
   <main on.keydown={commands.press(event)}>

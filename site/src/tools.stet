@@ -7,6 +7,7 @@ import ./rules/helium { Puff, Refusal, Setting }
 import ./rules/play
 import ./rules/readings { grams_text }
 import ./rules/tangle { Spot }
+import ./rules/tank { grams_in }
 import ./rules/vector { Vector }
 import ./sound
 import ./tray
@@ -175,8 +176,8 @@ fn puff(ribbon: Int) {
 table what_went_back(tenths: Int, is_tank_full: Bool) -> Text {
   0     | true  => "The tank is full, so that puff was lost to the air."
   0     | false => "Too little came out for any to go back into the tank."
-  1..=4 | true  => "Only {grams_text(F64(tenths) / 10.0)} went back, and the tank is full."
-  _     | _     => "{grams_text(F64(tenths) / 10.0)} went back into the tank."
+  1..=4 | true  => "Only {grams_text(grams_in(tenths))} went back, and the tank is full."
+  _     | _     => "{grams_text(grams_in(tenths))} went back into the tank."
 }
 
 table excuse(refusal: Refusal) -> Str {

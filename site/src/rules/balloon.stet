@@ -1,5 +1,6 @@
 import json { Json }
 import ./joint { Bulk, Joint }
+import ./tank { puff_grams }
 import ./vector { Vector }
 
 pub table Party | title: Str {
@@ -31,8 +32,7 @@ pub const neck_weight = 0.5
 // A balloon goes limp before it empties, and then leaks no more.
 pub const limp_helium = 1.7
 
-// Helium comes a puff at a time, and the rubber will stretch only so far.
-pub const puff_grams = 0.5
+// The rubber will stretch only so far.
 pub const most_lift = 4.0
 
 pub const neck_bulk = Bulk { inertia: 1.2, drag: 5.0 }

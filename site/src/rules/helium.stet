@@ -1,6 +1,7 @@
 // The puffs that the guest gives from the tank, or lets back into it.
-import ./balloon { limp_helium, puff_grams }
-import ./room { Room, tenths_per_puff }
+import ./balloon { limp_helium }
+import ./room { Room }
+import ./tank { puff_grams, tenths_per_puff, whole_tenths }
 
 pub table Setting | label: Str {
   fill            | "Fill"
@@ -104,7 +105,17 @@ fn fill(edit room: Room, number: Int) -> Puff {
   if was_spent and balloon.lift() > 0.0 { :revived } else { :filled }
 }
 
+// The tank gets back what the balloon loses, except any part of a tenth, and whatever won't fit.
 fn let_out(edit room: Room, number: Int) -> Puff {
-  if room.balloons[number].helium <= limp_helium { return :refused(:limp) }
-  :let_out(room.take_back_puff(number))
+  had = room.balloons[number].helium
+  if had <= limp_helium { return :refused(:limp) }
+  room.edit_balloons()[number].lose(puff_grams)
+  has = room.balloons[number].helium
+
+  // One that has gone limp may have lost less than a puff, and a whole one back would make helium.
+  // Any other has lost just a puff, which needs no measuring and so loses nothing to rounding.
+  lost = if has > limp_helium { tenths_per_puff } else { whole_tenths(had - has) }
+  returned = min(lost, room.tank_space())
+  room.return_to_tank(returned)
+  :let_out(returned)
 }

@@ -6,10 +6,9 @@ import ./badge { Badge, longest_name, most_on_an_end }
 import ./balloon { Balloon, Look, helium_for, limp_helium, most_lift }
 import ./clock { NightClock }
 import ./joint { Joint }
-import ./room {
-  Arrival, Hand, Room, ceiling, narrowest, tenths_per_balloon, tenths_per_puff, widest,
-}
+import ./room { Arrival, Hand, Room, ceiling, narrowest, widest }
 import ./tangle { Ribbon, Tangle }
+import ./tank { full_tank, grams_in, tenths_per_puff }
 import ./vector { Vector }
 
 part proofs/kept
@@ -199,15 +198,14 @@ fn hand_in(kept: KeptRoom) -> Hand {
 
 // In tenths of a gram, or none if it's too far out of range to count.
 fn tank_in(kept: KeptRoom) -> Int? {
-  puffs = kept.puffs_left else return tenths_per_balloon * kept.balloons.size
+  puffs = kept.puffs_left else return full_tank(kept.balloons.size)
   (try puffs.checked_mul(tenths_per_puff)).checked_add(kept.odd_tenths else 0)
 }
 
 // A night has leaked for a second before it's first seen, which is far more than rounding can add.
 fn has_made_no_helium(room: Room, arrivals: [Arrival]) -> Bool {
-  full_tank = F64(tenths_per_balloon * arrivals.size) / 10.0
   room.tank_grams() + room.balloons.map(balloon => balloon.helium).sum()
-    <= full_tank + arrivals.map(arrival => helium_for(arrival.lift)).sum()
+    <= grams_in(full_tank(arrivals.size)) + arrivals.map(arrival => helium_for(arrival.lift)).sum()
 }
 
 // Each balloon is on its own ribbon, whose pieces add up to what it came with.

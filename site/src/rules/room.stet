@@ -2,20 +2,17 @@
 import ./air { Air }
 import ./clock { NightClock }
 import ./badge { Badge }
-import ./balloon { Balloon, Look, helium_for, limp_helium, puff_grams }
+import ./balloon { Balloon, Look, helium_for }
 import ./joint { Joint }
 import ./loads { link_length, link_weight }
 import ./tangle { Spot, Tangle, is_rerouted }
+import ./tank { full_tank, grams_in, tenths_per_balloon, tenths_per_puff }
 import ./vector { Vector }
 
 pub const ceiling = 400.0
 pub const narrowest = 300.0
 pub const widest = 1600.0
 pub const mirror_ball_radius = 18.0
-
-// The tank is counted in tenths of a gram, and a full one has a gram for each balloon.
-pub const tenths_per_balloon = 10
-pub const tenths_per_puff = 5
 
 // The guest's hand has a joint, which it takes to a place, or to another joint to make a knot.
 pub type Hand = empty | holding(joint: Int, goal: Vector) | tying(joint: Int, target: Int)
@@ -28,7 +25,7 @@ pub type Room {
   pub readonly badges: List<Badge> = [],
   pub readonly hand: Hand = :empty,
 
-  // What's left in the tank. It's counted in whole tenths, so that no rounding can add to it.
+  // What's left in the tank, in tenths of a gram.
   pub readonly tank_tenths: Int = 0,
   pub air: Air = Air {},
   pub clock: NightClock = NightClock(),
@@ -64,7 +61,7 @@ pub type Room {
   claim 0 <= @tank_tenths <= 10 * @balloons.size
 
   // Once the balloons have been brought, it gains only by letting one of them out.
-  claim every method except [add_balloon, take_back_puff, edit_joints, edit_balloons] {
+  claim every method except [add_balloon, return_to_tank, edit_joints, edit_balloons] {
     @tank_tenths <= old @tank_tenths
   }
 
@@ -128,7 +125,7 @@ pub fn Room.from_parts(
     and ribbons[..count].all(ribbon => not tangle.is_knot(ribbon.head()))
     and badges.all(badge => tangle.has_end_at(badge.joint) and can_grip(badge.joint, tangle, count))
     and is_allowed(hand, tangle, count)
-    and 0 <= tank_tenths <= tenths_per_balloon * count
+    and 0 <= tank_tenths <= full_tank(count)
   if is_sound {
     Room { width, tangle, joints, balloons, badges, hand, tank_tenths }
   } else {
@@ -141,15 +138,13 @@ pub fn Room.edit_joints(self) -> edit [Joint] { @joints }
 
 pub fn Room.edit_balloons(self) -> edit [Balloon] { @balloons }
 
-pub fn Room.tank_grams(self) -> F64 { F64(@tank_tenths) / 10.0 }
+pub fn Room.tank_grams(self) -> F64 { grams_in(@tank_tenths) }
 
 // From 0 for an empty tank to 1 for a full one.
-pub fn Room.tank_fullness(self) -> F64 {
-  F64(@tank_tenths) / F64(tenths_per_balloon * @balloons.size)
-}
+pub fn Room.tank_fullness(self) -> F64 { F64(@tank_tenths) / F64(full_tank(@balloons.size)) }
 
 // How many more tenths of a gram the tank could hold.
-pub fn Room.tank_space(self) -> Int { tenths_per_balloon * @balloons.size - @tank_tenths }
+pub fn Room.tank_space(self) -> Int { full_tank(@balloons.size) - @tank_tenths }
 
 pub fn Room.draw_puff(edit self) {
   proved require @tank_tenths >= tenths_per_puff
@@ -157,24 +152,11 @@ pub fn Room.draw_puff(edit self) {
   @tank_tenths -= tenths_per_puff
 }
 
-// Lets a puff out of a balloon, and returns how many tenths of a gram went back into the tank.
-// The rest is lost: any part of a tenth, and whatever the tank has no space for.
-pub fn Room.take_back_puff(edit self, balloon: Int) -> Int {
-  had = @balloons[balloon].helium
-  @balloons[balloon].lose(puff_grams)
-  has = @balloons[balloon].helium
-  let_out = if has > limp_helium { tenths_per_puff } else { whole_tenths(had - has) }
-  returned = min(let_out, @tank_space())
-  @tank_tenths += returned
-  returned
-}
+// Only letting out may call this, as a claim in app.stet says.
+pub fn Room.return_to_tank(edit self, tenths: Int) {
+  proved require 0 <= tenths <= @tank_space()
 
-// For a puff or a part of one.
-fn whole_tenths(grams: F64) -> Int {
-  claim 0 <= result <= 5
-  claim if 0.0 <= grams <= 0.55 { -1e-12 <= grams - F64(result) / 10.0 <= 0.1 + 1e-12 }
-
-  (grams * 10.0).floor().to_int_clamped(0, tenths_per_puff)
+  @tank_tenths += tenths
 }
 
 // The number of the joint that a balloon is on.
