@@ -8,6 +8,9 @@ import ./rules/vector { Vector }
 // An end or a knot counts as this much nearer than it is, since that's usually what's wanted.
 const snap = 6.0
 
+// A balloon drifts, so a pointer that's within this many of its radii has only narrowly missed it.
+const near_miss_radii = 1.15
+
 // The picture keeps its shape, so it may not fill the element that shows it.
 pub fn place_in_picture(pixel: Vector, element_size: Vector, room_width: F64) -> Vector {
   size = Vector { x: room_width, y: picture.height }
@@ -22,8 +25,8 @@ pub fn balloon_at(room: Room, place: Vector, is_wanted: fn(Int) -> Bool) -> Int?
   for number, balloon in reverse room.balloons {
     if not is_wanted(number) { continue }
     if is_painted_at(room, number, place) { return number }
-    is_near = balloon_place(room, number).distance_to(place) <= radius_of(balloon) * 1.15
-    if is_near and missed is none { missed = number }
+    distance = balloon_place(room, number).distance_to(place)
+    if distance <= radius_of(balloon) * near_miss_radii and missed is none { missed = number }
   }
 
   missed
@@ -55,7 +58,9 @@ pub fn badge_at(room: Room, place: Vector) -> Int? {
   none
 }
 
-// The balloons that the pointer touches on a straight line between two places.
+// The balloons that the pointer touches on a straight line between two places. A pick needs the
+// outline, to choose among balloons that overlap. A swipe bats them all, and its line is only a
+// guess at where the pointer went, so the circle that a balloon jostles by is near enough.
 pub fn balloons_along(room: Room, from: Vector, to: Vector) -> List<Int> {
   var touched = List<Int>()
   for number, balloon in room.balloons {

@@ -3,8 +3,8 @@ import ./aim
 import ./commands
 import ./cursor
 import ./night
+import ./picking { Pick }
 import ./picture { flipped }
-import ./rules/play
 import ./rules/tangle { Spot }
 import ./rules/vector { Vector }
 import ./tools
@@ -23,62 +23,17 @@ data Press { id: Int, start: Vector, is_swipe: Bool = false, is_drag: Bool = fal
 var latest: Sighting? = none
 var press: Press? = none
 
-// Things drift under a pointer that's keeping still, so these follow the room as well. The
-// pointer sees through the balloon of a ribbon in hand, since that may float along under it.
-pub live balloon = if @latest is some(latest) {
-  aim.balloon_at(night.room, latest.place, number => not is_in_hand(number))
+// Things drift under a pointer that's keeping still, so this follows the room as well.
+live pick: Pick = if @latest is some(latest) {
+  picking.pick_at(night.room, tools.tool, latest.place, latest.reach)
 } else {
-  none
+  :nothing
 }
 
-// Balloons are drawn in front of badges.
-live badge = if @balloon is none and @latest is some(latest) {
-  aim.badge_at(night.room, latest.place)
-} else {
-  none
-}
+pub live spot: Spot? = if @pick is :ribbon(spot) | :badge(_, spot) { spot } else { none }
 
-pub live spot = spot_under_pointer()
-
-fn spot_under_pointer() -> Spot? {
-  Sighting { place, reach, .. } = try @latest
-  room = night.room
-  if tools.is_holding and tools.tool == :bat { return none }
-
-  if @balloon is some(number) {
-    match tools.tool {
-      // A scrap doesn't shield its own ribbon, since it may be lying on all that's left of that.
-      :bat | :snip => if not room.balloons[number].is_burst() {
-        return none
-      } else if aim.is_painted_at(room, number, place) {
-        return aim.spot_near(room, place, reach, spot => spot.ribbon == number)
-      }
-      :helium => return Spot { ribbon: number, along: 1 }
-
-      // To a tool that needs an end of ribbon, a balloon stands for the end of its own.
-      :tie | :badge => return room.tail_of(number)
-    }
-  }
-
-  // A badge stands for the end that it hangs from.
-  if @badge is some(number) {
-    end = room.tangle.end_at(room.badges[number].joint) else panic("a badge is always on an end")
-    if is_usable(end) { return end }
-  }
-
-  if aim.spot_near(room, place, reach, is_usable) is some(near) {
-    return if tools.tool == :badge { play.end_near(room, near) } else { near }
-  }
-
-  // With nothing behind it, the balloon in hand is what's meant, and the guest is told why not.
-  room.tail_of(try aim.balloon_at(room, place, is_in_hand))
-}
-
-fn is_in_hand(ribbon: Int) -> Bool {
-  night.room.hand is :holding(joint, _) and night.room.tangle.ribbons[ribbon].joints.has(joint)
-}
-
-fn is_usable(spot: Spot) -> Bool { not tools.is_holding or play.can_tie_to(night.room, spot) }
+// Whether a press would do something. The scissors do nothing to a balloon.
+pub live is_on_target = @spot is not none or (@pick is :balloon(_) and tools.tool == :bat)
 
 fn sighting_of(event: PointerEvent) -> Sighting {
   size = Vector { x: event.width, y: event.height }
@@ -94,7 +49,7 @@ fn look_at(seen: Sighting) {
   commands.show_cursor(false)
   if @spot is some(spot) {
     cursor.go_to(spot)
-  } else if @balloon is some(number) and not tools.is_holding {
+  } else if @pick is :balloon(number) and not tools.is_holding {
     cursor.go_to_ribbon(number)
   }
 }
@@ -107,19 +62,16 @@ pub fn down(event: PointerEvent) {
   seen = sighting_of(event)
   look_at(seen)
   @press = Press { id: event.id, start: seen.place, is_swipe: tools.tool == :bat and @spot is none }
+  use_tool(seen.place)
+}
 
-  if tools.tool == :tie and tools.is_holding {
-    finish_tie()
-  } else if tools.tool == :snip and @badge is some(number) {
-    tools.snip_badge(number)
-  } else if @spot is some(spot) {
-    tools.use_on(spot)
-  } else if @balloon is some(number) {
-    if tools.tool == :bat {
-      tools.tap(number, aim.place_by_balloon(night.room, number, seen.place))
-    } else {
-      tools.say("Mind the balloon! Snip its ribbon instead.")
-    }
+fn use_tool(place: Vector) {
+  match @pick {
+    :ribbon(spot) => tools.use_on(spot)
+    :balloon(number) =>
+      tools.use_on_balloon(number, aim.place_by_balloon(night.room, number, place))
+    :badge(number, _) => tools.snip_badge(number)
+    :nothing => tools.use_on_nothing()
   }
 }
 
@@ -151,13 +103,9 @@ pub fn up(event: PointerEvent) {
   ended = @press.take() else return
   if tools.tool != :tie {
     tools.let_go()
-  } else if ended.is_drag and tools.is_holding {
-    finish_tie()
+  } else if ended.is_drag and tools.is_holding and @latest is some(latest) {
+    use_tool(latest.place)
   }
-}
-
-fn finish_tie() {
-  if @spot is some(spot) { tools.tie_to(spot) } else { tools.let_go() }
 }
 
 // A finger leaves when it lifts.

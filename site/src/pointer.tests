@@ -9,6 +9,7 @@ import ./rules/aftermath
 import ./rules/balloon { Look }
 import ./rules/helpers as rule_helpers { burst }
 import ./rules/room { Room }
+import ./rules/play
 
 with test_tabs
 

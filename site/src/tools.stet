@@ -87,7 +87,7 @@ pub fn let_go() {
   night.move_hand(room => play.let_go(edit room))
 }
 
-pub fn tie_to(spot: Spot) {
+fn tie_to(spot: Spot) {
   claim (sound.squeak called) == (play.tie_to returned true)
 
   if night.change_for_undo(room => play.tie_to(edit room, spot), it => it) {
@@ -213,4 +213,14 @@ pub fn use_on(spot: Spot) {
     :badge => hang_badge(spot)
     :helium => puff(spot.ribbon)
   }
+}
+
+// Uses the bat or the scissors on a balloon itself.
+pub fn use_on_balloon(number: Int, from: Vector) {
+  if @tool == :bat { tap(number, from) } else { say("Mind the balloon! Snip its ribbon instead.") }
+}
+
+// A tie is given up on thin air.
+pub fn use_on_nothing() {
+  if @tool == :tie { let_go() }
 }

@@ -40,9 +40,7 @@ pub view Stage() {
       tabindex="0"
       aria-label="The ballroom. The arrow keys choose a place on a ribbon, and Enter uses the tool. Space takes hold, and Shift with an arrow bats or leads."
       class="with-{tools.tool.name}"
-      class.on-target={
-        pointer.spot is not none or (pointer.balloon is not none and tools.tool == :bat)
-      }
+      class.on-target={pointer.is_on_target}
       class.holding={tools.is_holding}
       on.keydown={commands.press_in_room(event)}
       on.blur={commands.show_cursor(false)}
