@@ -1,15 +1,15 @@
-import test_tabs { becomes_true, css, open_blank_tab, open_tab, wait }
+import test_tabs { becomes_true, css, wait }
 import ./helpers {
   are_in_sight, are_in_the_room, ballroom, do_toasts_cover, doze, fill_each, go_to, heading, lift,
-  middle_of, open_still_room, press_all, status, tank,
+  middle_of, open_page, open_still_room, press_all, ribbons, status, tank, time,
 }
 
 with test_tabs
 
 test "both parties' balloons are there, each on a ribbon" {
-  tab = open_tab("/")
+  tab = open_page()
   wait(1s)
-  expect tab.count(css(".balloon")) == 12 and tab.count(css(".ribbon")) == 12
+  expect tab.count(css(".balloon")) == 12 and ribbons(tab) == 12
   expect tab.count(css(".balloon .rings")) == 6 and tab.count(css(".balloon .seven")) == 6
 }
 
@@ -19,7 +19,7 @@ test "a balloon is drawn at the height that its lift allows, and is lower after 
   tab = open_still_room()
   expect middle_of(tab, "Magenta").y.is_near(161.0, 3.0)
   doze(tab, 1)
-  expect tab.texts(css("time")) == ["1:00 a.m."]
+  expect time(tab) == "1:00 a.m."
   wait(8s)
   expect middle_of(tab, "Magenta").y.is_near(123.0, 3.0)
 }
@@ -34,9 +34,7 @@ test "a balloon keeps still without the vents, and wanders with them" {
 }
 
 test "the vents start off for someone who asks for less motion" {
-  tab = open_blank_tab()
-  tab.set_reduced_motion(true)
-  tab.visit("/")
+  tab = open_page(wants_less_motion: true)
   expect tab.attribute("Vents", "aria-pressed") == "false"
 }
 
@@ -53,7 +51,7 @@ test "the night ends at six, and can be started again" {
     == ["3 of 12 still have lift, none burst, and 12.0 g is left in the tank."]
   expect tab.texts(css("li.done")) == ["Stay until dawn (done)"]
   tab.click("Go back to midnight")
-  expect tab.texts(css("time")) == ["12:00 a.m."] and not tab.is_visible("Six o’clock")
+  expect time(tab) == "12:00 a.m." and not tab.is_visible("Six o’clock")
   expect middle_of(tab, "Magenta").y > 150.0
   expect tab.attribute("Vents", "aria-pressed") == "false"
 }
@@ -104,27 +102,21 @@ test "puffs that were played with and let out again still keep them all up" {
 }
 
 test "a phone gets a narrower room with eight balloons, and nothing spills out" {
-  tab = open_blank_tab()
-  tab.resize(each(320, 390), 780)
-  tab.visit("/")
+  tab = open_page(each(320, 390), 780)
   tab.click("Badge")
   expect tab.count(css(".balloon")) == 8 and heading(tab).starts_with("Cherry ")
   expect not tab.overflows_horizontally(css("html"))
 }
 
 test "every button of the top bar is in sight on a phone that's 360 px wide" {
-  tab = open_blank_tab()
-  tab.resize(360, 740)
-  tab.visit("/")
+  tab = open_page(360, 740)
   boxes = tab.bounding_boxes(css("header button"))
   expect boxes.size == 8 and boxes.all(box => 0.0 <= box.x and box.x + box.width <= 360.0)
   expect boxes.all(box => box.y == boxes[0].y and box.width >= 32.0)
 }
 
 test "a phone on its side shows the tools without scrolling" {
-  tab = open_blank_tab()
-  tab.resize(800, 360)
-  tab.visit("/")
+  tab = open_page(800, 360)
   boxes = tab.bounding_boxes(css("[aria-label=Tools] button"))
   expect boxes.size == 5 and boxes.all(box => box.y + box.height <= 360.0)
 }
@@ -133,10 +125,10 @@ test "at 844 by 390 the room is over 300 px high, and Redo fits a doze's room in
   tab = open_still_room()
   doze(tab, 1)
   tab.click("Undo")
-  expect tab.texts(css("time")) == ["12:00 a.m."]
+  expect time(tab) == "12:00 a.m."
   tab.resize(844, 390)
   tab.click("Redo")
-  expect tab.texts(css("time")) == ["1:00 a.m."]
+  expect time(tab) == "1:00 a.m."
   expect are_in_the_room(tab, ".balloon, .ribbon, .name-badge")
 
   // The badge tool has the most to show.
@@ -161,12 +153,8 @@ test "when the window narrows, every balloon stays in the room" {
 }
 
 test "turning a phone on its side and back leaves the balloons where they were" {
-  tab = open_blank_tab()
-  tab.resize(390, 800)
-  tab.visit("/")
-  tab.set_frame_rate(10)
-  tab.click("Vents")
-  wait(2s)
+  tab = open_still_room(390, 800)
+  wait(1s)
   before = middle_of(tab, "Magenta")
   tab.resize(800, 390)
   tab.resize(390, 800)
@@ -174,7 +162,7 @@ test "turning a phone on its side and back leaves the balloons where they were" 
 }
 
 test "the sound stays off once it's been switched off" {
-  tab = open_tab("/")
+  tab = open_page()
   expect tab.attribute("Sound", "aria-pressed") == "true"
   tab.click("Sound")
   tab.reload()
@@ -188,7 +176,7 @@ test "the night waits while the tab is hidden" {
   wait(10m)
   tab.show()
   wait(1s)
-  expect tab.texts(css("time")) == ["12:00 a.m."]
+  expect time(tab) == "12:00 a.m."
   expect middle_of(tab, "Magenta").distance_to(before) < 1.0
 }
 

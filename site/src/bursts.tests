@@ -1,6 +1,7 @@
-import test_tabs { BrowserTab, css, open_blank_tab, wait }
+import test_tabs { BrowserTab, css, wait }
 import ./helpers {
-  fill_each, give_puff, lift, middle_of, open_still_room, place_drawn, press_all, status, tank,
+  fill_each, give_puff, lift, middle_of, open_page, open_still_room, place_drawn, press_all, status,
+  tank,
 }
 
 with test_tabs
@@ -59,9 +60,7 @@ test "two bursts close together each have their own shreds, for their own time" 
 }
 
 test "someone who asks for less motion gets the scrap without the shreds" {
-  tab = open_blank_tab()
-  tab.set_reduced_motion(true)
-  tab.visit("/")
+  tab = open_page(wants_less_motion: true)
   fill_each(tab, [("Lemon", 2)])
   expect tab.count(css(".balloon .scrap")) == 1 and shreds(tab) == 0
 }

@@ -1,21 +1,14 @@
-import test_tabs { BrowserTab, css, open_blank_tab, wait }
+import test_tabs { BrowserTab, css, wait }
 import ./helpers {
-  are_in_sight, are_in_the_room, below, click_at, doze, figures, give_puff, lift, hang_on_sky,
-  middle_of, names, open_still_room, point, press_all, ribbons, snip_sky, tank, time,
+  are_in_sight, are_in_the_room, below, click_at, doze, figures, give_puff, hang_on_sky, lift,
+  middle_of, names, open_page, open_still_room, point, press_all, ribbons, score, snip_sky, tank,
+  time,
 }
 import ./rules/helpers as rule_helpers { room_before_the_tank }
 
 with test_tabs
 
 fn notices(tab: BrowserTab) -> Text { tab.texts(css(".toast")).join(" ") }
-
-fn reopen(width: Int = 1280, height: Int = 800) -> BrowserTab {
-  tab = open_blank_tab()
-  tab.resize(width, height)
-  tab.visit("/")
-  tab.set_frame_rate(10)
-  tab
-}
 
 // Sky has lost 0.96 g of its 2.5 g by two o'clock.
 test "the next visit carries on the same night, an hour later or on a phone" {
@@ -40,7 +33,7 @@ test "the next visit carries on the same night, an hour later or on a phone" {
   while time(tab) == "2:00 a.m." { wait(100ms) }
   tab.close()
   wait(1h)
-  phone = reopen(360, 740)
+  phone = open_page(360, 740, frame_rate: 10)
   expect time(phone) == "2:01 a.m." and phone.count(css(".balloon")) == 12 and ribbons(phone) == 13
   expect are_in_the_room(phone, ".balloon, .ribbon, .name-badge")
   expect are_in_sight(phone, "header button", 360.0, 740.0)
@@ -50,10 +43,7 @@ test "the next visit carries on the same night, an hour later or on a phone" {
 }
 
 test "on a phone that's on its side, the notice covers neither the room nor a tool" {
-  tab = open_blank_tab()
-  tab.resize(844, 390)
-  tab.store(:local, "room", "rubbish")
-  tab.visit("/")
+  tab = open_page(844, 390, stored: [("room", "rubbish")])
   notice = tab.bounding_box(css(".toast"))
   expect tab.bounding_boxes(css("#room, .tools button")).all(box => not box.overlaps(notice))
 }
@@ -122,7 +112,7 @@ test "two tabs each play their own room, and the next visit gets the one that wa
   wait(2s)
   other.hide()
   other.close()
-  next = reopen()
+  next = open_page(frame_rate: 10)
   expect (ribbons(next), names(next).size) == if is_batted { (13, 2) } else { (12, 3) }
 }
 
@@ -131,7 +121,7 @@ test "a tab that's only been opened doesn't displace the one that was played" {
   played = open_still_room()
   snip_sky(played)
   played.hide()
-  opened = reopen(360, 740)
+  opened = open_page(360, 740, frame_rate: 10)
   wait(2s)
   opened.hide()
   played.show()
@@ -139,7 +129,7 @@ test "a tab that's only been opened doesn't displace the one that was played" {
   left_at = time(played)
   played.close()
   opened.close()
-  expect left_at == "12:02 a.m." and time(reopen()) == left_at
+  expect left_at == "12:02 a.m." and time(open_page(frame_rate: 10)) == left_at
 }
 
 // A browser has no lock on its storage, so another tab's refresh can land just after a snip.
@@ -184,22 +174,16 @@ test "a kept room that's damaged gives way to midnight, and the dance card and t
 }
 
 test "what the page saved before it kept rooms still opens" {
-  tab = open_blank_tab()
-  tab.store(:local, "dance-card", `{"done":["sparkle","fly_brass"]}`)
-  tab.store(:local, "sound", "false")
-  tab.visit("/")
+  tab = open_page(stored: [("dance-card", `{"done":["sparkle","fly_brass"]}`), ("sound", "false")])
   expect tab.count(css("li.done")) == 2 and tab.attribute("Sound", "aria-pressed") == "false"
   expect time(tab) == "12:00 a.m." and notices(tab) == ""
 }
 
 test "a night that was kept before there was a tank goes on with a full one, and with its feat" {
-  tab = open_blank_tab()
-  tab.store(:local, "room", room_before_the_tank)
-  tab.store(:local, "dance-card", `{"done":["set_free"]}`)
-  tab.visit("/")
+  tab = open_page(stored: [("room", room_before_the_tank), ("dance-card", `{"done":["set_free"]}`)])
   tab.click("Helium")
   expect time(tab) == "2:00 a.m." and ribbons(tab) == 13 and tank(tab) == "12.0 g"
-  expect tab.texts(css("[aria-label='Dance card'] small")) == ["1 of 10"]
+  expect score(tab) == ["1 of 10"]
 }
 
 // That room, with a tank, and with some lift in each balloon.
@@ -221,9 +205,7 @@ test "a kept room with too much helium gives way to midnight" {
     (with_helium(24, 5.0, 1.0), false),
     (with_helium(24, 3.9, 3.9), false),
   ] {
-    tab = open_blank_tab()
-    tab.store(:local, "room", text)
-    tab.visit("/")
+    tab = open_page(stored: [("room", text)])
     expect time(tab) == if is_allowed { "2:00 a.m." } else { "12:00 a.m." }
     expect notices(tab).contains("The last night couldn’t be brought back") != is_allowed
     tab.close()
@@ -232,12 +214,10 @@ test "a kept room with too much helium gives way to midnight" {
 
 test "the page opens and plays with rubbish under every key, or with no room to store anything" {
   set_time_limit(120s)
-  tab = open_blank_tab()
-  rubbish = each("", "null", `{"done":[7],"width":1e999}`)
-  for name in ["room", "last-played-in", "dance-card", "sound"] { tab.store(:local, name, rubbish) }
-  tab.set_storage_full(rubbish == "null")
-  tab.visit("/")
-  tab.set_frame_rate(10)
+  rubbish: Text = each("", "null", `{"done":[7],"width":1e999}`)
+  keys: List<Text> = ["room", "last-played-in", "dance-card", "sound"]
+  stored = keys.map(name => (name, rubbish))
+  tab = open_page(stored: stored, is_storage_full: rubbish == "null", frame_rate: 10)
   press_all(tab, "3 enter 4 enter ctrl+z")
   wait(4s)
   expect ribbons(tab) == 13 and time(tab) == "12:01 a.m." and tab.is_enabled("Redo")

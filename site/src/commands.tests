@@ -1,7 +1,7 @@
 import test_tabs { css, role, wait }
 import ./helpers {
-  ballroom, click_at, doze, figures, heading, middle_of, open_still_room, place_drawn, point,
-  press_all, status,
+  ballroom, click_at, doze, figures, heading, middle_of, names, open_still_room, place_drawn, point,
+  press_all, ribbons, status, time,
 }
 import ./rules/vector { Vector }
 
@@ -23,7 +23,7 @@ test "the keys cut at an exact link, and Undo mends the cut" {
   press_all(tab, "3 end up up up down enter")
   expect status(tab) == "Snipped 30 links into 28 and 2." and figures(tab)[3] == "16 of 28"
   tab.click("Undo")
-  expect figures(tab)[3] == "16 of 30" and tab.count(css(".ribbon")) == 12
+  expect figures(tab)[3] == "16 of 30" and ribbons(tab) == 12
   press_all(tab, "ctrl+z")
   expect status(tab) == "There’s nothing to undo."
 }
@@ -35,7 +35,7 @@ test "the cursor stops short of the neck, and a refused snip isn't a step to und
   press_all(tab, "enter")
   expect status(tab) == "That’s a single link, which is too short to cut."
   tab.click("Undo")
-  expect tab.count(css(".ribbon")) == 12 and tab.is_disabled("Undo")
+  expect ribbons(tab) == 12 and tab.is_disabled("Undo")
 }
 
 test "the keys tie a knot, and one that's undone on the way is never made" {
@@ -64,10 +64,10 @@ test "a doze and a fresh start can both be undone, and the vents are left alone"
   tab.click("Start over")
   tab.press("v")
   tab.click("Undo")
-  expect tab.texts(css("time")) == ["1:00 a.m."]
+  expect time(tab) == "1:00 a.m."
   tab.click("Undo")
   wait(1s)
-  expect tab.texts(css("time")) == ["12:00 a.m."] and figures(tab)[0] == "1.6 g"
+  expect time(tab) == "12:00 a.m." and figures(tab)[0] == "1.6 g"
   expect tab.attribute("Vents", "aria-pressed") == "true"
 }
 
@@ -106,7 +106,7 @@ test "undoing after the window has changed keeps the room in its new shape" {
   narrow = tab.attribute(ballroom, "viewBox")
   tab.click("Undo")
   expect narrow != wide and tab.attribute(ballroom, "viewBox") == narrow
-  expect tab.count(css(".ribbon")) == 12
+  expect ribbons(tab) == 12
 }
 
 test "holding Enter down snips once" {
@@ -115,7 +115,7 @@ test "holding Enter down snips once" {
   tab.key_down("enter")
   tab.key_repeat("enter")
   tab.key_up("enter")
-  expect tab.count(css(".ribbon")) == 13
+  expect ribbons(tab) == 13
 }
 
 test "each number chooses its tool, and shows that tool's hint in place of the last notice" {
@@ -140,7 +140,7 @@ test "D dozes for an hour, and does nothing more while that lasts" {
   expect tab.is_disabled("Doze an hour")
   press_all(tab, "d")
   wait(4s)
-  expect tab.texts(css("time")) == ["1:00 a.m."]
+  expect time(tab) == "1:00 a.m."
   press_all(tab, "ctrl+z")
   expect status(tab) == "Undone." and tab.is_disabled("Undo")
 }
@@ -191,9 +191,9 @@ test "Undo puts back a badge that was taken off, and a knot that was undone" {
   press_all(tab, "left left left left end 3 enter enter")
   expect status(tab) == "Untied Gold’s ribbon." and tab.count(css(".bunch")) == 0
   press_all(tab, "ctrl+z")
-  expect tab.count(css(".bunch")) == 1 and tab.texts(css(".name-badge")) == ["Otto"]
+  expect tab.count(css(".bunch")) == 1 and names(tab) == ["Otto"]
   press_all(tab, "ctrl+z")
-  expect tab.texts(css(".name-badge")) == ["Ines", "Otto"] and tab.is_disabled("Undo")
+  expect names(tab) == ["Ines", "Otto"] and tab.is_disabled("Undo")
 }
 
 test "Undo goes back over 50 steps, and no more" {

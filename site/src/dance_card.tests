@@ -1,13 +1,11 @@
-import test_tabs { BrowserTab, becomes_true, css, open_tab, wait }
+import test_tabs { BrowserTab, becomes_true, css, wait }
 import ./helpers {
   are_in_sight, below, click_at, do_toasts_cover, doze, give_puff, go_to, heading, lift, middle_of,
-  open_still_room, open_still_room_in, point, press_all, ribbons, snip_sky, status, tank,
+  open_page, open_still_room, point, press_all, ribbons, score, snip_sky, status, tank,
 }
 import ./rules/vector { Vector }
 
 with test_tabs
-
-fn score(tab: BrowserTab) -> List<Text> { tab.texts(css("[aria-label='Dance card'] small")) }
 
 fn hit_the_mirror_ball(tab: BrowserTab) {
   click_at(tab, middle_of(tab, "Cherry") + Vector { x: 4.0, y: -15.0 })
@@ -44,7 +42,7 @@ test "play goes on when nothing can be saved" {
 }
 
 test "pressing a feat gives its tip" {
-  tab = open_tab("/")
+  tab = open_page()
   tab.click("Mix the two parties")
   expect status(tab) == "Tie a wedding balloon to a birthday one."
 }
@@ -159,7 +157,7 @@ test "Undo doesn't count as bringing one back, and a puff that's undone at once 
 }
 
 test "all ten feats are in sight in a small laptop's window" {
-  tab = open_tab("/")
+  tab = open_page()
   width = each(1021, 1181)
   tab.resize(width, 700)
   expect tab.count(css("li")) == 10 and are_in_sight(tab, "li", F64(width), 700.0)
@@ -173,7 +171,7 @@ const windows = [
 
 test "three messages at once cover neither the readout nor the tools, however it's scrolled" {
   set_time_limit(120s)
-  tab = open_still_room_in(1280, 800, each(false, true))
+  tab = open_still_room(has_touch: each(false, true))
   others = Feat.all.filter(feat => feat != :bring_back)
   tab.store(:local, "dance-card", json.encode(DanceCard { done: others }))
   press_all(tab, "f enter")

@@ -1,35 +1,46 @@
 // What the tests of the page have in common.
-import test_tabs { BoundingBox, BrowserTab, css, open_blank_tab, open_tab, wait }
+import test_tabs { BoundingBox, BrowserTab, css, open_blank_tab, wait }
 import ./picture
 import ./rules/kept
 import ./rules/room { Room }
 import ./rules/vector { Vector }
 
-// Opens the page with the vents off, so that everything stays where the test found it.
-pub fn open_still_room() -> BrowserTab { stilled(open_tab("/")) }
-
-pub fn open_still_room_in(width: Int, height: Int, has_touch: Bool) -> BrowserTab {
+// Every test opens the page through this. `stored` is what the browser has kept, under each key,
+// and a low `frame_rate` makes a long wait quicker.
+pub fn open_page(
+  width: Int = 1280,
+  height: Int = 800,
+  has_touch: Bool = false,
+  wants_less_motion: Bool = false,
+  stored: [(Text, Text)] = [],
+  is_storage_full: Bool = false,
+  frame_rate: Int? = none,
+) -> BrowserTab {
   tab = open_blank_tab()
   if has_touch { tab.add_touch_screen() }
+  if wants_less_motion { tab.set_reduced_motion(true) }
+  for (name, text) in stored { tab.store(:local, name, text) }
+  if is_storage_full { tab.set_storage_full(true) }
   tab.resize(width, height)
   tab.visit("/")
-  stilled(tab)
-}
-
-pub fn open_kept(room: Room, has_touch: Bool = false) -> BrowserTab {
-  tab = open_blank_tab()
-  if has_touch { tab.add_touch_screen() }
-  tab.store(:local, "room", kept.text_of(room))
-  tab.visit("/")
+  if frame_rate is some(rate) { tab.set_frame_rate(rate) }
   tab
 }
 
-fn stilled(tab: BrowserTab) -> BrowserTab {
-  tab.set_frame_rate(10)
+// Opens the page with the vents off, so that everything stays where the test found it.
+pub fn open_still_room(
+  width: Int = 1280,
+  height: Int = 800,
+  has_touch: Bool = false,
+) -> BrowserTab {
+  tab = open_page(width, height, has_touch, frame_rate: 10)
   tab.click("Vents")
   wait(1s)
   tab
 }
+
+// What the browser has stored, if it has kept this room.
+pub fn keeping(room: Room) -> List<(Text, Text)> { [("room", kept.text_of(room))] }
 
 // The narrowest and the shortest of each of the page's layouts, and some common windows.
 pub const tight_windows = [
@@ -167,6 +178,8 @@ pub fn is_inside(box: BoundingBox, outer: BoundingBox) -> Bool {
 pub fn ribbons(tab: BrowserTab) -> Int { tab.count(css(".ribbon")) }
 
 pub fn time(tab: BrowserTab) -> Text { tab.texts(css("time")).join("") }
+
+pub fn score(tab: BrowserTab) -> List<Text> { tab.texts(css("[aria-label='Dance card'] small")) }
 
 pub fn snip_sky(tab: BrowserTab) {
   tab.click("Snip")

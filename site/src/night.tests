@@ -1,7 +1,7 @@
 import test_tabs { css, wait }
 import ./helpers {
-  ballroom, below, click_at, hang_on_sky, middle_of, names, ribbons, snip_sky, time,
-  open_still_room, press_all, status,
+  ballroom, below, click_at, hang_on_sky, middle_of, names, open_still_room, press_all, ribbons,
+  snip_sky, status, time,
 }
 
 with test_tabs

@@ -1,8 +1,8 @@
 import random
 import test_tabs { BrowserTab, becomes_true, css, wait }
 import ./helpers {
-  ballroom, below, click_at, give_puff, heading, lift, middle_of, open_kept, open_still_room,
-  place_drawn, point, press_all, status, tank, tap_at,
+  ballroom, below, click_at, give_puff, heading, keeping, lift, middle_of, open_page,
+  open_still_room, place_drawn, point, press_all, ribbons, status, tank, tap_at,
 }
 import ./picture
 import ./rules/aftermath
@@ -57,7 +57,7 @@ test "a snip leaves two ribbons, says their lengths, and frees the balloon" {
   tab.click("Snip")
   click_at(tab, below(tab, "Cherry", 100.0))
   expect status(tab) == "Snipped 30 links into 6 and 24."
-  expect tab.count(css(".ribbon")) == 13
+  expect ribbons(tab) == 13
   wait(7s)
   expect middle_of(tab, "Cherry").y > 360.0 and status(tab) == tools.Tool.snip.hint
 }
@@ -68,7 +68,7 @@ test "the scissors do nothing to a balloon or to thin air" {
   click_at(tab, below(tab, "Lime", 250.0))
   click_at(tab, middle_of(tab, "Lime"))
   expect status(tab) == "Mind the balloon! Snip its ribbon instead."
-  expect tab.count(css(".ribbon")) == 12
+  expect ribbons(tab) == 12
 }
 
 test "dragging one ribbon onto another ties them, and the scissors untie them" {
@@ -85,19 +85,14 @@ test "dragging one ribbon onto another ties them, and the scissors untie them" {
   tab.click("Snip")
   click_at(tab, place_drawn(tab, ".knot:last-of-type"))
   expect status(tab) == "Untied Cherry’s ribbon."
-  expect tab.count(css(".knot")) == knots and tab.count(css(".ribbon")) == 12
+  expect tab.count(css(".knot")) == knots and ribbons(tab) == 12
 }
 
 test "tapping two balloons ties their ends, though they're far apart" {
   tab = open_still_room()
   knots = tab.count(css(".knot"))
   tab.click("Tie")
-  for name in ["Pearl", "Lemon"] {
-    place = flipped(middle_of(tab, name))
-    tab.finger_down(ballroom, place.x, place.y)
-    tab.finger_up()
-  }
-
+  for name in ["Pearl", "Lemon"] { tap_at(tab, middle_of(tab, name)) }
   click_at(tab, middle_of(tab, "Tangerine"))
   expect status(tab) == "One moment. That knot isn’t finished."
   wait(2s)
@@ -159,9 +154,8 @@ test "a finger reaches a ribbon from farther off than a mouse does" {
   tab.click("Snip")
   beside = below(tab, "Sky", 150.0) + Vector { x: 17.0 }
   click_at(tab, beside)
-  expect tab.count(css(".ribbon")) == 12
-  tab.finger_down(ballroom, flipped(beside).x, flipped(beside).y)
-  tab.finger_up()
+  expect ribbons(tab) == 12
+  tap_at(tab, beside)
   expect status(tab) == "Snipped 35 links into 10 and 25."
 }
 
@@ -361,7 +355,7 @@ test "a ribbon is tied to whatever is behind its own balloon or scrap, and refus
   to = flipped(picture.balloon_place(room, own))
   put_sage_at(edit room, to, behind)
 
-  tab = open_kept(room)
+  tab = open_page(stored: keeping(room))
   tab.click("Tie")
   for (is_finger, is_drag) in [(false, false), (false, true), (true, false), (true, true)] {
     tie_by_pointer(tab, from, to, is_finger, is_drag)
@@ -427,7 +421,7 @@ test "in a crowd, the balloon that the browser paints under the pointer is the o
   var dice = random.new(seed), room = aftermath.room_of_width(1001.0), hits = 0
   looks = [Look.pearl, :lilac, :cherry, :lime, :lemon]
   crowd(edit room, edit dice, looks)
-  tab = open_kept(room)
+  tab = open_page(stored: keeping(room))
   tab.click(tool)
   for look in looks {
     number = aftermath.number_of(room, look)
@@ -451,7 +445,7 @@ test "a scrap stands for its own ribbon, and not for another that runs behind it
   burst(edit room, sky)
   scrap = flipped(picture.balloon_place(room, sky))
   put_sage_at(edit room, scrap, :ribbon)
-  tab = open_kept(room)
+  tab = open_page(stored: keeping(room))
   point(tab, scrap)
   expect heading(tab).starts_with("Sky ")
   tab.click("Snip")

@@ -1,6 +1,5 @@
 import test_tabs { BrowserTab, css, wait }
-import ./helpers { ballroom, below, click_at, middle_of, open_still_room, point, press_all }
-import ./picture { flipped }
+import ./helpers { below, click_at, middle_of, open_still_room, point, press_all, tap_at }
 import ./rules/vector { Vector }
 
 // A browser holds back the tones that it's given until it allows sound, and then plays them all.
@@ -92,20 +91,15 @@ test "a puff that earns a feat is heard as well as the chime, and a tap on a scr
   expect sounds(Speakers.heard)[3..] == ["hiss", "pop"]
 }
 
-fn touch(tab: BrowserTab, place: Vector) {
-  tab.finger_down(ballroom, flipped(place).x, flipped(place).y)
-  tab.finger_up()
-}
-
 // Cherry is batted away from the mirror ball, which would earn a chime.
 test "a bat that's a visit's first touch isn't heard with the snip after it" {
   Speakers.is_allowed = false
   tab = open_still_room()
-  touch(tab, middle_of(tab, "Cherry") - Vector { x: 20.0 })
+  tap_at(tab, middle_of(tab, "Cherry") - Vector { x: 20.0 })
   Speakers.is_allowed = true
   wait(3s)
   tab.click("Snip")
-  touch(tab, below(tab, "Sky", 150.0))
+  tap_at(tab, below(tab, "Sky", 150.0))
   expect sounds(Speakers.heard) == ["snip"]
 }
 
@@ -113,7 +107,7 @@ test "no sound from before the browser allows any is heard later, however soon t
   Speakers.is_allowed = false
   tab = open_still_room()
   match each(0..4) {
-    0 => for name in ["Sage", "Lime"] { touch(tab, middle_of(tab, name)) }
+    0 => for name in ["Sage", "Lime"] { tap_at(tab, middle_of(tab, name)) }
     1 => use(tab, "Snip", [below(tab, "Lemon", 200.0)])
     2 => use(tab, "Badge", [middle_of(tab, "Cherry")])
     else => use(tab, "Tie", [middle_of(tab, "Lilac"), middle_of(tab, "Cherry")])

@@ -1,7 +1,7 @@
-import test_tabs { css, open_blank_tab, wait }
+import test_tabs { css, wait }
 import ./helpers {
-  are_in_sight, ballroom, below, click_at, figures, fill_each, flight, go_to, heading, lift,
-  middle_of, open_still_room, point, press_all, give_puff, snip_sky, status, tank,
+  are_in_sight, ballroom, below, click_at, figures, fill_each, flight, give_puff, go_to, heading,
+  lift, middle_of, open_page, open_still_room, point, press_all, snip_sky, status, tank,
 }
 import ./picture { flipped }
 import ./rules/vector { Vector }
@@ -142,9 +142,7 @@ test "a finger that's held on a balloon, and then drawn over others, gives one p
 }
 
 test "on a phone Enter gives one puff however long it's held, and all of the tool is in sight" {
-  tab = open_blank_tab()
-  tab.resize(360, 740)
-  tab.visit("/")
+  tab = open_page(360, 740)
   while not tab.is_focused(ballroom) { tab.press("tab") }
   tab.press("5")
   expect tank(tab) == "8.0 g"
@@ -162,11 +160,7 @@ test "on a phone Enter gives one puff however long it's held, and all of the too
 
 test "a phone's tank is full after 24 puffs out and back, and a notice keeps a figure with its unit" {
   set_time_limit(120s)
-  tab = open_blank_tab()
-  tab.resize(360, 740)
-  tab.visit("/")
-  tab.set_frame_rate(10)
-  tab.click("Vents")
+  tab = open_still_room(360, 740)
   for _ in 0..24 { press_all(tab, "f enter o enter") }
   expect tank(tab) == "8.0 g" and lift(tab) == "Can lift 1.6 g"
   tab.resize(844, 390)

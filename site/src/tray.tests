@@ -1,5 +1,7 @@
 import test_tabs { css, wait }
-import ./helpers { ballroom, click_at, middle_of, names, open_still_room, place_drawn, status }
+import ./helpers {
+  ballroom, click_at, middle_of, names, open_still_room, place_drawn, ribbons, status,
+}
 
 with test_tabs
 
@@ -18,7 +20,7 @@ test "a brass badge with a name of one's own moors a balloon, until it's snipped
   tab.click("Snip")
   click_at(tab, place_drawn(tab, ".stock-brass"))
   expect status(tab) == "Took off the badge that says “Zoë”."
-  expect names(tab) == ["Ines", "Otto"] and tab.count(css(".ribbon")) == 12
+  expect names(tab) == ["Ines", "Otto"] and ribbons(tab) == 12
 }
 
 test "blank badges get the guests' names, and one that has no room keeps its name for later" {

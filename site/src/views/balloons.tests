@@ -1,7 +1,7 @@
 import test_tabs { BoundingBox, BrowserTab, css, wait }
 import ../aim
 import ../helpers {
-  below, click_at, doze, heading, middle_of, open_still_room, place_drawn, point, translation,
+  below, click_at, heading, middle_of, open_still_room, place_drawn, point, translation,
 }
 import ../rules/helpers as rule_helpers
 import ../rules/vector { Vector }

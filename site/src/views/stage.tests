@@ -1,6 +1,6 @@
 import test_tabs { BrowserTab, css }
 import ../helpers {
-  are_in_sight, doze, is_inside, open_kept, open_still_room_in, tight_windows, time,
+  are_in_sight, doze, is_inside, keeping, open_page, open_still_room, tight_windows, time,
 }
 import ../rules/aftermath
 import ../rules/room { Room }
@@ -17,7 +17,7 @@ fn shows_in_full(tab: BrowserTab, selector: Str, width: Int, height: Int) -> Boo
 test "all of the six o'clock card shows in a small window, and its button starts a new night" {
   set_time_limit(120s)
   (width, height, has_touch) = each((320, 454, true), (360, 520, true), (427, 267, false))
-  tab = open_still_room_in(width, height, has_touch)
+  tab = open_still_room(width, height, has_touch)
   doze(tab, 6)
   expect tab.count(css(".morning > *")) == 4 and shows_in_full(tab, ".morning > *", width, height)
   tab.click("Go back to midnight")
@@ -33,7 +33,7 @@ fn morning() -> Room {
 
 test "in any window, the room cuts off none of the words or buttons that lie over it" {
   set_time_limit(120s)
-  tab = open_kept(morning(), has_touch: each(true, false))
+  tab = open_page(has_touch: each(true, false), stored: keeping(morning()))
   tab.click("Show loads")
   for (width, height) in tight_windows {
     tab.resize(width, height)
@@ -44,7 +44,7 @@ test "in any window, the room cuts off none of the words or buttons that lie ove
 }
 
 test "where the six o'clock card is taller than the room, scrolling reaches both its ends" {
-  tab = open_kept(morning())
+  tab = open_page(stored: keeping(morning()))
   tab.resize(160, 400)
   expect shows_in_full(tab, ".morning h2", 160, 400)
   expect not shows_in_full(tab, ".morning button", 160, 400)

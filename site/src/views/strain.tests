@@ -1,5 +1,5 @@
 import test_tabs { css, wait }
-import ../helpers { doze, open_still_room }
+import ../helpers { doze, open_still_room, ribbons }
 import ../rules/helpers as rule_helpers
 
 test "hanging links are drawn by the weight below them, and those on the floor as slack" {
@@ -23,7 +23,7 @@ test "each balloon is labeled with what it carries, until that's switched off" w
     and labels[6] == "1.6 g"
     and labels[9] == "1.8 g"
   tab.press("l")
-  expect tab.count(css(".load")) == 0 and tab.count(css(".ribbon")) == 12
+  expect tab.count(css(".load")) == 0 and ribbons(tab) == 12
 }
 
 test "a balloon that carries nothing has no label" with test_tabs {

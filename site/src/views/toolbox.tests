@@ -1,6 +1,6 @@
 import test_tabs { BoundingBox, BrowserTab, css }
 import ../helpers {
-  are_in_sight, is_inside, middle_of, open_still_room_in, press_all, status, tap_at, tight_windows,
+  are_in_sight, is_inside, middle_of, open_still_room, press_all, status, tap_at, tight_windows,
 }
 import ../rules/feats { Feat }
 
@@ -19,7 +19,7 @@ fn can_be_read(tab: BrowserTab) -> Bool {
 
 test "on an upright phone, the warning before a burst and the hints can be read" {
   width = each(360, 320, 375, 390, 430)
-  tab = open_still_room_in(width, 740, true)
+  tab = open_still_room(width, 740, has_touch: true)
   for tool in ["Badge", "Helium"] {
     tab.tap(tool)
     expect can_be_read(tab) and are_in_sight(tab, words, F64(width), 740.0)
@@ -31,7 +31,7 @@ test "on an upright phone, the warning before a burst and the hints can be read"
 }
 
 test "on an upright phone, the tip for fetching can be read below the valve" {
-  tab = open_still_room_in(360, 740, each(true, false))
+  tab = open_still_room(360, 740, has_touch: each(true, false))
   tab.click("Helium")
   tab.click("Fetch Pearl or Lemon")
   expect status(tab).starts_with("Weigh one down") and can_be_read(tab)
@@ -47,7 +47,7 @@ fn layout(tab: BrowserTab) -> List<BoundingBox> {
 // No notice is as long as the longest tip.
 test "in any window, each hint and the longest tip can be read, and neither moves anything" {
   set_time_limit(240s)
-  tab = open_still_room_in(1280, 800, each(true, false))
+  tab = open_still_room(has_touch: each(true, false))
   wordiest = Feat.all.max_by(feat => feat.tip.size) else panic("there are feats")
   for (width, height) in tight_windows {
     tab.resize(width, height)
@@ -64,7 +64,7 @@ test "in any window, each hint and the longest tip can be read, and neither move
 test "the widest name, a puff's longest notice and every tip can be read in the least space" {
   set_time_limit(120s)
   (width, height) = each((320, 454), (540, 320))
-  tab = open_still_room_in(width, height, each(true, false))
+  tab = open_still_room(width, height, has_touch: each(true, false))
   before = layout(tab)
   tab.click("Badge")
   tab.type("Name on the badge", "W".repeat(12))
