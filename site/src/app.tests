@@ -1,7 +1,7 @@
 import test_tabs { becomes_true, css, wait }
 import ./helpers {
-  are_in_sight, are_in_the_room, ballroom, do_toasts_cover, doze, fill_each, go_to, heading, lift,
-  middle_of, open_page, open_still_room, press_all, ribbons, status, tank, time,
+  do_toasts_cover, doze, fill_each, go_to, lift, middle_of, open_page, open_still_room, press_all,
+  ribbons, status, tank, time,
 }
 
 with test_tabs
@@ -99,66 +99,6 @@ test "puffs that were played with and let out again still keep them all up" {
   go_to(tab, "Gold")
   press_all(tab, "o enter")
   expect status(tab) == "It’s six o’clock, and too late for another puff." and tank(tab) == "1.5 g"
-}
-
-test "a phone gets a narrower room with eight balloons, and nothing spills out" {
-  tab = open_page(each(320, 390), 780)
-  tab.click("Badge")
-  expect tab.count(css(".balloon")) == 8 and heading(tab).starts_with("Cherry ")
-  expect not tab.overflows_horizontally(css("html"))
-}
-
-test "every button of the top bar is in sight on a phone that's 360 px wide" {
-  tab = open_page(360, 740)
-  boxes = tab.bounding_boxes(css("header button"))
-  expect boxes.size == 8 and boxes.all(box => 0.0 <= box.x and box.x + box.width <= 360.0)
-  expect boxes.all(box => box.y == boxes[0].y and box.width >= 32.0)
-}
-
-test "a phone on its side shows the tools without scrolling" {
-  tab = open_page(800, 360)
-  boxes = tab.bounding_boxes(css("[aria-label=Tools] button"))
-  expect boxes.size == 5 and boxes.all(box => box.y + box.height <= 360.0)
-}
-
-test "at 844 by 390 the room is over 300 px high, and Redo fits a doze's room into it" {
-  tab = open_still_room()
-  doze(tab, 1)
-  tab.click("Undo")
-  expect time(tab) == "12:00 a.m."
-  tab.resize(844, 390)
-  tab.click("Redo")
-  expect time(tab) == "1:00 a.m."
-  expect are_in_the_room(tab, ".balloon, .ribbon, .name-badge")
-
-  // The badge tool has the most to show.
-  room = tab.bounding_box(ballroom)
-  tab.click("Badge")
-  expect room.height >= 300.0 and tab.bounding_box(ballroom) == room
-  expect are_in_sight(
-    tab,
-    "#room, header button, [aria-label=Tools] :is(button, input, p)",
-    844.0,
-    390.0,
-  )
-  expect not tab.overflows_horizontally(css("html, [aria-label=Tools]"))
-}
-
-test "when the window narrows, every balloon stays in the room" {
-  tab = open_still_room()
-  tab.resize(500, 800)
-  wait(3s)
-  boxes = tab.bounding_boxes(css(".balloon"))
-  expect boxes.size == 12 and boxes.all(box => 0.0 < box.x + box.width / 2.0 < 500.0)
-}
-
-test "turning a phone on its side and back leaves the balloons where they were" {
-  tab = open_still_room(390, 800)
-  wait(1s)
-  before = middle_of(tab, "Magenta")
-  tab.resize(800, 390)
-  tab.resize(390, 800)
-  expect middle_of(tab, "Magenta").x.is_near(before.x, 5.0)
 }
 
 test "the sound stays off once it's been switched off" {

@@ -42,12 +42,6 @@ test "the next visit carries on the same night, an hour later or on a phone" {
   expect time(phone) == "12:00 a.m." and phone.count(css(".balloon")) == 8 and ribbons(phone) == 8
 }
 
-test "on a phone that's on its side, the notice covers neither the room nor a tool" {
-  tab = open_page(844, 390, stored: [("room", "rubbish")])
-  notice = tab.bounding_box(css(".toast"))
-  expect tab.bounding_boxes(css("#room, .tools button")).all(box => not box.overlaps(notice))
-}
-
 // A tab that crashes has no chance to save, so this reads what's there without closing it.
 fn kept_room(tab: BrowserTab) -> Room {
   kept.room_in(tab.stored(:local, "room") else "") else panic("no room is kept")

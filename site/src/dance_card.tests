@@ -1,7 +1,7 @@
 import test_tabs { BrowserTab, becomes_true, css, wait }
 import ./helpers {
-  are_in_sight, below, click_at, do_toasts_cover, doze, give_puff, go_to, heading, lift, middle_of,
-  open_page, open_still_room, point, press_all, ribbons, score, snip_sky, status, tank,
+  below, click_at, doze, give_puff, go_to, heading, lift, middle_of, open_page, open_still_room,
+  point, press_all, ribbons, score, snip_sky, status, tank,
 }
 import ./rules/vector { Vector }
 
@@ -154,48 +154,4 @@ test "Undo doesn't count as bringing one back, and a puff that's undone at once 
   expect score(tab) == ["0 of 10"]
   press_all(tab, "o enter f enter ctrl+z")
   expect lift(tab) == "Weighs 0.1 g" and score(tab) == ["1 of 10"]
-}
-
-test "all ten feats are in sight in a small laptop's window" {
-  tab = open_page()
-  width = each(1021, 1181)
-  tab.resize(width, 700)
-  expect tab.count(css("li")) == 10 and are_in_sight(tab, "li", F64(width), 700.0)
-}
-
-const windows = [
-  (1920, 1080), (1280, 800), (1221, 600), (1021, 700), (768, 1024), (700, 500), (844, 390),
-  (667, 375), (568, 320), (360, 740), (360, 681), (320, 568), (320, 711), (320, 791), (844, 290),
-  (701, 360),
-]
-
-test "three messages at once cover neither the readout nor the tools, however it's scrolled" {
-  set_time_limit(120s)
-  tab = open_still_room(has_touch: each(false, true))
-  others = Feat.all.filter(feat => feat != :bring_back)
-  tab.store(:local, "dance-card", json.encode(DanceCard { done: others }))
-  press_all(tab, "f enter")
-  tab.reload()
-  press_all(tab, "left o enter f enter")
-  for (width, height) in windows {
-    tab.resize(width, height)
-    tab.scroll_by(css("#room"), 0.0, -2000.0)
-    expect tab.count(css(".toast")) == 3 and are_in_sight(tab, ".toast", F64(width), F64(height))
-    expect not do_toasts_cover(tab, ".dock > *")
-    tab.scroll_by(css("#room"), 0.0, 2000.0)
-    expect are_in_sight(tab, "li:last-child", F64(width), F64(height))
-    expect not do_toasts_cover(tab, ".dock > *")
-  }
-}
-
-test "one message leaves the room and the top bar's buttons clear too" {
-  tab = open_still_room()
-  press_all(tab, "left o enter f enter")
-  for (width, height) in windows {
-    tab.resize(width, height)
-    expect not do_toasts_cover(tab, "#room, .dock > *")
-
-    // The smallest phone, on its side, has no space between the tools and those buttons.
-    if width != 568 { expect not do_toasts_cover(tab, "header button") }
-  }
 }

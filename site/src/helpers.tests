@@ -42,13 +42,6 @@ pub fn open_still_room(
 // What the browser has stored, if it has kept this room.
 pub fn keeping(room: Room) -> List<(Text, Text)> { [("room", kept.text_of(room))] }
 
-// The narrowest and the shortest of each of the page's layouts, and some common windows.
-pub const tight_windows = [
-  (320, 240), (320, 454), (360, 520), (360, 740), (427, 267), (680, 900), (540, 240), (568, 320),
-  (640, 360), (667, 375), (844, 390), (1020, 535), (681, 536), (768, 1024), (1021, 400),
-  (1021, 700), (1280, 800),
-]
-
 // Where a shape is drawn, in the room's terms.
 pub fn place_drawn(tab: BrowserTab, selector: Str) -> Vector {
   transform = tab.attribute(css(selector), "transform") else panic("it has no transform")
