@@ -4,21 +4,16 @@ import ./aftermath
 import ./badge { Stock }
 import ./balloon { helium_for }
 import ./helium
-import ./helpers { burst, let_pass, neck_height, room_with, tie, tie_tails }
+import ./helpers {
+  burst, cherry, lemon, let_pass, lilac, midnight, neck_height, pearl, room_with, sky, tie,
+  tie_tails,
+}
 import ./kept
 import ./motion
 import ./play
 import ./room { Arrival }
 import ./tangle { Spot }
 import ./vector { Vector }
-
-const pearl = 1
-const lilac = 5
-const cherry = 6
-const sky = 8
-const lemon = 9
-
-fn midnight() -> Room { aftermath.room_of_width(1000.0) }
 
 // The feats that are recognized while some seconds pass, in the order of the card.
 fn earned(edit room: Room, seconds: Int) -> List<Feat> {
@@ -85,8 +80,7 @@ test "Lemon is weighed down by brass, which then isn't flying, and not by paper"
 
 // Cherry's neck is 1.6 m up and Sky's 2.5 m, so the knot is six links down one and seven the other.
 test "Lemon isn't fetched by a load that leaves it near the ceiling" {
-  var room = midnight()
-  room.air.is_moving = false
+  var room = midnight(has_vents: false)
   tie(edit room, Spot { ribbon: cherry, along: 6 }, Spot { ribbon: sky, along: 7 })
   tie(edit room, Spot { ribbon: lemon, along: 18 }, Spot { ribbon: sky, along: 7 })
   expect play.hang_badge(edit room, Spot { ribbon: lemon, along: 18 }, "Mo", :card)
@@ -95,8 +89,7 @@ test "Lemon isn't fetched by a load that leaves it near the ceiling" {
 }
 
 test "brass alone brings Lemon's neck down to 1.8 m, which fetches it" {
-  var room = midnight()
-  room.air.is_moving = false
+  var room = midnight(has_vents: false)
   expect play.hang_badge(edit room, Spot { ribbon: lemon, along: 18 }, "Mo", :brass)
   expect earned(edit room, 20) == [:weigh_down] and neck_height(room, lemon).is_near(180.0, 3.0)
 }
@@ -128,8 +121,7 @@ test "Pearl and Lemon fly the brass between them, on short ribbons" {
 
 // They lift 5.8 g at most, and their ribbons and the brass weigh 6 g.
 test "Lemon and Sky on ten links each don't fly the brass, though it sinks slowly" {
-  var room = midnight()
-  room.air.is_moving = false
+  var room = midnight(has_vents: false)
   for ribbon in [lemon, sky] { shorten(edit room, ribbon, 10) }
   let_pass(edit room, 10)
   tie_tails(edit room, lemon, sky)
@@ -247,8 +239,7 @@ test "a balloon that drifts into the mirror ball doesn't hit it" {
 
 // Lemon has 0.3 g to spare with a card badge, and Pearl 0.1 g with two paper ones.
 test "a balloon that's pulled down and drifts back up is neither fetched nor hovering its badge" {
-  var room = midnight()
-  room.air.is_moving = false
+  var room = midnight(has_vents: false)
   balloon = each(lemon, pearl)
   tail = room.tail_of(balloon)
   stocks: List<Stock> = if balloon == lemon { [:card] } else { [:paper, :paper] }

@@ -1,20 +1,9 @@
-import ./aftermath
-import ./helpers { burst, let_pass, neck_height, room_with, tie_tails }
+import ./helpers { burst, lemon, let_pass, lilac, midnight, neck_height, room_with, sky, tie_tails }
 import ./kept
 import ./motion
 import ./play
 import ./readings { links_aloft }
 import ./tangle { Spot }
-
-const lilac = 5
-const sky = 8
-const lemon = 9
-
-fn still_room() -> Room {
-  var room = aftermath.room_of_width(1000.0)
-  room.air.is_moving = false
-  room
-}
 
 fn doze(edit room: Room, hours: Int) {
   for _ in 0..hours {
@@ -75,7 +64,7 @@ test "the tank takes what it has space for, and the balloon loses its whole puff
 }
 
 test "a puff that has been back in the tank fills a balloon just as one that never left it" {
-  var room = still_room()
+  var room = midnight(has_vents: false)
   doze(edit room, 1)
   var other = copy room
   for _ in 0..30 {
@@ -90,7 +79,7 @@ test "a puff that has been back in the tank fills a balloon just as one that nev
 }
 
 test "a balloon that was limp leaks at its own rate once it's filled" {
-  var room = still_room()
+  var room = midnight(has_vents: false)
   doze(edit room, 4)
   expect puffs(edit room, lilac, :fill, 3) == [:filled, :filled, :revived]
   doze(edit room, 1)
@@ -115,7 +104,7 @@ test "a refused puff says why, and changes nothing" {
 }
 
 test "a scrap falls to the floor with all its links, and stays a scrap through the night" {
-  var room = still_room()
+  var room = midnight(has_vents: false)
   expect puffs(edit room, lemon, :fill, 2) == [:filled, :burst]
   let_pass(edit room, 5)
   expect links_aloft(room, lemon) == 0 and room.tangle.ribbons[lemon].links() == 18
@@ -125,7 +114,7 @@ test "a scrap falls to the floor with all its links, and stays a scrap through t
 }
 
 test "a scrap burdens its bunch with 3 g while it hangs, and less once it's on the floor" {
-  var room = still_room()
+  var room = midnight(has_vents: false)
   for ribbon in [sky, lemon] {
     expect play.snip(edit room, Spot { ribbon, along: 3 }) is :cut(3, _)
   }

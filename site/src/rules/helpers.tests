@@ -1,4 +1,5 @@
 // What the tests of the rules have in common.
+import ./aftermath
 import ./balloon { Look }
 import ./helium
 import ./motion
@@ -8,6 +9,19 @@ import ./tangle { Spot }
 
 // The page kept this at 2:00 with Sky snipped. Its figures have been cut to two decimals.
 pub const room_before_the_tank: Str = embed "room_before_the_tank.json"
+
+// The room that a night starts with, and the numbers of some of its balloons.
+pub fn midnight(has_vents: Bool = true) -> Room {
+  var room = aftermath.room_of_width(1000.0)
+  room.air.is_moving = has_vents
+  room
+}
+
+pub const pearl = 1
+pub const lilac = 5
+pub const cherry = 6
+pub const sky = 8
+pub const lemon = 9
 
 // A room of still air, with a balloon of each lift and number of links, a meter apart.
 pub fn room_with(balloons: [(F64, Int)]) -> Room {

@@ -1,6 +1,5 @@
-import ./aftermath
 import ./balloon { helium_for }
-import ./helpers { burst, let_pass, room_with, tie_tails }
+import ./helpers { burst, let_pass, lilac, midnight, room_with, sky, tie_tails }
 import ./motion
 import ./play
 import ./vector { Vector }
@@ -70,7 +69,7 @@ test "a spent balloon on its own is carried only by hand, however it's batted" (
 
 // Lilac's 0.4 g lasts 53 minutes and a third, Silver's 194.4, Magenta's 216.7 and Pearl's 372.
 test "a balloon flies until its lift has leaked away, to the nearest minute" {
-  var room = aftermath.room_of_width(1000.0)
+  var room = midnight()
   expect [5, 3, 10, 1].map(number => flight_text(room, number) else "") == [
     "Flies until 12:53 a.m.",
     "Flies until 3:14 a.m.",
@@ -80,15 +79,15 @@ test "a balloon flies until its lift has leaked away, to the nearest minute" {
 
   room.clock.doze()
   let_pass(edit room, 5)
-  expect flight_text(room, 5) is none and flight_text(room, 3) == "Flies until 3:14 a.m."
+  expect flight_text(room, lilac) is none and flight_text(room, 3) == "Flies until 3:14 a.m."
 }
 
 // Sky's 2.5 g lasts exactly 312.5 minutes.
 test "the time that a balloon flies until holds still from frame to frame" {
-  var room = aftermath.room_of_width(1000.0)
+  var room = midnight()
   for _ in 0..300 {
     motion.advance(edit room, 1.0 / 60.0)
-    expect flight_text(room, 8) == "Flies until 5:13 a.m."
+    expect flight_text(room, sky) == "Flies until 5:13 a.m."
   }
 }
 
