@@ -16,10 +16,3 @@ text { fill: #231a33; font-family: var(--font-heading); font-weight: 700; font-s
 @media (max-width: 360px) {
   .tray button { padding-inline: 0.3rem; font-size: 0.75rem }
 }
-
-/* Here the tray is in a narrow column beside the room. */
-@media (min-width: 540px) and (max-width: 1020px) and (max-height: 535px) and (min-aspect-ratio: 3 / 2) {
-  .tray { display: grid; grid-template-columns: minmax(0, 1fr) }
-  .tray input { width: auto }
-  .tray button { flex: 1; height: auto; padding: 0.2rem 0.6rem; font-size: 0.75rem; line-height: 1.2; white-space: normal }
-}

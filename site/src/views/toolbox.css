@@ -1,3 +1,4 @@
+/* If this grows taller, site/styles/layouts.css says what else to change. */
 section { display: grid; grid-template-columns: minmax(0, 1fr); align-content: start; gap: 0.55rem }
 .tools { display: grid; grid-auto-flow: column; grid-auto-columns: 1fr; gap: 0.5rem }
 
@@ -23,17 +24,3 @@ section { display: grid; grid-template-columns: minmax(0, 1fr); align-content: s
 
 p { margin: 0; color: var(--muted-foreground); font-size: 0.875rem; line-height: 1.3; overflow-wrap: anywhere }
 .notice { color: var(--candle) }
-
-/* Here the tools are beside the room. */
-@media (min-width: 540px) and (max-width: 1020px) and (max-height: 535px) and (min-aspect-ratio: 3 / 2) {
-  section { min-height: 21.6rem }
-  .tools { grid-auto-flow: row; grid-template-columns: repeat(3, minmax(0, 1fr)); gap: 0.3rem }
-  .tools button { padding-inline: 0; font-size: 0.8rem }
-  .valve .segmented, .valve button { flex: 1 }
-}
-
-/* On the smallest such phones, the icons give up their space to the notice. */
-@media (min-width: 540px) and (max-width: 1020px) and (max-height: 345px) {
-  section { gap: 0.2rem; min-height: 18rem }
-  .tools :global(svg) { display: none }
-}

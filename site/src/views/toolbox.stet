@@ -7,7 +7,7 @@ import ../tools { Tool }
 import ./badges { Tray }
 
 pub view Toolbox() {
-  <section aria-label="Tools">
+  <section class="toolbox" aria-label="Tools">
     <div class="tools">
       for tool in Tool.all {
         <button

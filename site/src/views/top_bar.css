@@ -3,6 +3,7 @@ h1 { margin: 0; color: var(--candle); font-size: 1.45rem; font-style: italic; fo
 time { color: var(--muted-foreground); font-variant-numeric: tabular-nums }
 .controls { display: flex; gap: 0.25rem; margin-inline-start: auto }
 
+/* Messages take the space that the buttons leave, so messages.css changes at both these widths. */
 @media (max-width: 1220px) {
   button span { display: none }
 }
@@ -11,11 +12,4 @@ time { color: var(--muted-foreground); font-variant-numeric: tabular-nums }
   header { justify-content: space-between; padding-inline: 0.75rem }
   h1 { font-size: 1.25rem }
   .controls { gap: 0; width: 100%; justify-content: space-between }
-}
-
-/* A phone that's on its side has no height to spare for a second row. */
-@media (min-width: 540px) and (max-width: 1020px) and (max-height: 535px) and (min-aspect-ratio: 3 / 2) {
-  header { flex-wrap: nowrap; gap: 0.6rem; padding: 0 0.75rem; white-space: nowrap }
-  h1 { font-size: 1.15rem; line-height: 1 }
-  .controls { gap: 0; width: auto }
 }
