@@ -166,7 +166,7 @@ fn description(room: Room) -> List<Text> {
   for it in room.balloons {
     Vector { x, y } = it.body.position
     lines.push(
-      "{it.look.label} {x} {y} {it.helium} {it.leak} {it.carrying} {it.cut_loose_from else -1.0}"
+      "{it.look.label} {x} {y} {it.helium} {it.leak} {it.carrying} {it.load_before_cut else -1.0}"
     )
   }
 

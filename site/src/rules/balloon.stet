@@ -56,9 +56,8 @@ pub data Balloon {
   carrying: F64 = 0.0,
   seconds_since_bat: F64 = F64.infinity(),
 
-  // The grams that were keeping it from the ceiling when its ribbon was cut or untied in midair.
-  // A fill that would have lifted them anyway puts this back to none.
-  cut_loose_from: F64? = none,
+  // The grams that were keeping it from the ceiling when a cut freed it. freeing.stet has the rule.
+  load_before_cut: F64? = none,
 }
 
 pub fn helium_for(lift: F64) -> F64 { lift + skin_weight + neck_weight }

@@ -2,6 +2,7 @@
 import json { Json }
 import ./badge { Badge }
 import ./balloon { Balloon, Party }
+import ./freeing { is_set_free }
 import ./loads { link_weight }
 import ./readings { balloons_with, clearance_of, height_of, posture_of }
 import ./room { Room, ceiling }
@@ -101,10 +102,6 @@ fn reaches_floor(room: Room, ribbon: Int) -> Bool {
   }
 
   false
-}
-
-fn is_set_free(room: Room, number: Int) -> Bool {
-  room.balloons[number].cut_loose_from is not none and posture_of(room, number) == :at_ceiling
 }
 
 // It could lift its own ribbon, so only something more can be keeping it down.

@@ -1,5 +1,6 @@
 // The puffs that the guest gives from the tank, or lets back into it.
 import ./balloon { limp_helium }
+import ./freeing
 import ./room { Room }
 import ./tank { puff_grams, tenths_per_puff, whole_tenths }
 
@@ -98,10 +99,7 @@ fn fill(edit room: Room, number: Int) -> Puff {
 
   was_spent = balloon.lift() <= 0.0
   balloon.helium += puff_grams
-  if balloon.cut_loose_from is some(load) and balloon.lift() >= load {
-    balloon.cut_loose_from = none
-  }
-
+  freeing.note_fill(edit balloon)
   if was_spent and balloon.lift() > 0.0 { :revived } else { :filled }
 }
 

@@ -44,10 +44,13 @@ data KeptBalloon {
   carrying: F64,
 
   // An older room has none. Its `was_cut_loose` was also set by cuts that freed nothing.
-  cut_loose_from: F64?,
+  load_before_cut: F64?,
 }
 
-KeptBalloon is Json { removed = ["was_cut_loose"] }
+KeptBalloon is Json {
+  load_before_cut as "cut_loose_from"
+  removed = ["was_cut_loose"]
+}
 
 pub fn text_of(room: Room) -> Text { json.encode(packed(room)) }
 
@@ -146,8 +149,8 @@ fn packed_joint(joint: Joint) -> KeptJoint {
 }
 
 fn packed_balloon(balloon: Balloon) -> KeptBalloon {
-  Balloon { look, body, helium, carrying, cut_loose_from, .. } = balloon
-  KeptBalloon { look, body: packed_joint(body), helium, carrying, cut_loose_from }
+  Balloon { look, body, helium, carrying, load_before_cut, .. } = balloon
+  KeptBalloon { look, body: packed_joint(body), helium, carrying, load_before_cut }
 }
 
 fn unpacked(kept: KeptRoom) -> Room? {
@@ -226,7 +229,7 @@ fn has_sound_figures(kept: KeptRoom) -> Bool {
   narrowest <= kept.width <= widest
     and kept.joints.all(joint => is_inside(joint, kept.width))
     and kept.balloons.all(it => is_inside(it.body, kept.width) and it.carrying.is_finite())
-    and kept.balloons.all(it => (it.cut_loose_from else 0.0).is_finite())
+    and kept.balloons.all(it => (it.load_before_cut else 0.0).is_finite())
 }
 
 // A change of window may round a joint to just beyond a wall.
@@ -250,7 +253,14 @@ fn unpacked_joint(joint: KeptJoint) -> Joint {
 }
 
 fn unpacked_balloon(balloon: KeptBalloon, arrival: Arrival) -> Balloon? {
-  KeptBalloon { look, body, helium, carrying, cut_loose_from } = balloon
+  KeptBalloon { look, body, helium, carrying, load_before_cut } = balloon
   if not (helium == 0.0 or limp_helium <= helium <= helium_for(most_lift)) { return none }
-  Balloon { look, body: unpacked_joint(body), helium, leak: arrival.leak, carrying, cut_loose_from }
+  Balloon {
+    look,
+    body: unpacked_joint(body),
+    helium,
+    leak: arrival.leak,
+    carrying,
+    load_before_cut,
+  }
 }

@@ -123,13 +123,13 @@ test "a room that was kept before there was a tank gets a full one" {
 test "an older room opens, but forgets its cuts, which may have freed nothing" {
   expect room_before_the_tank.contains(`"was_cut_loose":true`)
   room = room_in(room_before_the_tank) else panic("it didn't come back")
-  expect room.balloons.all(balloon => balloon.cut_loose_from is none)
+  expect room.balloons.all(balloon => balloon.load_before_cut is none)
 }
 
 test "the load that a cut freed a balloon from is stored under the name that it has always had" {
   text = text_of(midnight).replace(`"carrying":`, `"cut_loose_from":3.25,"carrying":`)
   room = room_in(text) else panic("it didn't come back")
-  expect room.balloons.all(balloon => balloon.cut_loose_from == 3.25)
+  expect room.balloons.all(balloon => balloon.load_before_cut == 3.25)
   expect text_of(room).contains(`"cut_loose_from":3.25`)
 }
 
@@ -145,7 +145,7 @@ test "a figure that's far out of range, or isn't a number, is refused" {
     5 => kept.joints[7].depth = figure
     6 => kept.balloons[2].body.x = figure
     7 => kept.balloons[2].helium = figure
-    8 => kept.balloons[2].cut_loose_from = figure * 1e300
+    8 => kept.balloons[2].load_before_cut = figure * 1e300
     else => kept.balloons[2].carrying = figure * 1e300
   }
 

@@ -1,9 +1,8 @@
 // What the last guest can do to the room.
 import ./air { Air }
 import ./badge { Badge, Stock, most_on_an_end }
-import ./readings { posture_of }
+import ./freeing
 import ./room { Room, has_same_helium }
-import ./strength { load_at_ceiling }
 import ./tangle { Spot, is_rerouted }
 import ./vector { Vector }
 
@@ -119,14 +118,14 @@ pub fn snip(edit room: Room, spot: Spot) -> Snip {
   }
 
   if room.tangle.is_knot(joint) {
-    note_cut_loose(edit room, spot.ribbon, joint)
+    freeing.note_cut(edit room, spot.ribbon, joint)
     room.untie(spot)
     return :untied
   }
 
   whole = room.tangle.ribbons[spot.ribbon].links()
   if whole == 1 { return :too_short }
-  note_cut_loose(edit room, spot.ribbon, joint)
+  freeing.note_cut(edit room, spot.ribbon, joint)
   if spot.along == 0 {
     room.trim_head(spot.ribbon)
   } else {
@@ -159,15 +158,6 @@ spec fn is_cut(
     and offcut.origin == whole.origin
     and identical(room.joints, before.joints + [before.joint_at(spot)])
     and every other, ribbon in earlier { other == spot.ribbon or ribbons[other] == ribbon }
-}
-
-// This comes before the cut, while the balloon still has its load. Being short of the ceiling isn't
-// enough, since it may be on its way up.
-fn note_cut_loose(edit room: Room, ribbon: Int, snipped_joint: Int) {
-  if room.joints[snipped_joint].seems_on_floor() { return }
-  if ribbon >= room.balloons.size or posture_of(room, ribbon) != :hovering { return }
-  load = load_at_ceiling(room, ribbon)
-  if room.balloons[ribbon].lift() < load { room.edit_balloons()[ribbon].cut_loose_from = load }
 }
 
 // Picks up a ribbon. Returns false if the hand is still busy with a knot.

@@ -2,7 +2,6 @@
 // slow fall, a bat nor a draft can make a bunch seem stronger than it is.
 import ./joint { Joint }
 import ./loads { link_length, link_weight }
-import ./readings { balloons_with }
 import ./room { Room, ceiling }
 import ./tangle { Tangle }
 import ./vector { Vector }
@@ -37,31 +36,10 @@ pub fn can_keep_up(room: Room, joint: Int, height: F64) -> Bool {
   false
 }
 
-// The largest balloon's neck is 331 cm up when it's at the ceiling. This allows for ribbon that
-// stretches, and for a balloon that counts as there when it's a little short.
-const neck_at_ceiling = 320.0
-
-// The grams that a balloon has to lift to reach the ceiling. In a bunch, that's what would hang
-// with all the balloons that have lift up there, less what the others can lift.
-pub fn load_at_ceiling(room: Room, number: Int) -> F64 {
-  require 0 <= number < room.balloons.size
-  claim never panics
-
-  var heights = List.filled(room.joints.size, 0.0), help = 0.0
-  for other in balloons_with(room, number) {
-    lift = room.balloons[other].lift()
-    if lift <= 0.0 { continue }
-    hoist(edit heights, room.tangle, room.neck_of(other), neck_at_ceiling)
-    if other != number { help += lift }
-  }
-
-  grams_aloft(room, heights) - help
-}
-
 data Helper { neck: Int, lift: F64, reach: F64 }
 
 // Raises a joint, and with it every other that would be left more than a link below its neighbor.
-fn hoist(edit heights: [F64], tangle: Tangle, joint: Int, height: F64) {
+pub fn hoist(edit heights: [F64], tangle: Tangle, joint: Int, height: F64) {
   require heights.size == tangle.joint_count, 0 <= joint < heights.size
 
   heights[joint] = max(heights[joint], height)
@@ -81,7 +59,7 @@ fn hoist(edit heights: [F64], tangle: Tangle, joint: Int, height: F64) {
 }
 
 // The ribbon, badges and spent balloons that would be off the floor, with the joints this high.
-fn grams_aloft(room: Room, heights: [F64]) -> F64 {
+pub fn grams_aloft(room: Room, heights: [F64]) -> F64 {
   require heights.size == room.joints.size
 
   joints = heights.map(y => Joint { position: Vector { y } })
