@@ -3,6 +3,7 @@ import widgets/floating
 import widgets/toasts
 import widgets/tooltips
 import ./commands
+import ./frames  // Its task starts with the page.
 import ./rules/helium
 import ./rules/room { Room }
 import ./sound

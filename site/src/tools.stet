@@ -78,13 +78,15 @@ fn take_hold(spot: Spot) {
   }
 }
 
-pub fn lead(to: Vector) { night.move_hand(room => play.lead(edit room, to)) }
+pub fn lead(to: Vector) { night.change_quietly(room => play.lead(edit room, to)) }
 
-pub fn lead_by(distance: Vector) { night.move_hand(room => play.lead_by(edit room, distance)) }
+pub fn lead_by(distance: Vector) {
+  night.change_quietly(room => play.lead_by(edit room, distance))
+}
 
 pub fn let_go() {
   if @is_holding { @notice = none }
-  night.move_hand(room => play.let_go(edit room))
+  night.change_quietly(room => play.let_go(edit room))
 }
 
 fn tie_to(spot: Spot) {
@@ -115,7 +117,7 @@ fn snip(spot: Spot) {
 pub fn snip_badge(number: Int) {
   claim sound.snip called
 
-  badge = night.change_for_undo(room => room.take_off_badge(number), _ => true)
+  badge = night.take_step(room => room.take_off_badge(number))
   sound.snip()
   say(took_off(badge.name))
 }
@@ -197,11 +199,11 @@ fn condition_of(balloon: Balloon) -> Text {
 }
 
 pub fn undo() {
-  say(if night.go_back() { "Undone." } else { "There’s nothing to undo." })
+  say(if night.go(:back) { "Undone." } else { "There’s nothing to undo." })
 }
 
 pub fn redo() {
-  say(if night.go_forward() { "Redone." } else { "There’s nothing to redo." })
+  say(if night.go(:forward) { "Redone." } else { "There’s nothing to redo." })
 }
 
 // Uses the tool on a place on a ribbon.

@@ -259,6 +259,8 @@ pub fn hang_badge(edit room: Room, near: Spot, name: Str, stock: Stock) -> Bool 
   true
 }
 
+pub fn doze(edit room: Room) { room.clock.doze() }
+
 // Carries on in a room that Undo, Redo or a new visit has brought back. The walls and the vents
 // stay as they are now, and whatever was in hand is dropped.
 pub fn resume(edit room: Room, width: F64, air: Air) {

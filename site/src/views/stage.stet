@@ -7,6 +7,7 @@ import ../picture
 import ../pointer
 import ../rules/readings
 import ../tools
+import ../visit
 import ./badges { Badges }
 import ./balloons
 import ./ballroom { Ballroom }
@@ -87,6 +88,6 @@ view Morning() {
     <h2>"Six o’clock"</h2>
     <p>"The sun is up, and the cleaners are at the door."</p>
     <p class="tally">{readings.tally_text(night.room)}</p>
-    <button class="primary" on.click={night.start_over()}>"Go back to midnight"</button>
+    <button class="primary" on.click={visit.start_over()}>"Go back to midnight"</button>
   </section>
 }

@@ -4,6 +4,7 @@ import ../commands
 import ../night
 import ../sound
 import ../tools
+import ../visit
 
 pub view TopBar() {
   <header>
@@ -36,7 +37,7 @@ pub view TopBar() {
       <Control label="Redo" disabled={not night.can_redo} on.click={tools.redo()}>
         <Icon name={icons.redo_2}/>
       </Control>
-      <Control label="Start over" on.click={night.start_over()}>
+      <Control label="Start over" on.click={visit.start_over()}>
         <Icon name={icons.rotate_ccw}/>
       </Control>
       <Control label="How to play" on.click={commands.show_help(true)}>
