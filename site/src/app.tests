@@ -1,7 +1,7 @@
 import test_tabs { becomes_true, css, wait }
 import ./helpers {
-  do_toasts_cover, doze, fill_each, go_to, lift, middle_of, open_page, open_still_room, press_all,
-  ribbons, status, tank, time,
+  below, click_at, do_toasts_cover, doze, figures, fill_each, go_to, heading, lift, middle_of,
+  open_page, open_still_room, press_all, ribbons, status, tank, time,
 }
 
 with test_tabs
@@ -36,6 +36,21 @@ test "a balloon keeps still without the vents, and wanders with them" {
 test "the vents start off for someone who asks for less motion" {
   tab = open_page(wants_less_motion: true)
   expect tab.attribute("Vents", "aria-pressed") == "false"
+}
+
+test "the example in README.md goes as it says" {
+  set_time_limit(120s)
+  tab = open_still_room()
+  tab.click("Helium")
+  click_at(tab, middle_of(tab, "Cherry"))
+  expect status(tab) == "Filled Cherry. It can lift 2.1 g." and tank(tab) == "11.5 g"
+  wait(10s)
+  expect figures(tab)[2] == "2.1 m"
+  tab.click("Snip")
+  click_at(tab, below(tab, "Cherry", 102.0))
+  expect status(tab) == "Snipped 30 links into 11 and 19."
+  expect becomes_true(20s, () => tab.has_text(css(".toast"), "Done: Snip one free"))
+  expect heading(tab) == "Cherry from Otto’s birthday, against the ceiling"
 }
 
 test "the night ends at six, and can be started again" {
